@@ -1,0 +1,110 @@
+// Dense matrices of floats. Shapes that don't match are a bug here, since a user's matrices are
+// checked where they come in.
+import math
+
+// A matrix as users write it, one list for each row.
+pub type Rows = List<List<F64>>
+
+pub type Matrix { pub readonly height: Size, pub readonly width: Size, cells: List<F64> }
+
+pub fn Matrix.filled_by(height: Size, width: Size, cell: fn(Int, Int) -> F64) -> Matrix {
+  var cells = List<F64>()
+  cells.reserve(height * width)
+  for i in 0..height {
+    for j in 0..width { cells.push(cell(i, j)) }
+  }
+
+  Matrix { height, width, cells }
+}
+
+pub fn Matrix.of(rows: [List<F64>]) -> Matrix {
+  require rows.all(row => row.size == rows[0].size)
+
+  Matrix.filled_by(rows.size, rows.first()?.size else 0, (i, j) => rows[i][j])
+}
+
+pub fn Matrix.diagonal(values: [F64]) -> Matrix {
+  Matrix.filled_by(values.size, values.size, (i, j) => if i == j { values[i] } else { 0.0 })
+}
+
+pub fn Matrix.identity(size: Size) -> Matrix { Matrix.diagonal(List.filled(size, 1.0)) }
+
+pub fn Matrix.row(self, i: Int) -> edit [F64] { @cells.chunk(i, @width) }
+pub fn Matrix.at(self, i: Int, j: Int) -> F64 { @row(i)[j] }
+pub fn Matrix.rows(self) -> Rows { List.filled_by(@height, i => copy @row(i)) }
+pub fn Matrix.is_finite(self) -> Bool { all_finite(@cells) }
+pub fn all_finite(values: [F64]) -> Bool { values.all(value => value.is_finite()) }
+
+pub fn Matrix.transposed(self) -> Matrix { Matrix.filled_by(@width, @height, (i, j) => @at(j, i)) }
+
+// Averages the matrix with its transpose, to undo the asymmetry that rounding leaves.
+pub fn Matrix.symmetrized(self) -> Matrix { @plus(@transposed()).scaled(0.5) }
+
+pub fn Matrix.scaled(self, factor: F64) -> Matrix {
+  Matrix { height: @height, width: @width, cells: @cells.map(cell => cell * factor) }
+}
+
+pub fn Matrix.plus(self, other: Matrix) -> Matrix {
+  require @height == other.height, @width == other.width
+
+  Matrix.filled_by(@height, @width, (i, j) => @at(i, j) + other.at(i, j))
+}
+
+pub fn Matrix.minus(self, other: Matrix) -> Matrix { @plus(other.scaled(-1.0)) }
+
+pub fn Matrix.times(self, other: Matrix) -> Matrix {
+  require @width == other.height
+
+  columns = other.transposed()
+  Matrix.filled_by(@height, other.width, (i, j) => math.dot(@row(i), columns.row(j)))
+}
+
+pub fn Matrix.apply(self, vector: [F64]) -> List<F64> {
+  require @width == vector.size
+
+  List.filled_by(@height, i => math.dot(@row(i), vector))
+}
+
+// Returns Fᵀ M F, where M is this matrix, which is symmetric. If M prices a state, the result
+// prices the state that F turns into it.
+pub fn Matrix.seen_through(self, f: Matrix) -> Matrix {
+  f.transposed().times(@times(f)).symmetrized()
+}
+
+// Solves M X = right by Gaussian elimination with partial pivoting. Returns none if M is singular,
+// or a number overflows.
+pub fn Matrix.solve(self, right: Matrix) -> Matrix? {
+  require @height == @width, @height == right.height
+
+  var left = copy self, solution = copy right
+  for k in 0..@height {
+    var pivot = k
+    for i in k + 1..@height {
+      if left.at(i, k).abs() > left.at(pivot, k).abs() { pivot = i }
+    }
+
+    if left.at(pivot, k) == 0.0 { return none }
+    left.swap_rows(k, pivot)
+    solution.swap_rows(k, pivot)
+    for i in k + 1..@height {
+      factor = left.at(i, k) / left.at(k, k)
+      left.subtract_row(i, k, factor)
+      solution.subtract_row(i, k, factor)
+    }
+  }
+
+  for k in reverse 0..@height {
+    for edit cell in solution.row(k) { cell /= left.at(k, k) }
+    for i in 0..k { solution.subtract_row(i, k, left.at(i, k)) }
+  }
+
+  if left.is_finite() and solution.is_finite() { solution } else { none }
+}
+
+fn Matrix.swap_rows(edit self, i: Int, k: Int) {
+  for j in 0..@width { @cells.swap(i * @width + j, k * @width + j) }
+}
+
+fn Matrix.subtract_row(edit self, target: Int, source: Int, factor: F64) {
+  for j in 0..@width { @cells[target * @width + j] -= factor * @at(source, j) }
+}

@@ -1,0 +1,28 @@
+import random
+import ./helpers { Dimension, matrices_agree, random_matrix }
+
+test "arithmetic matches sums done by hand" {
+  wide = Matrix.of([[1.0, 2.0, 3.0], [4.0, 5.0, 6.0]])
+  expect wide.transposed().rows() == [[1.0, 4.0], [2.0, 5.0], [3.0, 6.0]]
+  expect wide.times(wide.transposed()).rows() == [[14.0, 32.0], [32.0, 77.0]]
+  expect wide.apply([1.0, 0.0, -2.0]) == [-5.0, -8.0]
+  expect wide.scaled(3.0).minus(wide) == wide.plus(wide)
+  expect Matrix.diagonal([1.0, 2.0]).seen_through(Matrix.of([[3.0], [4.0]])).rows() == [[41.0]]
+}
+
+test "solving swaps rows to avoid a zero pivot" {
+  swapped = Matrix.of([[0.0, 2.0], [4.0, 0.0]])
+  expect swapped.solve(Matrix.identity(2)) == Matrix.of([[0.0, 0.25], [0.5, 0.0]])
+}
+
+test "a singular or infinite system has no solution" {
+  expect Matrix.of([[1.0, 2.0], [2.0, 4.0]]).solve(Matrix.identity(2)) is none
+  expect Matrix.diagonal([F64.infinity()]).solve(Matrix.identity(1)) is none
+}
+
+test "a solution satisfies its equation" (seed: u32, size: Dimension, columns: Dimension) {
+  var rng = random.new(seed)
+  left = random_matrix(edit rng, size, size)
+  right = random_matrix(edit rng, size, columns)
+  expect left.solve(right) is some(solution) and matrices_agree(left.times(solution), right, 1e-9)
+}
