@@ -1,0 +1,51 @@
+// Checks that every motion of the loop x' = F x dies away, by Lyapunov's theorem: it does exactly
+// when there's a positive energy xᵀ X x that falls at every step. A search proposes X and a
+// separate test decides, so rounding in the search can only cause a refusal.
+import ./cholesky
+import ./matrix { Matrix }
+
+// A sum that needs more than 2^40 steps belongs to a motion that shrinks by about a part in 10^11
+// at each, which F64 can barely tell from one that doesn't shrink at all.
+pub const max_doublings = 40
+
+pub fn is_stable(closed_loop: Matrix) -> Bool {
+  rough = total_energy(closed_loop, Matrix.identity(closed_loop.height)) else return false
+  if always_falls(rough, closed_loop) { return true }
+
+  // Equal weights get lost in rounding if the states have very different units. The first attempt
+  // shows each state's scale, so the second uses those as its weights.
+  weights = Matrix.diagonal(List.filled_by(rough.height, i => rough.at(i, i)))
+  total_energy(closed_loop, weights) is some(energy) and always_falls(energy, closed_loop)
+}
+
+// Adds up a state's weighted size over all later steps, doubling the number of steps each time.
+fn total_energy(closed_loop: Matrix, weights: Matrix) -> Matrix? {
+  var energy = copy weights, power = copy closed_loop
+  for _ in 0..max_doublings {
+    longer = energy.plus(energy.seen_through(power))
+    if not longer.is_finite() { return none }
+    if longer == energy { return energy }
+    energy = longer
+    power = power.times(power)
+  }
+
+  none
+}
+
+// Tests that X and X - Fᵀ X F are both positive definite, by more than rounding could explain.
+fn always_falls(energy: Matrix, closed_loop: Matrix) -> Bool {
+  fall = energy.minus(energy.seen_through(closed_loop))
+  cholesky.is_positive_definite(energy)
+    and cholesky.is_positive_definite(fall.minus(rounding_bound(energy, closed_loop)))
+}
+
+// With s the square roots of X's diagonal and g = s + |F|ᵀ s, cell (i, j) of X - Fᵀ X F is off by
+// at most (n + 2) ε g[i] g[j]. Such an error is no greater than n times that bound's own diagonal.
+fn rounding_bound(energy: Matrix, closed_loop: Matrix) -> Matrix {
+  size = energy.height
+  Matrix.diagonal(List.filled_by(size, j => {
+    var reach = energy.at(j, j).sqrt()
+    for i in 0..size { reach += closed_loop.at(i, j).abs() * energy.at(i, i).sqrt() }
+    F64(size) * F64(size + 2) * F64.epsilon() * reach * reach
+  }))
+}

@@ -1,0 +1,57 @@
+import random
+import ./helpers { Dimension, random_matrix }
+
+// The same motion in other coordinates, where its poles can't be read from the diagonal.
+fn disguised(motion: Matrix, edit rng: random.Rng) -> Matrix {
+  size = motion.height
+  basis = random_matrix(edit rng, size, size).scaled(0.15).plus(Matrix.identity(size))
+  basis.solve(motion.times(basis)) else panic("the basis is near the identity")
+}
+
+test "a loop passes exactly when its poles are inside the unit circle" (
+  seed: u32,
+  size: Dimension,
+) {
+  var rng = random.new(seed)
+  poles = List.filled_by(size, _ => F64(rng.between(-12, 12)) / 10.0)
+  triangle = Matrix.filled_by(size, size, (i, j) => {
+    if i == j { poles[i] } else if i < j { rng.normal() } else { 0.0 }
+  })
+
+  expect is_stable(disguised(triangle, edit rng)) == poles.all(pole => pole.abs() < 1.0)
+}
+
+test "every small loop gets the verdict of Jury's test" {
+  cells = List.filled_by(9, i => F64(i - 4) / 2.0)
+  for a in cells {
+    for b in cells {
+      for c in cells {
+        for d in cells {
+          determinant = a * d - b * c
+          passes = determinant.abs() < 1.0 and (a + d).abs() < 1.0 + determinant
+          expect is_stable(Matrix.of([[a, b], [c, d]])) == passes
+        }
+      }
+    }
+  }
+}
+
+test "rounding never passes a coasting or endlessly swinging loop" (seed: u32) {
+  var rng = random.new(seed)
+  angle = rng.float() * 3.0
+  swing = Matrix.of([[angle.cos(), -angle.sin()], [angle.sin(), angle.cos()]])
+  expect not is_stable(disguised(swing, edit rng))
+  expect not is_stable(disguised(Matrix.of([[1.0, 1.0], [0.0, 1.0]]), edit rng))
+  expect is_stable(disguised(swing.scaled(1.0 - 1e-9), edit rng))
+}
+
+test "a stable loop passes whatever its units" {
+  expect is_stable(Matrix.of([[0.999, each(1e-20, 1.0, 1e20)], [0.0, 0.999]]))
+}
+
+test "the deciding test refuses a wrong energy" {
+  expect always_falls(Matrix.diagonal([1.0]), Matrix.diagonal([0.5]))
+  expect not always_falls(Matrix.diagonal([-1.0]), Matrix.diagonal([2.0]))
+  expect not always_falls(Matrix.diagonal([1.0]), Matrix.diagonal([1.0 - F64.epsilon()]))
+  expect not is_stable(Matrix.diagonal([F64.nan()]))
+}
