@@ -1,0 +1,78 @@
+// Finds the best feedback gain by iterating the discrete Riccati equation. The estimator's gain is
+// the same problem with its matrices transposed.
+import ./matrix { Matrix }
+import ./stability
+
+// The iteration has converged when a step changes no cell by more than this part of its scale.
+const tolerance = 1e-9
+
+// Doubling normally leaves nothing for single steps to do. They're for when rounding spoils it, as
+// it does if effort is nearly free, and such loops are fast enough to settle in this many.
+const max_single_steps = 1_000
+
+// Minimize the sum of xᵀ Q x + uᵀ R u over all steps of x' = A x + B u.
+pub data Equation { a: Matrix, b: Matrix, q: Matrix, r: Matrix }
+
+// Returns the cost to go, P, at which the recurrence settles, or none if it doesn't.
+pub fn Equation.solve(self) -> Matrix? {
+  var cost = @iterate_by_doubling() else @q
+  for _ in 0..max_single_steps {
+    next = try @step(cost)
+    if has_settled(cost, next) { return cost }
+    cost = next
+  }
+
+  none
+}
+
+// K = (R + Bᵀ P B)⁻¹ Bᵀ P A, for the command u = -K x. This is none if the numbers overflow.
+pub fn Equation.gain(self, cost: Matrix) -> Matrix? {
+  @r.plus(cost.seen_through(@b)).solve(@b.transposed().times(cost).times(@a))
+}
+
+pub fn Equation.closed_loop(self, gain: Matrix) -> Matrix { @a.minus(@b.times(gain)) }
+
+// One step of the recurrence, written as a sum of costs so that rounding can't make it negative.
+fn Equation.step(self, cost: Matrix) -> Matrix? {
+  gain = try @gain(cost)
+  @q.plus(@r.seen_through(gain)).plus(cost.seen_through(@closed_loop(gain)))
+}
+
+// The structure-preserving doubling algorithm. Round k gives step 2^k of the recurrence, so a model
+// that's sampled far faster than it moves takes tens of rounds and not millions of steps.
+fn Equation.iterate_by_doubling(self) -> Matrix? {
+  identity = Matrix.identity(@a.height)
+  var motion = copy @a, reach = @b.times(try @r.solve(@b.transposed())), cost = copy @q
+  for _ in 0..stability.max_doublings {
+    coupling = identity.plus(reach.times(cost))
+    steered_motion = try coupling.solve(motion)
+    longer = cost.plus(motion.transposed().times(cost).times(steered_motion)).symmetrized()
+    if longer == cost { return cost }
+
+    steered_reach = try coupling.solve(reach)
+    reach = reach.plus(motion.times(steered_reach).times(motion.transposed())).symmetrized()
+    motion = motion.times(steered_motion)
+    cost = longer
+  }
+
+  none
+}
+
+// Each cell is judged on the scale of its own two states, so that a state in large units can't hide
+// one in small units that's still moving. A state that costs nothing has no scale of its own, and
+// is allowed the rounding that leaks in from the largest.
+fn has_settled(cost: Matrix, next: Matrix) -> Bool {
+  if not next.is_finite() { return false }
+
+  scales = List.filled_by(next.height, i => next.at(i, i).abs().sqrt())
+  var leak = 0.0
+  for scale in scales { leak = max(leak, 1e-14 * scale) }
+  for i, row_scale in scales {
+    for j, column_scale in scales {
+      allowed = tolerance * row_scale * column_scale + leak * (row_scale + column_scale)
+      if not next.at(i, j).is_near(cost.at(i, j), allowed) { return false }
+    }
+  }
+
+  true
+}

@@ -1,0 +1,76 @@
+import random
+import ./helpers { Dimension, matrices_agree, random_matrix }
+
+fn scalar(a: F64, b: F64, q: F64, r: F64) -> Equation {
+  Equation {
+    a: Matrix.diagonal([a]),
+    b: Matrix.diagonal([b]),
+    q: Matrix.diagonal([q]),
+    r: Matrix.diagonal([r]),
+  }
+}
+
+fn solved(equation: Equation) -> Matrix { equation.solve() else panic("didn't converge") }
+
+// P' = Q + Aᵀ P A - Aᵀ P B (R + Bᵀ P B)⁻¹ Bᵀ P A, a step at a time, as the textbooks give it.
+fn by_the_book(equation: Equation, steps: Int) -> Matrix {
+  Equation { a, b, q, r } = equation
+  var p = copy q
+  for _ in 0..steps {
+    cross = b.transposed().times(p).times(a)
+    gain = r.plus(b.transposed().times(p).times(b)).solve(cross) else panic("singular")
+    p = q.plus(a.transposed().times(p).times(a)).minus(cross.transposed().times(gain)).symmetrized()
+  }
+
+  p
+}
+
+test "a scalar equation has the root of its quadratic" {
+  a = each(0.0, 0.5, 1.0, -2.0, 30.0)
+  q = each(1e-14, 1.0, 1e14)
+  linear = q + (a * a - 1.0)
+  radical = (linear * linear + 4.0 * q).sqrt()
+  root = if linear > 0.0 { (linear + radical) / 2.0 } else { 2.0 * q / (radical - linear) }
+  expect solved(scalar(a, 1.0, q, 1.0)).at(0, 0).is_near(root, 1e-8 * root)
+}
+
+test "doubling ends where the recurrence does" (seed: u32, states: Dimension, inputs: Dimension) {
+  var rng = random.new(seed)
+  equation = Equation {
+    a: random_matrix(edit rng, states, states).scaled(0.5),
+    b: random_matrix(edit rng, states, inputs),
+    q: Matrix.identity(states),
+    r: Matrix.identity(inputs),
+  }
+
+  doubled = equation.iterate_by_doubling() else panic("didn't converge")
+  expect matrices_agree(doubled, by_the_book(equation, 1_000), 1e-6)
+  expect matrices_agree(solved(equation), doubled, 1e-6)
+}
+
+test "a growing or lasting motion that no input reaches never converges" {
+  expect scalar(each(1.0, -1.0, 1.000001, 2.0, 1e200), 0.0, 1.0, 1.0).solve() is none
+}
+
+test "a slow state that costs nothing doesn't hold up convergence" (seed: u32) {
+  var rng = random.new(seed)
+  equation = Equation {
+    a: Matrix.of([[0.9999, rng.normal(), rng.normal()], [0.0, 1.0, 0.1], [0.0, 0.0, 1.0]]),
+    b: Matrix.of([[100.0 * rng.normal()], [0.005], [0.1]]),
+    q: Matrix.diagonal([0.0, 1.0, 1.0]),
+    r: Matrix.identity(1),
+  }
+
+  expect matrices_agree(solved(equation), by_the_book(equation, 300), 1e-9)
+}
+
+test "nearly free effort converges" {
+  equation = Equation {
+    a: Matrix.of([[1.0, 0.1], [0.0, 1.0]]),
+    b: Matrix.of([[0.005], [0.1]]),
+    q: Matrix.identity(2),
+    r: Matrix.diagonal([(10.0).powi(-each(0..40))]),
+  }
+
+  expect matrices_agree(solved(equation), by_the_book(equation, 1_000), 1e-7)
+}
