@@ -1,5 +1,8 @@
 import random
+import ./limits { Limits }
 import ./matrix { Matrix }
+import ./problem { Model, Problem }
+import ./sensors { Sensor }
 
 pub type Dimension = Int where 1 <= it <= 5
 
@@ -22,4 +25,19 @@ pub fn vectors_agree(a: [F64], b: [F64], tolerance: F64) -> Bool {
 
 pub fn matrices_agree(a: Matrix, b: Matrix, tolerance: F64) -> Bool {
   a.height == b.height and vectors_agree(a.rows().join([]), b.rows().join([]), tolerance)
+}
+
+// A cart's position and speed, sampled ten times a second. The command is its acceleration.
+pub fn cart() -> Problem {
+  Problem {
+    model: Model { a: [[1.0, 0.1], [0.0, 1.0]], b: [[0.005], [0.1]] },
+    error_cost: [[1.0, 0.0], [0.0, 1.0]],
+    effort_cost: [[0.1]],
+    process_noise: [[1e-6, 0.0], [0.0, 1e-4]],
+    sensors: [
+      Sensor { name: "position", measures: [1.0, 0.0], noise: 0.01 },
+      Sensor { name: "speed", measures: [0.0, 1.0], noise: 0.1 },
+    ],
+    command_limits: [Limits.plus_or_minus(1.0)],
+  }
 }

@@ -1,0 +1,118 @@
+// What the user gives, and the mistakes that can be seen in it before any design work.
+import ./cholesky
+import ./limits { Limits }
+import ./matrix { Matrix, Rows, all_finite }
+import ./sensors { Sensor }
+
+// One step takes the state x to A x + B u, where u holds the commands.
+pub data Model { a: Rows, b: Rows }
+
+pub data Problem {
+  model: Model,
+
+  // Q and R. Each step costs eᵀ Q e + uᵀ R u, where e is the error in the state.
+  error_cost: Rows,
+  effort_cost: Rows,
+
+  // The covariance of the disturbance that's added to the state at each step.
+  process_noise: Rows,
+  sensors: List<Sensor>,
+
+  // One for each column of B.
+  command_limits: List<Limits>,
+}
+
+// `what` names the input, such as "effort_cost" or "noise of sensor gyro".
+pub data InvalidInput { what: Text, flaw: Flaw }
+
+pub type Flaw =
+  | empty
+  | wrong_size(Size)
+  | wrong_shape(Size, Size)
+  | not_finite
+  | not_positive
+  | not_semidefinite
+  | not_definite
+  | empty_range
+  | repeated
+
+pub InvalidInput is Shown {
+  fn text(self) -> Text {
+    match @flaw {
+      :empty => "{@what} can't be empty"
+      :wrong_size(size) => "{@what} must have {size.with_noun("item", "items")}"
+      :wrong_shape(height, width) => "{@what} must be {height} by {width}"
+      :not_finite => "{@what} must be finite"
+      :not_positive => "{@what} must be above zero"
+      :not_semidefinite => "{@what} must be symmetric and positive semidefinite"
+      :not_definite => "{@what} must be symmetric and positive definite"
+      :empty_range => "{@what} must include a finite number"
+      :repeated => "{@what} is used twice"
+    }
+  }
+}
+
+internal fn Model.validate(self) {
+  if @a.is_empty() { fail InvalidInput { what: "model.a", flaw: :empty } }
+  if @b.is_empty() or @b[0].is_empty() { fail InvalidInput { what: "model.b", flaw: :empty } }
+  validate_matrix("model.a", @a, @a.size, @a.size)
+  validate_matrix("model.b", @b, @a.size, @b[0].size)
+}
+
+internal fn Problem.validate(self) {
+  @model.validate()
+  states = @model.a.size
+  inputs = @model.b[0].size
+  validate_semidefinite("error_cost", @error_cost, states)
+  validate_semidefinite("process_noise", @process_noise, states)
+  validate_matrix("effort_cost", @effort_cost, inputs, inputs)
+  if not cholesky.is_positive_definite(Matrix.of(@effort_cost)) {
+    fail InvalidInput { what: "effort_cost", flaw: :not_definite }
+  }
+
+  validate_size("command_limits", @command_limits.size, inputs)
+  if @command_limits.find_where(limits => not limits.is_usable()) is some(i) {
+    fail InvalidInput { what: "command_limits[{i}]", flaw: :empty_range }
+  }
+
+  for i, sensor in @sensors {
+    validate_sensor(sensor, states)
+    if @sensors[..i].any(earlier => earlier.name == sensor.name) {
+      fail InvalidInput { what: "name of sensor {sensor.name}", flaw: :repeated }
+    }
+  }
+}
+
+fn validate_sensor(sensor: Sensor, states: Size) {
+  validate_vector("measures of sensor {sensor.name}", sensor.measures, states)
+  validate_positive("noise of sensor {sensor.name}", sensor.noise)
+}
+
+fn validate_positive(what: Str, value: F64) {
+  if not value.is_finite() { fail InvalidInput { what, flaw: :not_finite } }
+  if value <= 0.0 { fail InvalidInput { what, flaw: :not_positive } }
+}
+
+fn validate_size(what: Str, size: Size, expected: Size) {
+  if size != expected { fail InvalidInput { what, flaw: :wrong_size(expected) } }
+}
+
+fn validate_vector(what: Str, values: [F64], size: Size) {
+  validate_size(what, values.size, size)
+  if not all_finite(values) { fail InvalidInput { what, flaw: :not_finite } }
+}
+
+fn validate_matrix(what: Str, rows: Rows, height: Size, width: Size) {
+  if rows.size != height or rows.any(row => row.size != width) {
+    fail InvalidInput { what, flaw: :wrong_shape(height, width) }
+  }
+
+  if not rows.all(row => all_finite(row)) { fail InvalidInput { what, flaw: :not_finite } }
+}
+
+fn validate_semidefinite(what: Str, rows: Rows, size: Size) {
+  validate_matrix(what, rows, size, size)
+  if cholesky.square_root(Matrix.of(rows)) is none {
+    fail InvalidInput { what, flaw: :not_semidefinite }
+  }
+}

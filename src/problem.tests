@@ -1,0 +1,60 @@
+import ./helpers { cart }
+
+fn verdict(problem: Problem) -> Text {
+  problem.validate() catch e { return "{e}" }
+  "valid"
+}
+
+fn verdict_on_model(a: Rows, b: Rows) -> Text {
+  verdict(Problem { ..cart(), model: Model { a, b } })
+}
+
+fn verdict_on_sensors(sensors: List<Sensor>) -> Text { verdict(Problem { ..cart(), sensors }) }
+
+test "a model's matrices must fit each other" {
+  Model { a, b } = cart().model
+  expect verdict_on_model(a, b) == "valid"
+  expect verdict_on_model([], b) == "model.a can't be empty"
+  expect verdict_on_model(a, []) == "model.b can't be empty"
+  expect verdict_on_model(a, [[], []]) == "model.b can't be empty"
+  expect verdict_on_model([[1.0, 0.0], [1.0]], b) == "model.a must be 2 by 2"
+  expect verdict_on_model(a, [[1.0]]) == "model.b must be 2 by 1"
+  expect verdict_on_model(a, [[1.0], [F64.nan()]]) == "model.b must be finite"
+}
+
+test "no error can be rewarded, no effort free and no variance negative" {
+  expect verdict(Problem { ..cart(), error_cost: [[1.0]] }) == "error_cost must be 2 by 2"
+  expect verdict(Problem { ..cart(), effort_cost: [] }) == "effort_cost must be 1 by 1"
+  expect verdict(Problem { ..cart(), error_cost: [[1.0, 2.0], [2.0, 1.0]] })
+    == "error_cost must be symmetric and positive semidefinite"
+  expect verdict(Problem { ..cart(), effort_cost: [[0.0]] })
+    == "effort_cost must be symmetric and positive definite"
+  expect verdict(Problem { ..cart(), process_noise: [[1.0, 0.0], [0.0, -1.0]] })
+    == "process_noise must be symmetric and positive semidefinite"
+}
+
+test "each command needs limits that some number meets" {
+  expect verdict(Problem { ..cart(), command_limits: [] }) == "command_limits must have 1 item"
+  usable = each(Limits {}, Limits { low: 0.0 }, Limits { low: 2.0, high: 2.0 })
+  expect verdict(Problem { ..cart(), command_limits: [usable] }) == "valid"
+  unusable = each(
+    Limits.plus_or_minus(-1.0),
+    Limits { low: F64.nan() },
+    Limits { low: F64.infinity() },
+    Limits { high: -F64.infinity() },
+  )
+
+  expect verdict(Problem { ..cart(), command_limits: [unusable] })
+    == "command_limits[0] must include a finite number"
+}
+
+test "a flawed sensor is named" {
+  gyro = Sensor { name: "gyro", measures: [0.0, 1.0], noise: 0.1 }
+  expect verdict_on_sensors([gyro, gyro]) == "name of sensor gyro is used twice"
+  expect verdict_on_sensors([Sensor { ..gyro, measures: [1.0] }])
+    == "measures of sensor gyro must have 2 items"
+  expect verdict_on_sensors([Sensor { ..gyro, noise: 0.0 }])
+    == "noise of sensor gyro must be above zero"
+  expect verdict_on_sensors([Sensor { ..gyro, noise: F64.nan() }])
+    == "noise of sensor gyro must be finite"
+}
