@@ -41,3 +41,25 @@ pub fn cart() -> Problem {
     command_limits: [Limits.plus_or_minus(1.0)],
   }
 }
+
+// About half of these have a motion that grows unless it's steered.
+pub fn random_problem(edit rng: random.Rng, states: Size, inputs: Size, sensors: Size) -> Problem {
+  a = random_matrix(edit rng, states, states).scaled(1.0 / F64(states).sqrt())
+  Problem {
+    model: Model { a: a.rows(), b: random_matrix(edit rng, states, inputs).rows() },
+    error_cost: random_definite(edit rng, states).rows(),
+    effort_cost: random_definite(edit rng, inputs).rows(),
+    process_noise: random_definite(edit rng, states).scaled(0.01).rows(),
+    sensors: List.filled_by(sensors, i => Sensor {
+      name: "sensor {i}",
+      measures: random_vector(edit rng, states),
+      noise: 0.1 + rng.float(),
+    }),
+    command_limits: List.filled_by(inputs, _ => Limits { low: -rng.float(), high: rng.float() }),
+  }
+}
+
+fn random_definite(edit rng: random.Rng, size: Size) -> Matrix {
+  factor = random_matrix(edit rng, size, size)
+  factor.times(factor.transposed()).plus(Matrix.identity(size))
+}

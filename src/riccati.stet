@@ -15,6 +15,8 @@ pub data Equation { a: Matrix, b: Matrix, q: Matrix, r: Matrix }
 
 // Returns the cost to go, P, at which the recurrence settles, or none if it doesn't.
 pub fn Equation.solve(self) -> Matrix? {
+  claim if result is some(solution) { @is_solved_by(solution) }
+
   var cost = @iterate_by_doubling() else @q
   for _ in 0..max_single_steps {
     next = try @step(cost)
@@ -23,6 +25,11 @@ pub fn Equation.solve(self) -> Matrix? {
   }
 
   none
+}
+
+// Whether one more step of the recurrence leaves the cost where it is.
+pub fn Equation.is_solved_by(self, cost: Matrix) -> Bool {
+  @step(cost) is some(next) and has_settled(cost, next)
 }
 
 // K = (R + Bᵀ P B)⁻¹ Bᵀ P A, for the command u = -K x. This is none if the numbers overflow.

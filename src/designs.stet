@@ -1,0 +1,89 @@
+// Turns a problem into gains, or refuses it.
+import ./cholesky
+import ./limits { Limits }
+import ./matrix { Matrix, Rows }
+import ./problem { InvalidInput, Problem }
+import ./riccati { Equation }
+import ./sensors { Sensor }
+import ./stability
+
+pub type Part = feedback | estimator
+pub type Refusal = not_converged(Part) | unstable(Part)
+
+pub Refusal is Shown {
+  fn text(self) -> Text {
+    match self {
+      :not_converged(:feedback) =>
+        "the feedback didn't converge: can the commands steer every state?"
+      :not_converged(:estimator) =>
+        "the estimator didn't converge: do the sensors reveal every state?"
+      :unstable(:feedback) =>
+        "the feedback failed the stability check: does every state have a cost?"
+      :unstable(:estimator) =>
+        "the estimator failed the stability check: does every state have noise?"
+    }
+  }
+}
+
+// A solved Riccati equation. Every design holds two, so none can skip these checks.
+type Solution { equation: Equation, cost: Matrix, gain: Matrix }
+  claim @equation.is_solved_by(@cost)
+  claim stability.is_stable(@equation.closed_loop(@gain))
+
+pub type Design {
+  feedback: Solution,
+  estimator: Solution,
+  internal readonly process_noise_root: Matrix,
+  internal readonly sensors: List<Sensor>,
+  internal readonly command_limits: List<Limits>,
+}
+
+// Fails with InvalidInput if the problem is malformed, and with Refusal if it has no safe answer.
+pub fn Design.new(problem: Problem) -> Design fails InvalidInput | Refusal {
+  claim if succeeds { identical(result.sensors, problem.sensors) }
+  claim if succeeds { identical(result.command_limits, problem.command_limits) }
+
+  problem.validate()
+  Design {
+    feedback: solve(feedback_equation(problem), :feedback),
+    estimator: solve(estimator_equation(problem), :estimator),
+    process_noise_root: cholesky.square_root(Matrix.of(problem.process_noise))
+      else panic("validated noise has a square root"),
+    sensors: problem.sensors,
+    command_limits: problem.command_limits,
+  }
+}
+
+// K, with a row for each command. Before it's limited, the feedback is -K times the error.
+pub fn Design.feedback_gain(self) -> Rows { @feedback.gain.rows() }
+
+// L, with a column for each sensor. While every reading is used, the estimator tends to the one
+// that predicts A x + B u + L (y - C x) from the last prediction x and the readings y.
+pub fn Design.estimator_gain(self) -> Rows { @estimator.gain.transposed().rows() }
+
+fn solve(take equation: Equation, part: Part) -> Solution {
+  cost = equation.solve() else fail Refusal.not_converged(part)
+  gain = equation.gain(cost) else panic("the last step of the recurrence found this gain")
+  if not stability.is_stable(equation.closed_loop(gain)) { fail Refusal.unstable(part) }
+  Solution { equation, cost, gain }
+}
+
+fn feedback_equation(problem: Problem) -> Equation {
+  Equation {
+    a: Matrix.of(problem.model.a),
+    b: Matrix.of(problem.model.b),
+    q: Matrix.of(problem.error_cost),
+    r: Matrix.of(problem.effort_cost),
+  }
+}
+
+// Estimating is the dual of steering: sensors take the place of commands, and noise that of cost.
+fn estimator_equation(problem: Problem) -> Equation {
+  sensors = problem.sensors
+  Equation {
+    a: Matrix.of(problem.model.a).transposed(),
+    b: Matrix.filled_by(problem.model.a.size, sensors.size, (i, j) => sensors[j].measures[i]),
+    q: Matrix.of(problem.process_noise),
+    r: Matrix.diagonal(sensors.map(sensor => sensor.noise * sensor.noise)),
+  }
+}
