@@ -37,6 +37,12 @@ pub fn all_finite(values: [F64]) -> Bool { values.all(value => value.is_finite()
 
 pub fn Matrix.transposed(self) -> Matrix { Matrix.filled_by(@width, @height, (i, j) => @at(j, i)) }
 
+pub fn Matrix.above(self, lower: Matrix) -> Matrix {
+  require @width == lower.width
+
+  Matrix { height: @height + lower.height, width: @width, cells: @cells + lower.cells }
+}
+
 // Averages the matrix with its transpose, to undo the asymmetry that rounding leaves.
 pub fn Matrix.symmetrized(self) -> Matrix { @plus(@transposed()).scaled(0.5) }
 
@@ -99,6 +105,36 @@ pub fn Matrix.solve(self, right: Matrix) -> Matrix? {
   }
 
   if left.is_finite() and solution.is_finite() { solution } else { none }
+}
+
+// Returns a square, upper triangular U such that Uᵀ U = Mᵀ M, by Givens rotations.
+pub fn Matrix.triangular(self) -> Matrix {
+  require @height >= @width
+
+  var rotated = copy self
+  for k in 0..@width {
+    // Going upward keeps the zeros of rows that are triangular already.
+    for i in reverse k + 1..@height {
+      if rotated.at(i, k) != 0.0 { rotated.rotate_to_zero(i, k) }
+    }
+  }
+
+  Matrix { height: @width, width: @width, cells: rotated.cells[..@width * @width] }
+}
+
+// Rotates rows i and k, whose first k cells are zero, so that cell (i, k) is zero too.
+fn Matrix.rotate_to_zero(edit self, i: Int, k: Int) {
+  radius = @at(k, k).hypot(@at(i, k))
+  cosine = @at(k, k) / radius
+  sine = @at(i, k) / radius
+  for j in k..@width {
+    upper = @at(k, j)
+    lower = @at(i, j)
+    @row(k)[j] = cosine * upper + sine * lower
+    @row(i)[j] = cosine * lower - sine * upper
+  }
+
+  @row(i)[k] = 0.0
 }
 
 fn Matrix.swap_rows(edit self, i: Int, k: Int) {

@@ -1,0 +1,74 @@
+// A Kalman filter in square-root form. It tracks its own uncertainty at every step, so its gains
+// are the best ones for whichever readings have arrived.
+import math
+import ./matrix { Matrix, all_finite }
+
+// With no readings, the uncertainty in an unstable plant grows exponentially. A standard deviation
+// is held here, where it already means "unknown", so that a long outage can't overflow it.
+const unknown = 1e100
+
+// The covariance of the state's error is rootᵀ root. Kept that way, rounding can't make a variance
+// negative, as it otherwise does when a precise sensor returns after a long outage.
+pub type Belief { pub readonly state: List<F64>, root: Matrix }
+
+// The covariance of each step's disturbance is noise_rootᵀ noise_root.
+pub data Plant { a: Matrix, b: Matrix, noise_root: Matrix }
+
+pub fn Belief.new(state: [F64], uncertainty: [F64]) -> Belief {
+  Belief { state, root: Matrix.diagonal(uncertainty) }
+}
+
+// The standard deviation of each state's error.
+pub fn Belief.uncertainty(self) -> List<F64> { column_lengths(@root) }
+pub fn Belief.is_finite(self) -> Bool { all_finite(@state) and @root.is_finite() }
+
+// The belief one step later, if the plant gets these commands.
+pub fn Belief.predicted(self, plant: Plant, commands: [F64]) -> Belief {
+  state = List.filled_by(@state.size, i => {
+    math.dot(plant.a.row(i), @state) + math.dot(plant.b.row(i), commands)
+  })
+
+  root = @root.times(plant.a.transposed()).above(plant.noise_root).triangular()
+  Belief { state, root: held_at_unknown(root) }
+}
+
+// The belief after one reading of `measures` times the state.
+pub fn Belief.corrected(self, measures: [F64], noise: F64, reading: F64) -> Belief {
+  size = @state.size
+  seen = @root.apply(measures)
+
+  // This is a root of the joint covariance of the reading and the state. Once it's triangular, its
+  // first row is what the reading explains, and the rest is the root of what's still uncertain.
+  joint = Matrix
+    .filled_by(size + 1, size + 1, (i, j) => match (i, j) {
+      (0, 0) => noise
+      (0, _) => 0.0
+      (_, 0) => seen[i - 1]
+      else => @root.at(i - 1, j - 1)
+    })
+    .triangular()
+
+  deviations = (reading - math.dot(measures, @state)) / joint.at(0, 0)
+  Belief {
+    state: List.filled_by(size, i => @state[i] + joint.at(0, i + 1) * deviations),
+    root: Matrix.filled_by(size, size, (i, j) => joint.at(i + 1, j + 1)),
+  }
+}
+
+fn held_at_unknown(root: Matrix) -> Matrix {
+  lengths = column_lengths(root)
+  Matrix.filled_by(root.height, root.width, (i, j) => {
+    if lengths[j] > unknown { root.at(i, j) * (unknown / lengths[j]) } else { root.at(i, j) }
+  })
+}
+
+fn column_lengths(root: Matrix) -> List<F64> {
+  columns = root.transposed()
+  List.filled_by(columns.height, j => length(columns.row(j)))
+}
+
+fn length(vector: [F64]) -> F64 {
+  var total = 0.0
+  for value in vector { total = total.hypot(value) }
+  total
+}
