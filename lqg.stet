@@ -9,6 +9,8 @@ import ./src/matrix { Matrix }
 import ./src/problem
 import ./src/sensors
 
+pub type Gate = sensors.Gate
+
 // Describing a problem.
 pub type Problem = problem.Problem
 pub type Model = problem.Model

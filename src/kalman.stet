@@ -32,6 +32,11 @@ pub fn Belief.predicted(self, plant: Plant, commands: [F64]) -> Belief {
   Belief { state, root: held_at_unknown(root) }
 }
 
+// How many standard deviations a reading is from the one that this belief expects.
+pub fn Belief.surprise(self, measures: [F64], noise: F64, reading: F64) -> F64 {
+  (reading - math.dot(measures, @state)).abs() / length(@root.apply(measures)).hypot(noise)
+}
+
 // The belief after one reading of `measures` times the state.
 pub fn Belief.corrected(self, measures: [F64], noise: F64, reading: F64) -> Belief {
   size = @state.size

@@ -20,6 +20,10 @@ test "a correction weighs the reading and the belief by their variances" {
   expect vectors_agree(belief.uncertainty(), [2.4, 2.0], 1e-15)
 }
 
+test "surprise allows for both the belief's uncertainty and the sensor's noise" {
+  expect Belief.new([1.0], [1.5]).surprise([2.0], 4.0, each(12.0, -8.0)) == 2.0
+}
+
 test "a precise reading of an unknown state leaves just the sensor's noise" {
   belief = Belief.new([0.0], [each(1e9, 1e100, 1e250)]).corrected([1.0], 1e-6, 5.0)
   expect belief.state[0].is_near(5.0, 1e-14)

@@ -71,10 +71,7 @@ internal fn Problem.validate(self) {
   }
 
   validate_size("command_limits", @command_limits.size, inputs)
-  if @command_limits.find_where(limits => not limits.is_usable()) is some(i) {
-    fail InvalidInput { what: "command_limits[{i}]", flaw: :empty_range }
-  }
-
+  for i, limits in @command_limits { validate_limits("command_limits[{i}]", limits) }
   for i, sensor in @sensors {
     validate_sensor(sensor, states)
     if @sensors[..i].any(earlier => earlier.name == sensor.name) {
@@ -86,6 +83,14 @@ internal fn Problem.validate(self) {
 fn validate_sensor(sensor: Sensor, states: Size) {
   validate_vector("measures of sensor {sensor.name}", sensor.measures, states)
   validate_positive("noise of sensor {sensor.name}", sensor.noise)
+  validate_limits("range of sensor {sensor.name}", sensor.range)
+  if sensor.gate is some(gate) {
+    validate_positive("gate.deviations of sensor {sensor.name}", gate.deviations)
+  }
+}
+
+fn validate_limits(what: Str, limits: Limits) {
+  if not limits.is_usable() { fail InvalidInput { what, flaw: :empty_range } }
 }
 
 fn validate_positive(what: Str, value: F64) {

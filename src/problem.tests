@@ -1,4 +1,5 @@
 import ./helpers { cart }
+import ./sensors { Gate }
 
 fn verdict(problem: Problem) -> Text {
   problem.validate() catch e { return "{e}" }
@@ -57,4 +58,8 @@ test "a flawed sensor is named" {
     == "noise of sensor gyro must be above zero"
   expect verdict_on_sensors([Sensor { ..gyro, noise: F64.nan() }])
     == "noise of sensor gyro must be finite"
+  expect verdict_on_sensors([Sensor { ..gyro, range: Limits { low: 1.0, high: 0.0 } }])
+    == "range of sensor gyro must include a finite number"
+  expect verdict_on_sensors([Sensor { ..gyro, gate: Gate { deviations: 0.0, patience: 1 } }])
+    == "gate.deviations of sensor gyro must be above zero"
 }
