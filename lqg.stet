@@ -3,6 +3,7 @@
 
 pub module
 
+import ./src/controller
 import ./src/designs
 import ./src/limits
 import ./src/matrix { Matrix }
@@ -23,6 +24,13 @@ pub type Flaw = problem.Flaw
 pub type Design = designs.Design
 pub type Refusal = designs.Refusal
 pub type Part = designs.Part
+
+// Running it.
+pub type Controller = controller.Controller
+pub type Step = controller.Step
+pub type Skipped = sensors.Skipped
+pub type Reason = sensors.Reason
+pub type Overflow = controller.Overflow
 
 // A square matrix with these values on its diagonal, as most costs and noises are.
 pub fn diagonal(values: [F64]) -> List<List<F64>> { Matrix.diagonal(values).rows() }

@@ -1,5 +1,6 @@
 // Turns a problem into gains, or refuses it.
 import ./cholesky
+import ./kalman { Plant }
 import ./limits { Limits }
 import ./matrix { Matrix, Rows }
 import ./problem { InvalidInput, Problem }
@@ -33,10 +34,11 @@ type Solution { equation: Equation, cost: Matrix, gain: Matrix }
 pub type Design {
   feedback: Solution,
   estimator: Solution,
-  internal readonly process_noise_root: Matrix,
+  internal readonly plant: Plant,
   internal readonly sensors: List<Sensor>,
   internal readonly command_limits: List<Limits>,
 }
+  claim @command_limits.all(limits => limits.is_usable())
 
 // Fails with InvalidInput if the problem is malformed, and with Refusal if it has no safe answer.
 pub fn Design.new(problem: Problem) -> Design fails InvalidInput | Refusal {
@@ -47,8 +49,7 @@ pub fn Design.new(problem: Problem) -> Design fails InvalidInput | Refusal {
   Design {
     feedback: solve(feedback_equation(problem), :feedback),
     estimator: solve(estimator_equation(problem), :estimator),
-    process_noise_root: cholesky.square_root(Matrix.of(problem.process_noise))
-      else panic("validated noise has a square root"),
+    plant: plant_of(problem),
     sensors: problem.sensors,
     command_limits: problem.command_limits,
   }
@@ -60,6 +61,22 @@ pub fn Design.feedback_gain(self) -> Rows { @feedback.gain.rows() }
 // L, with a column for each sensor. While every reading is used, the estimator tends to the one
 // that predicts A x + B u + L (y - C x) from the last prediction x and the readings y.
 pub fn Design.estimator_gain(self) -> Rows { @estimator.gain.transposed().rows() }
+
+internal fn Design.state_count(self) -> Size { @plant.a.height }
+
+internal fn Design.feedback_for(self, error: [F64]) -> List<F64> {
+  @feedback.gain.apply(error).map(push => -push)
+}
+
+fn plant_of(problem: Problem) -> Plant {
+  root =
+    cholesky.square_root(Matrix.of(problem.process_noise)) else panic("validated noise has a root")
+  Plant {
+    a: Matrix.of(problem.model.a),
+    b: Matrix.of(problem.model.b),
+    noise_root: root.transposed(),
+  }
+}
 
 fn solve(take equation: Equation, part: Part) -> Solution {
   cost = equation.solve() else fail Refusal.not_converged(part)

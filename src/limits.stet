@@ -8,3 +8,18 @@ pub fn Limits.has(self, value: F64) -> Bool { @low <= value <= @high }
 internal fn Limits.is_usable(self) -> Bool {
   @low <= @high and @low < F64.infinity() and @high > -F64.infinity()
 }
+
+pub spec fn are_within(values: [F64], limits: [Limits]) -> Bool {
+  values.size == limits.size and every i, value in values {
+    value.is_finite() and limits[i].low <= value <= limits[i].high
+  }
+}
+
+pub fn limit_each(values: [F64], limits: [Limits]) -> List<F64> {
+  require values.size == limits.size
+  proved require values.all(value => value.is_finite()), limits.all(range => range.is_usable())
+
+  claim are_within(result, limits)
+
+  List.filled_by(values.size, i => values[i].clamp(limits[i].low, limits[i].high))
+}

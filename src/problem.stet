@@ -30,6 +30,7 @@ pub type Flaw =
   | wrong_size(Size)
   | wrong_shape(Size, Size)
   | not_finite
+  | negative
   | not_positive
   | not_semidefinite
   | not_definite
@@ -43,6 +44,7 @@ pub InvalidInput is Shown {
       :wrong_size(size) => "{@what} must have {size.with_noun("item", "items")}"
       :wrong_shape(height, width) => "{@what} must be {height} by {width}"
       :not_finite => "{@what} must be finite"
+      :negative => "{@what} can't be negative"
       :not_positive => "{@what} must be above zero"
       :not_semidefinite => "{@what} must be symmetric and positive semidefinite"
       :not_definite => "{@what} must be symmetric and positive definite"
@@ -98,11 +100,11 @@ fn validate_positive(what: Str, value: F64) {
   if value <= 0.0 { fail InvalidInput { what, flaw: :not_positive } }
 }
 
-fn validate_size(what: Str, size: Size, expected: Size) {
+pub fn validate_size(what: Str, size: Size, expected: Size) {
   if size != expected { fail InvalidInput { what, flaw: :wrong_size(expected) } }
 }
 
-fn validate_vector(what: Str, values: [F64], size: Size) {
+pub fn validate_vector(what: Str, values: [F64], size: Size) {
   validate_size(what, values.size, size)
   if not all_finite(values) { fail InvalidInput { what, flaw: :not_finite } }
 }

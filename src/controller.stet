@@ -1,0 +1,121 @@
+// Runs a design, one step at a time.
+import ./designs { Design }
+import ./kalman { Belief }
+import ./limits { are_within, limit_each }
+import ./matrix { all_finite }
+import ./problem { InvalidInput, validate_size, validate_vector }
+import ./screening { is_honest_list, screen, unlisted }
+import ./sensors { Sensor, Skipped }
+
+pub type Controller {
+  pub readonly design: Design,
+  belief: Belief,
+
+  // What the plant has been getting since the last step. It's none before the first.
+  applied: List<F64>?,
+  outlier_streaks: List<Size>,
+}
+
+pub data Step {
+  // What to send to the actuators, and what the feedback asked for before it was limited.
+  commands: List<F64>,
+  requested: List<F64>,
+
+  // The state when the readings were taken, and the standard deviation of each part's error.
+  estimate: List<F64>,
+  uncertainty: List<F64>,
+
+  // Each reading that was missing or rejected, in the sensors' order.
+  skipped: List<Skipped>,
+}
+
+pub data Overflow {}
+
+pub Overflow is Shown {
+  fn text(self) -> Text { "the estimate or a command is too large for an F64" }
+}
+
+// Starts from a guess at the state at the first step, with a standard deviation for each part.
+pub fn Controller.new(take design: Design, estimate: [F64], uncertainty: [F64]) -> Controller
+    fails InvalidInput {
+  claim if succeeds { identical(result.design, old design) }
+
+  validate_vector("estimate", estimate, design.state_count())
+  validate_vector("uncertainty", uncertainty, design.state_count())
+  if uncertainty.any(spread => spread < 0.0) {
+    fail InvalidInput { what: "uncertainty", flaw: :negative }
+  }
+
+  outlier_streaks = List<Size>.filled(design.sensors.size, 0)
+  Controller { design, belief: Belief.new(estimate, uncertainty), applied: none, outlier_streaks }
+}
+
+// Call this once in each of the model's periods, with a reading or none for each sensor.
+pub fn Controller.step(edit self, readings: [F64?]) -> Step fails InvalidInput | Overflow {
+  claim if fails { identical(self, old self) }
+  claim identical(@design, old @design)
+  claim if succeeds { are_within(result.commands, @design.command_limits) }
+  claim if succeeds { is_honest_list(result.skipped, @design.sensors, readings) }
+
+  // The estimate is predicted from the commands that were last applied, and corrected by just the
+  // readings that aren't listed. The commands that are returned are the next to count as applied.
+  claim if succeeds {
+    prior = if old @applied is some(last) {
+      (old @belief).predicted(@design.plant, last)
+    } else {
+      old @belief
+    }
+
+    identical(@belief, corrected_by(prior, @design.sensors, unlisted(readings, result.skipped)))
+  }
+
+  claim if succeeds { identical(result.estimate, @belief.state) }
+  claim if succeeds { @applied is some(next) and identical(next, result.commands) }
+
+  validate_size("readings", readings.size, @design.sensors.size)
+  prediction = @prediction()
+  screened = screen(@design.sensors, readings, prediction, @outlier_streaks)
+  belief = corrected_by(prediction, @design.sensors, screened.accepted)
+  requested = @design.feedback_for(belief.state)
+  if not (belief.is_finite() and all_finite(requested)) { fail Overflow {} }
+
+  commands = limit_each(requested, @design.command_limits)
+  @belief = belief
+  @applied = commands
+  @outlier_streaks = screened.streaks
+  Step {
+    commands,
+    requested,
+    estimate: @belief.state,
+    uncertainty: @belief.uncertainty(),
+    skipped: screened.skipped,
+  }
+}
+
+// What's believed about the coming step, before its readings.
+fn Controller.prediction(self) -> Belief {
+  if @applied is some(commands) { @belief.predicted(@design.plant, commands) } else { @belief }
+}
+
+// The sensors' errors are independent, so taking readings in turn equals taking them all at once.
+fn corrected_by(prediction: Belief, sensors: [Sensor], readings: [F64?]) -> Belief {
+  require readings.size == sensors.size
+
+  claim if readings.all(reading => reading is none) { identical(result, prediction) }
+  claim before Belief.corrected(_, measures, _, value) {
+    any i in 0..sensors.size {
+      readings[i] is some(given)
+        and identical(value, given)
+        and identical(measures, sensors[i].measures)
+    }
+  }
+
+  var belief = copy prediction
+  for i, sensor in sensors {
+    if readings[i] is some(reading) {
+      belief = belief.corrected(sensor.measures, sensor.noise, reading)
+    }
+  }
+
+  belief
+}

@@ -1,0 +1,78 @@
+import ./helpers { cart, vectors_agree }
+import ./limits { Limits }
+import ./sensors { Gate }
+
+fn plain_cart(position: F64) -> Controller {
+  Controller.new(Design.new(cart()), [position, 0.0], [0.1, 0.1])
+}
+
+fn guarded_cart() -> Controller {
+  var problem = cart()
+  problem.sensors[0].range = Limits.plus_or_minus(10.0)
+  problem.sensors[0].gate = Gate { deviations: 4.0, patience: 2 }
+  Controller.new(Design.new(problem), [0.0, 0.0], [0.1, 0.1])
+}
+
+test "a rejected reading is listed, and has the effect of a missing one" {
+  (reading, reason) = each(
+    (F64.nan(), "not_finite"),
+    (F64.infinity(), "not_finite"),
+    (11.0, "out_of_range"),
+    (5.0, "outlier"),
+  )
+
+  step = guarded_cart().step([reading, 0.2])
+  expect step.skipped.map(entry => "{entry.name} {entry.reason}") == ["position {reason}"]
+  expect Step { ..guarded_cart().step([none, 0.2]), skipped: step.skipped } == step
+}
+
+test "with no readings, the first step keeps the starting guess and lists every sensor" {
+  step = plain_cart(3.0).step([none, none])
+  expect step.estimate == [3.0, 0.0] and step.uncertainty == [0.1, 0.1]
+  expect step.skipped == [
+    Skipped { sensor: 0, name: "position", reason: :missing },
+    Skipped { sensor: 1, name: "speed", reason: :missing },
+  ]
+}
+
+test "the estimate moves by the limited command" {
+  var controller = plain_cart(100.0)
+  step = controller.step([none, none])
+  expect step.commands == [-1.0] and step.requested[0] < -200.0
+  expect vectors_agree(controller.step([none, none]).estimate, [99.995, -0.1], 1e-15)
+}
+
+test "a gate gives way to a lasting jump, even if readings go missing in between" {
+  var controller = guarded_cart(), reasons = List<Text>()
+  positions: List<F64?> = [5.0, none, 11.0, 5.0, 5.0, 5.0]
+  for position in positions {
+    reasons.push(controller.step([position, 0.0]).skipped.first()?.reason.name else "used")
+  }
+
+  expect reasons == ["outlier", "missing", "out_of_range", "outlier", "used", "used"]
+}
+
+test "a step that fails changes nothing" {
+  var controller = plain_cart(1.0), untouched = plain_cart(1.0)
+  expect controller.step([1.0]) fails InvalidInput { what: "readings", flaw: :wrong_size(2) }
+  expect controller.step([F64.max_value(), none]) fails Overflow {}
+  expect controller.step([1.0, 0.5]) == untouched.step([1.0, 0.5])
+}
+
+test "a malformed starting guess is refused" {
+  design = Design.new(cart())
+  expect Controller.new(design, [0.0], [1.0, 1.0]) fails InvalidInput {
+    what: "estimate",
+    flaw: :wrong_size(2),
+  }
+
+  expect Controller.new(design, [0.0, 0.0], [1.0, F64.nan()]) fails InvalidInput {
+    what: "uncertainty",
+    flaw: :not_finite,
+  }
+
+  expect Controller.new(design, [0.0, 0.0], [1.0, -1.0]) fails InvalidInput {
+    what: "uncertainty",
+    flaw: :negative,
+  }
+}

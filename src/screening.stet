@@ -1,0 +1,73 @@
+// Sorts one step's readings into those that correct the estimate and those that are listed.
+import ./kalman { Belief }
+import ./sensors { Sensor, Skipped }
+
+// `accepted` and `streaks` have an item for each sensor.
+pub data Screening { accepted: List<F64?>, skipped: List<Skipped>, streaks: List<Size> }
+
+// Every reading is judged against the same prediction, so the sensors' order doesn't matter.
+pub fn screen(
+  sensors: [Sensor],
+  readings: [F64?],
+  prediction: Belief,
+  streaks: [Size],
+) -> Screening {
+  require readings.size == sensors.size, streaks.size == sensors.size
+
+  claim is_honest_list(result.skipped, sensors, readings)
+  claim identical(result.accepted, unlisted(readings, result.skipped))
+
+  var accepted = List<F64?>(), skipped = List<Skipped>(), next_streaks = List<Size>()
+  for i, sensor in sensors {
+    (verdict, streak) = if readings[i] is some(reading) {
+      sensor.judge(reading, prediction.surprise(sensor.measures, sensor.noise, reading), streaks[i])
+    } else {
+      (:skip(:missing), streaks[i])
+    }
+
+    next_streaks.push(streak)
+    match verdict {
+      :use(reading) => accepted.push(reading)
+      :skip(reason) => {
+        accepted.push(none)
+        skipped.push(Skipped { sensor: i, name: sensor.name, reason })
+      }
+    }
+  }
+
+  Screening { accepted, skipped, streaks: next_streaks }
+}
+
+pub spec fn is_listed(skipped: [Skipped], sensor: Int) -> Bool {
+  any entry in skipped { entry.sensor == sensor }
+}
+
+// The readings, with each one that's listed blanked out.
+pub spec fn unlisted(readings: [F64?], skipped: [Skipped]) -> [F64?] {
+  range_list(0, readings.size).map(i => if is_listed(skipped, i) { none } else { readings[i] })
+}
+
+// The list is in the sensors' order with no repeats, each entry is true, and no bad reading is left
+// off it.
+pub spec fn is_honest_list(skipped: [Skipped], sensors: [Sensor], readings: [F64?]) -> Bool {
+  readings.size == sensors.size
+    and (every k in 1..skipped.size { skipped[k - 1].sensor < skipped[k].sensor })
+    and (every entry in skipped {
+      entry.sensor < sensors.size
+        and is_true_of(entry, sensors[entry.sensor], readings[entry.sensor])
+    })
+    and (every i, sensor in sensors { is_listed(skipped, i) or is_plausible(sensor, readings[i]) })
+}
+
+spec fn is_plausible(sensor: Sensor, reading: F64?) -> Bool {
+  reading is some(value) and value.is_finite() and sensor.range.low <= value <= sensor.range.high
+}
+
+spec fn is_true_of(entry: Skipped, sensor: Sensor, reading: F64?) -> Bool {
+  entry.name == sensor.name and match entry.reason {
+    :missing => reading is none
+    :not_finite => reading is some(value) and not value.is_finite()
+    :out_of_range => reading is some(value) and not (sensor.range.low <= value <= sensor.range.high)
+    :outlier => is_plausible(sensor, reading) and sensor.gate is not none
+  }
+}
