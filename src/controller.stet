@@ -14,6 +14,8 @@ pub type Controller {
   // What the plant has been getting since the last step. It's none before the first.
   applied: List<F64>?,
   outlier_streaks: List<Size>,
+  target: List<F64>,
+  feedforward: List<F64>,
 }
 
 pub data Step {
@@ -35,7 +37,8 @@ pub Overflow is Shown {
   fn text(self) -> Text { "the estimate or a command is too large for an F64" }
 }
 
-// Starts from a guess at the state at the first step, with a standard deviation for each part.
+// Starts from a guess at the state at the first step, with a standard deviation for each part. The
+// target starts as zero.
 pub fn Controller.new(take design: Design, estimate: [F64], uncertainty: [F64]) -> Controller
     fails InvalidInput {
   claim if succeeds { identical(result.design, old design) }
@@ -47,7 +50,37 @@ pub fn Controller.new(take design: Design, estimate: [F64], uncertainty: [F64]) 
   }
 
   outlier_streaks = List<Size>.filled(design.sensors.size, 0)
-  Controller { design, belief: Belief.new(estimate, uncertainty), applied: none, outlier_streaks }
+  Controller {
+    design,
+    belief: Belief.new(estimate, uncertainty),
+    applied: none,
+    outlier_streaks,
+    target: List.filled(design.state_count(), 0.0),
+    feedforward: List.filled(design.command_limits.size, 0.0),
+  }
+}
+
+// Steers toward `state` from the next step on. `feedforward` is the commands that hold the plant
+// there, or keep it on a moving target's path, and feedback is added to them.
+pub fn Controller.set_target(edit self, state: [F64], feedforward: [F64]) fails InvalidInput {
+  claim if fails { identical(self, old self) }
+  claim identical(self, Controller { ..old self, target: @target, feedforward: @feedforward })
+
+  validate_vector("state", state, @design.state_count())
+  validate_vector("feedforward", feedforward, @design.command_limits.size)
+  @target = state
+  @feedforward = feedforward
+}
+
+// Says what the plant really got, if something else limited the last step's commands further, such
+// as a current limit or an emergency stop. The next step predicts from these instead.
+pub fn Controller.report_applied(edit self, commands: [F64]) fails InvalidInput {
+  claim if fails { identical(self, old self) }
+  claim if succeeds { @applied is some(next) and identical(next, commands) }
+  claim identical(self, Controller { ..old self, applied: @applied })
+
+  validate_vector("commands", commands, @design.command_limits.size)
+  @applied = commands
 }
 
 // Call this once in each of the model's periods, with a reading or none for each sensor.
@@ -76,7 +109,7 @@ pub fn Controller.step(edit self, readings: [F64?]) -> Step fails InvalidInput |
   prediction = @prediction()
   screened = screen(@design.sensors, readings, prediction, @outlier_streaks)
   belief = corrected_by(prediction, @design.sensors, screened.accepted)
-  requested = @design.feedback_for(belief.state)
+  requested = @request_at(belief.state)
   if not (belief.is_finite() and all_finite(requested)) { fail Overflow {} }
 
   commands = limit_each(requested, @design.command_limits)
@@ -95,6 +128,11 @@ pub fn Controller.step(edit self, readings: [F64?]) -> Step fails InvalidInput |
 // What's believed about the coming step, before its readings.
 fn Controller.prediction(self) -> Belief {
   if @applied is some(commands) { @belief.predicted(@design.plant, commands) } else { @belief }
+}
+
+fn Controller.request_at(self, state: [F64]) -> List<F64> {
+  feedback = @design.feedback_for(List.filled_by(state.size, i => state[i] - @target[i]))
+  List.filled_by(feedback.size, i => @feedforward[i] + feedback[i])
 }
 
 // The sensors' errors are independent, so taking readings in turn equals taking them all at once.

@@ -52,10 +52,13 @@ test "a gate gives way to a lasting jump, even if readings go missing in between
   expect reasons == ["outlier", "missing", "out_of_range", "outlier", "used", "used"]
 }
 
-test "a step that fails changes nothing" {
+test "a call that fails changes nothing" {
   var controller = plain_cart(1.0), untouched = plain_cart(1.0)
   expect controller.step([1.0]) fails InvalidInput { what: "readings", flaw: :wrong_size(2) }
   expect controller.step([F64.max_value(), none]) fails Overflow {}
+  expect controller.set_target([5.0], [0.0]) fails InvalidInput { what: "state", .. }
+  expect controller.set_target([5.0, 0.0], []) fails InvalidInput { what: "feedforward", .. }
+  expect controller.report_applied([F64.nan()]) fails InvalidInput { flaw: :not_finite, .. }
   expect controller.step([1.0, 0.5]) == untouched.step([1.0, 0.5])
 }
 
@@ -75,4 +78,29 @@ test "a malformed starting guess is refused" {
     what: "uncertainty",
     flaw: :negative,
   }
+}
+
+test "the estimate moves by what the actuator reports" {
+  var controller = plain_cart(100.0)
+  _ = controller.step([none, none])
+  controller.report_applied([-0.2])
+  expect vectors_agree(controller.step([none, none]).estimate, [99.999, -0.02], 1e-15)
+
+  // A report covers just one step.
+  expect vectors_agree(controller.step([none, none]).estimate, [99.992, -0.12], 1e-15)
+}
+
+test "a cart on a spring is held at its target" {
+  var problem = cart()
+  problem.model.a = [[0.995, 0.1], [-0.1, 1.0]]
+  var controller = Controller.new(Design.new(problem), [0.0, 0.0], [1.0, 1.0])
+  controller.set_target([0.5, 0.0], [0.5])
+  var position = 0.0, speed = 0.0
+  for _ in 0..300 {
+    push = controller.step([position, none]).commands[0] - position
+    position += 0.1 * speed + 0.005 * push
+    speed += 0.1 * push
+  }
+
+  expect vectors_agree([position, speed], [0.5, 0.0], 1e-9)
 }
