@@ -2,10 +2,20 @@
 import ./cholesky
 import ./limits { Limits }
 import ./matrix { Matrix, Rows, all_finite }
+import ./sampling
 import ./sensors { Sensor }
 
 // One step takes the state x to A x + B u, where u holds the commands.
 pub data Model { a: Rows, b: Rows }
+
+// Samples dx/dt = A x + B u, for commands that are held for `period`, in the model's unit of time.
+pub fn Model.from_continuous(a: Rows, b: Rows, period: F64) -> Model fails InvalidInput {
+  Model { a, b }.validate()
+  validate_positive("period", period)
+  (step_a, step_b) = sampling.sample(Matrix.of(a), Matrix.of(b), period)
+    else fail InvalidInput { what: "the model's growth in one period", flaw: :not_finite }
+  Model { a: step_a.rows(), b: step_b.rows() }
+}
 
 pub data Problem {
   model: Model,
