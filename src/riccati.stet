@@ -4,11 +4,15 @@ import ./matrix { Matrix }
 import ./stability
 
 // The iteration has converged when a step changes no cell by more than this part of its scale.
-const tolerance = 1e-9
+const step_tolerance = 1e-9
 
-// Doubling normally leaves nothing for single steps to do. They're for when rounding spoils it, as
-// it does if effort is nearly free, and such loops are fast enough to settle in this many.
-const max_single_steps = 1_000
+// A cost that grows without end soon dwarfs any one step, so a whole leap must leave it in place
+// too. This is looser because a leap adds up the rounding of all its steps.
+const leap_tolerance = 1e-4
+
+// One leap normally converges. Each later one corrects the rounding of the last, and one that gains
+// less than a digit isn't getting anywhere, so there's no use in more than an F64 has digits.
+const max_leaps = 16
 
 // Minimize the sum of xᵀ Q x + uᵀ R u over all steps of x' = A x + B u.
 pub data Equation { a: Matrix, b: Matrix, q: Matrix, r: Matrix }
@@ -17,11 +21,15 @@ pub data Equation { a: Matrix, b: Matrix, q: Matrix, r: Matrix }
 pub fn Equation.solve(self) -> Matrix? {
   claim if result is some(solution) { @is_solved_by(solution) }
 
-  var cost = @iterate_by_doubling() else @q
-  for _ in 0..max_single_steps {
-    next = try @step(cost)
-    if has_settled(cost, next) { return cost }
-    cost = next
+  var cost = copy @q
+  for _ in 0..max_leaps {
+    if @leap(cost) is some(limit) {
+      if has_settled(cost, limit, leap_tolerance) and @is_solved_by(limit) { return limit }
+      cost = limit
+    } else {
+      // If effort is nearly free, a leap may only work once the commands have a cost to act on.
+      cost = try @step(cost)
+    }
   }
 
   none
@@ -29,7 +37,7 @@ pub fn Equation.solve(self) -> Matrix? {
 
 // Whether one more step of the recurrence leaves the cost where it is.
 pub fn Equation.is_solved_by(self, cost: Matrix) -> Bool {
-  @step(cost) is some(next) and has_settled(cost, next)
+  @step(cost) is some(next) and has_settled(cost, next, step_tolerance)
 }
 
 // K = (R + Bᵀ P B)⁻¹ Bᵀ P A, for the command u = -K x. This is none if the numbers overflow.
@@ -43,6 +51,20 @@ pub fn Equation.closed_loop(self, gain: Matrix) -> Matrix { @a.minus(@b.times(ga
 fn Equation.step(self, cost: Matrix) -> Matrix? {
   gain = try @gain(cost)
   @q.plus(@r.seen_through(gain)).plus(cost.seen_through(@closed_loop(gain)))
+}
+
+// Runs the recurrence from `cost` to its limit. The change from `cost` follows a Riccati equation
+// of its own, whose R includes what a command does to that cost. So it stays well conditioned even
+// if effort is nearly free or a sensor nearly perfect.
+fn Equation.leap(self, cost: Matrix) -> Matrix? {
+  change = Equation {
+    a: @closed_loop(try @gain(cost)),
+    b: @b,
+    q: (try @step(cost)).minus(cost),
+    r: @r.plus(cost.seen_through(@b)),
+  }
+
+  cost.plus(try change.iterate_by_doubling())
 }
 
 // The structure-preserving doubling algorithm. Round k gives step 2^k of the recurrence, so a model
@@ -68,7 +90,7 @@ fn Equation.iterate_by_doubling(self) -> Matrix? {
 // Each cell is judged on the scale of its own two states, so that a state in large units can't hide
 // one in small units that's still moving. A state that costs nothing has no scale of its own, and
 // is allowed the rounding that leaks in from the largest.
-fn has_settled(cost: Matrix, next: Matrix) -> Bool {
+fn has_settled(cost: Matrix, next: Matrix, tolerance: F64) -> Bool {
   if not next.is_finite() { return false }
 
   scales = List.filled_by(next.height, i => next.at(i, i).abs().sqrt())

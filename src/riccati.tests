@@ -74,3 +74,27 @@ test "nearly free effort converges" {
 
   expect matrices_agree(solved(equation), by_the_book(equation, 1_000), 1e-7)
 }
+
+test "cheap effort converges when the model is sampled very fast" {
+  var rng = random.new(each(0..20))
+  equation = Equation {
+    a: Matrix.identity(4).plus(random_matrix(edit rng, 4, 4).scaled(1e-4)),
+    b: random_matrix(edit rng, 4, 1),
+    q: Matrix.identity(4),
+    r: Matrix.diagonal([each(1e-6, 1e-12, 1e-18)]),
+  }
+
+  cost = solved(equation)
+  expect equation.gain(cost) is some(gain) and stability.is_stable(equation.closed_loop(gain))
+}
+
+test "nearly free effort converges when it only acts on the cost after a delay" {
+  equation = Equation {
+    a: Matrix.of([[1.0, 0.1, 0.0], [0.0, 1.0, 0.1], [0.0, 0.0, 0.5]]),
+    b: Matrix.of([[0.0], [0.3], [1.0]]),
+    q: Matrix.diagonal([1.0, 0.0, 0.0]),
+    r: Matrix.diagonal([(10.0).powi(-each(0..40))]),
+  }
+
+  expect matrices_agree(solved(equation), by_the_book(equation, 1_000), 1e-7)
+}
