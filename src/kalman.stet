@@ -3,8 +3,9 @@
 import math
 import ./matrix { Matrix, all_finite }
 
-// With no readings, the uncertainty in an unstable plant grows exponentially. A standard deviation
-// is held here, where it already means "unknown", so that a long outage can't overflow it.
+// With no readings, an unstable plant's uncertainty grows exponentially, and so does its estimate
+// if the commands are at their limits. Predictions are held within this, where they already mean
+// "unknown", so that a long outage can't overflow them.
 const unknown = 1e100
 
 // The covariance of the state's error is rootᵀ root. Kept that way, rounding can't make a variance
@@ -29,7 +30,7 @@ pub fn Belief.predicted(self, plant: Plant, commands: [F64]) -> Belief {
   })
 
   root = @root.times(plant.a.transposed()).above(plant.noise_root).triangular()
-  Belief { state, root: held_at_unknown(root) }
+  Belief { state: state.map(value => value.clamp(-unknown, unknown)), root: held_at_unknown(root) }
 }
 
 // How many standard deviations a reading is from the one that this belief expects.
@@ -53,11 +54,26 @@ pub fn Belief.corrected(self, measures: [F64], noise: F64, reading: F64) -> Beli
     })
     .triangular()
 
+  root = Matrix.filled_by(size, size, (i, j) => joint.at(i + 1, j + 1))
   deviations = (reading - math.dot(measures, @state)) / joint.at(0, 0)
   Belief {
     state: List.filled_by(size, i => @state[i] + joint.at(0, i + 1) * deviations),
-    root: Matrix.filled_by(size, size, (i, j) => joint.at(i + 1, j + 1)),
+    root: if @rounding_beyond(measures, noise) is some(rounding) {
+      root.above(rounding).triangular()
+    } else {
+      root
+    },
   }
+}
+
+// Correcting an estimate that has run far away leaves its rounding error behind. If that's more
+// than the sensor's noise, this returns it as a root to add to the uncertainty. Otherwise the
+// filter would trust a wrong answer, and take thousands of steps to recover.
+fn Belief.rounding_beyond(self, measures: [F64], noise: F64) -> Matrix? {
+  precision = F64(@state.size + 2) * F64.epsilon()
+  seen = math.sum_of_pairs(measures, @state, (weight, value) => (weight * value).abs())
+  if precision * seen <= noise { return none }
+  Matrix.diagonal(@state).scaled(precision)
 }
 
 fn held_at_unknown(root: Matrix) -> Matrix {

@@ -41,3 +41,17 @@ test "a gate has to give way for the pole to survive a shove" {
   expect survives_a_shove(3)
   expect not survives_a_shove(1_000_000)
 }
+
+test "a robot that fell while blind is found within two seconds of being stood up" {
+  design = lqg.Design(robot.problem())
+  var controller = lqg.Controller(design, [0.0, 0.0, 0.9, 0.0], [0.1, 0.1, 0.1, 0.1])
+  for _ in 0..each(100, 700, 1_000, 2_000, 5_000, 20_000) {
+    expect controller.step([none, none, none]).commands[0].abs() == 6.0
+  }
+
+  for tick in 0..250 {
+    step = controller.step([0.0, 0.0, 0.0])
+    controller.report_applied([0.0])
+    expect tick < 200 or step.estimate.all(value => value.abs() < 0.01)
+  }
+}
