@@ -1,7 +1,7 @@
 // Runs a design, one step at a time.
 import ./designs { Design }
 import ./kalman { Belief }
-import ./limits { are_within, limit_each }
+import ./limits { are_nearest, are_within, limit_each }
 import ./matrix { all_finite }
 import ./problem { InvalidInput, validate_size, validate_vector }
 import ./screening { is_honest_list, screen, unlisted }
@@ -64,6 +64,10 @@ pub fn Controller.new(take design: Design, estimate: [F64], uncertainty: [F64]) 
 // there, or keep it on a moving target's path, and feedback is added to them.
 pub fn Controller.set_target(edit self, state: [F64], feedforward: [F64]) fails InvalidInput {
   claim if fails { identical(self, old self) }
+  claim if succeeds {
+    identical(@target, state) and identical(@feedforward, feedforward)
+  }
+
   claim identical(self, Controller { ..old self, target: @target, feedforward: @feedforward })
 
   validate_vector("state", state, @design.state_count())
@@ -88,6 +92,10 @@ pub fn Controller.step(edit self, readings: [F64?]) -> Step fails InvalidInput |
   claim if fails { identical(self, old self) }
   claim identical(@design, old @design)
   claim if succeeds { are_within(result.commands, @design.command_limits) }
+  claim if succeeds {
+    are_nearest(result.commands, result.requested, @design.command_limits)
+  }
+
   claim if succeeds { is_honest_list(result.skipped, @design.sensors, readings) }
 
   // The estimate is predicted from the commands that were last applied, and corrected by just the

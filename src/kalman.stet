@@ -16,7 +16,7 @@ pub type Belief { pub readonly state: List<F64>, root: Matrix }
 pub data Plant { a: Matrix, b: Matrix, noise_root: Matrix }
 
 pub fn Belief.new(state: [F64], uncertainty: [F64]) -> Belief {
-  Belief { state, root: Matrix.diagonal(uncertainty) }
+  Belief { state, root: held_at_unknown(Matrix.diagonal(uncertainty)) }
 }
 
 // The standard deviation of each state's error.

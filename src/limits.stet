@@ -15,11 +15,21 @@ pub spec fn are_within(values: [F64], limits: [Limits]) -> Bool {
   }
 }
 
+// Each value is the one that was wanted, or else the limit that the wanted one passed.
+pub spec fn are_nearest(values: [F64], wanted: [F64], limits: [Limits]) -> Bool {
+  values.size == limits.size and wanted.size == limits.size and every i, value in values {
+    value == wanted[i]
+      or (wanted[i] < value and value == limits[i].low)
+      or (wanted[i] > value and value == limits[i].high)
+  }
+}
+
 pub fn limit_each(values: [F64], limits: [Limits]) -> List<F64> {
   require values.size == limits.size
   proved require values.all(value => value.is_finite()), limits.all(range => range.is_usable())
 
   claim are_within(result, limits)
+  claim are_nearest(result, values, limits)
 
   List.filled_by(values.size, i => values[i].clamp(limits[i].low, limits[i].high))
 }

@@ -10,8 +10,8 @@ const step_tolerance = 1e-9
 // too. This is looser because a leap adds up the rounding of all its steps.
 const leap_tolerance = 1e-4
 
-// One leap normally converges. Each later one corrects the rounding of the last, and one that gains
-// less than a digit isn't getting anywhere, so there's no use in more than an F64 has digits.
+// Normally one leap converges and a second confirms it. Each corrects the rounding of the last, and
+// should gain at least a digit, so there's no use in more leaps than an F64 has digits.
 const max_leaps = 16
 
 // Minimize the sum of xᵀ Q x + uᵀ R u over all steps of x' = A x + B u.

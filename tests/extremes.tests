@@ -1,0 +1,77 @@
+// Any F64 can reach the package from a caller or a sensor, and none may crash it.
+import lqg
+import random
+import /src/helpers { cart }
+
+const extremes: List<F64> = [
+  0.0,
+  5e-324,
+  1e-200,
+  1e-20,
+  1.0,
+  1e20,
+  1e200,
+  F64.max_value(),
+  F64.infinity(),
+  F64.nan(),
+]
+
+fn extreme(edit rng: random.Rng) -> F64 {
+  size = extremes[rng.below(extremes.size)]
+  if rng.chance(0.5) { size } else { -size }
+}
+
+fn disturb(edit values: [F64], edit rng: random.Rng) {
+  for edit value in values {
+    if rng.chance(0.1) { value = extreme(edit rng) }
+  }
+}
+
+fn extreme_cart(edit rng: random.Rng) -> lqg.Problem {
+  var problem = cart()
+  for edit row in problem.model.a { disturb(edit row, edit rng) }
+  for edit row in problem.model.b { disturb(edit row, edit rng) }
+  for edit row in problem.error_cost { disturb(edit row, edit rng) }
+  for edit row in problem.effort_cost { disturb(edit row, edit rng) }
+  for edit row in problem.process_noise { disturb(edit row, edit rng) }
+  for edit sensor in problem.sensors {
+    disturb(edit sensor.measures, edit rng)
+    if rng.chance(0.2) { sensor.noise = extreme(edit rng) }
+  }
+
+  problem
+}
+
+test "extreme numbers give a refusal, or finite estimates and commands within their limits" {
+  var rng = random.new(1), steps = 0
+  for _ in 0..2_000 {
+    design = lqg.Design(extreme_cart(edit rng)) catch _ { continue }
+    var controller = lqg.Controller(design, [0.0, 0.0], [1.0, 0.0])
+    for _ in 0..10 {
+      step = controller.step([extreme(edit rng), extreme(edit rng)]) catch lqg.Overflow(_) {
+        continue
+      }
+
+      expect -1.0 <= step.commands[0] <= 1.0
+      expect (step.estimate + step.uncertainty).all(value => value.is_finite())
+      steps += 1
+    }
+  }
+
+  expect steps > 2_000
+}
+
+test "the estimate recovers from a wild reading that no range or gate stopped" {
+  var controller = lqg.Controller(lqg.Design(cart()), [0.0, 0.0], [1.0, 1.0])
+  _ = controller.step([each(1e6, 1e12, 1e30, 1e300), 0.0])
+  for _ in 0..400 { _ = controller.step([0.0, 0.0]) }
+  expect controller.step([0.0, 0.0]).estimate.all(value => value.abs() < 0.01)
+}
+
+test "the largest starting uncertainty stays unknown" {
+  vast = F64.max_value()
+  var controller = lqg.Controller(lqg.Design(cart()), [0.0, 0.0], [vast, vast])
+  for _ in 0..3 {
+    expect controller.step([none, none]).uncertainty.all(spread => spread > 1e99)
+  }
+}
