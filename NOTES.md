@@ -1,5 +1,10 @@
 # Notes
 
+## Open questions about the spec
+- **What makes a reading "rejected"?** The spec doesn't say. One that isn't finite always is. A range and an outlier gate are up to each sensor, and off by default.
+- **Should a gate ever give way?** Here it does, after a number of outliers that the user must choose. That saves a robot that was shoved, but it also lets in a sensor that's stuck inside its range. A huge `patience` makes the opposite trade.
+- **Who limits the command?** The package holds each command to its own range. Any further limit, such as a slew rate, is the caller's to apply and to pass to `report_applied`.
+
 ## Rules that must always hold
 1. I never get a controller whose Riccati iteration didn't converge, or whose feedback or estimator failed the stability check.
 2. A reading that's missing or rejected never corrects my estimate, and every other reading does.
@@ -8,3 +13,15 @@
 5. The estimator predicts with the command as it was limited, and never with the one that was wished for.
 6. The gains and the estimates are the best ones for my model, costs and noise, whichever sensors drop out.
 7. A call that fails leaves my controller as it was.
+
+## Other rules
+- The first step corrects the starting guess without predicting, unless `report_applied` came before it.
+- A report of applied commands covers one step, and is believed even if it's outside the limits.
+- Each of a step's readings is judged against the same prediction, before any of them corrects it.
+- A reading that's missing, not finite or out of range neither adds to a gate's run of outliers nor ends it.
+- Ranges, limits and gates include their ends.
+- A predicted state and its uncertainty are held within 1e100, which means "unknown", so that an outage of any length doesn't overflow them.
+- Sensors' names must differ, and their noise must be above zero. `effort_cost` must be positive definite, and `error_cost` and `process_noise` positive semidefinite. All three must be symmetric, apart from rounding.
+- A design is refused as unstable if a motion that doesn't die away by itself has no cost, or no process noise.
+- A motion that shrinks by less than about one part in 10^11 in a step doesn't count as stable.
+- A plant that settles by itself may have no sensors.

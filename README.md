@@ -1,2 +1,97 @@
 # lqg
-Designs and runs a linear-quadratic controller, with a Kalman estimator that carries on when sensors drop out.
+Designs and runs a linear-quadratic controller for several coupled variables, as in balancing a robot or holding a platform level. You give a linear model, costs for error and effort, and each sensor's noise. The package iterates the Riccati equation for the best gains, and a Kalman estimator works out the states that you don't measure, and carries on when sensors drop out.
+
+Add it to a Stet project with `stet add PATH/TO/THIS/FOLDER control/lqg`.
+
+## Example
+This moves a cart to the 2 m mark. Only its position is measured, and two readings go wrong.
+
+```stet
+import control/lqg
+
+fn main() {
+  design = lqg.Design(lqg.Problem {
+    // The state is position and speed, the command is acceleration, and a step takes 0.1 s.
+    model: lqg.Model { a: [[1.0, 0.1], [0.0, 1.0]], b: [[0.005], [0.1]] },
+    error_cost: lqg.diagonal([10.0, 3.0]),
+    effort_cost: [[1.0]],
+    process_noise: lqg.diagonal([1e-6, 1e-4]),
+    sensors: [
+      lqg.Sensor {
+        name: "encoder",
+        measures: [1.0, 0.0],
+        noise: 0.01,
+        range: lqg.Limits.plus_or_minus(10.0),
+        gate: lqg.Gate { deviations: 5.0, patience: 3 },
+      },
+    ],
+    command_limits: [lqg.Limits.plus_or_minus(1.0)],
+  })
+
+  // A guess at the starting state, and the standard deviation of each part of it.
+  var controller = lqg.Controller(design, [0.0, 0.0], [1.0, 1.0])
+  controller.set_target([2.0, 0.0], [0.0])
+
+  var position = 0.0, speed = 0.0
+  for tick in 0..80 {
+    reading: F64? = if tick == 10 { none } else if tick == 20 { 7.5 } else { position }
+    step = controller.step([reading])
+    for skipped in step.skipped { Console.print("step {tick}: {skipped.name} {skipped.reason}") }
+
+    // A real program sends step.commands to its motors here.
+    position += 0.1 * speed + 0.005 * step.commands[0]
+    speed += 0.1 * step.commands[0]
+  }
+
+  Console.print("stopped at {position.to_fixed(2)}")
+}
+```
+```
+step 10: encoder missing
+step 20: encoder outlier
+stopped at 2.00
+```
+
+demo/ balances a pole on a cart while three sensors fail in turn. Build it with `stet build demo/main.stet -o tmp/demo`, and run `tmp/demo`.
+
+## The problem
+Matrices are lists of rows. Any number of states, commands and sensors will do.
+
+| Field | What it is |
+|-|-|
+| `model` | One step takes the state x to `A x + B u`. If you have `dx/dt = A x + B u`, use `lqg.Model.from_continuous(a, b, period)`. |
+| `error_cost`, `effort_cost` | Q and R. A good start is a diagonal of 1 / (the largest value that you'd accept)². |
+| `process_noise` | The **covariance** of what disturbs the state in one step. More makes the estimator trust the model less. |
+| `sensors` | Each has a `name`, its row of C as `measures`, and the **standard deviation** of its error as `noise`. Sensors' errors are taken to be independent. |
+| `command_limits` | A `Limits { low, high }` for each command. An end that's left out is unlimited. |
+
+A reading is skipped if it's `:missing`, `:not_finite`, `:out_of_range` or an `:outlier`. The last two need the sensor's optional `range` and `gate`, and without them any finite number is believed. A gate rejects a reading that's more than `deviations` standard deviations from the prediction. After `patience` of those in a row it gives way until a reading fits again, since after a hard shove it's the estimate that's wrong.
+
+## The calls
+| Call | What it does |
+|-|-|
+| `Design(problem)` | Finds the gains, which `feedback_gain()` and `estimator_gain()` show. It fails with a `Refusal` that's `:not_converged` or `:unstable`, for the `:feedback` or the `:estimator`. |
+| `Controller(design, estimate, uncertainty)` | Starts a controller, with a target of zero. |
+| `step(readings)` | Takes a reading or `none` for each sensor, once in every period. Returns the `commands`, what was `requested` before limiting, the `estimate`, its `uncertainty`, and the `skipped` readings by sensor and reason. It fails with `Overflow` if a number outgrows an F64. |
+| `set_target(state, feedforward)` | Steers toward a state. `feedforward` is the commands that hold the plant there, which is often zeros. |
+| `report_applied(commands)` | Says what the plant really got, if your hardware limited the last commands further. |
+
+A malformed argument fails with an `InvalidInput` that names it. Every failure prints as a sentence.
+
+## What to expect
+- Stability is checked for the linear model, with every sensor working and no command at its limit. A real plant can still fall if its motors are too weak or it's blind for too long, so watch `uncertainty`. To see whether you can do without a sensor for good, try a design that leaves it out.
+- The checks err toward refusal. They may refuse a plant that can only barely be steered or observed, where rounding hides whether it's stable.
+- There's no integral action. To estimate a steady push or a sensor's bias, add it as a state that decays very slowly.
+- A step took about 2 µs for 4 states, 13 µs for 12, 0.25 ms for 50 and 7 ms for 200, and a design took 30 to 40 times as long. Steps allocate memory.
+
+## How sure it is
+**Proved,** for calls that return:
+- Every command is finite and within its limits. It's the one that was requested, or else the limit that the request passed.
+- Every reading that's missing, not finite or out of range is listed, once, with its sensor's name and a true reason. Any other is only listed as an outlier, and only if its sensor has a gate.
+- A listed reading never corrects the estimate. If all are listed, the estimate is just the prediction.
+- Each prediction is given the limited commands that the last step returned, or those that you reported.
+- A call that fails leaves the controller as it was.
+
+**Checked on every design:** that both Riccati iterations converged, and that both loops pass a Lyapunov stability test. It's proved that no design skips those checks. That the checks are right, and are given your matrices, is only tested.
+
+**Only tested:** all the arithmetic, which readings are outliers, that good designs and steps succeed, and that nothing panics. Gains are compared with closed forms, the plain recurrence and the cost of nearby gains, and estimates with a textbook Kalman filter under random dropouts. Other tests cover long outages, extreme numbers and the nonlinear robot. Indexes and matrix shapes are checked at run time.
