@@ -82,7 +82,7 @@ A malformed argument fails with an `InvalidInput` that names it. Every failure p
 - Stability is checked for the linear model, with every sensor working and no command at its limit. A real plant can still fall if its motors are too weak or it's blind for too long, so watch `uncertainty`. To see whether you can do without a sensor for good, try a design that leaves it out.
 - The checks err toward refusal. They may refuse a plant that can only barely be steered or observed, where rounding hides whether it's stable.
 - There's no integral action. To estimate a steady push or a sensor's bias, add it as a state that decays very slowly.
-- A step took about 2 µs for 4 states, 13 µs for 12, 0.25 ms for 50 and 7 ms for 200, and a design took 30 to 40 times as long. Steps allocate memory.
+- A step took about 2 µs for 4 states, 13 µs for 12, 0.25 ms for 50 and 7 ms for 200, and a design took 25 to 40 times as long. Steps allocate memory.
 
 ## How sure it is
 **Proved,** for calls that return:
