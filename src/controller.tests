@@ -1,4 +1,4 @@
-import ./helpers { cart, vectors_agree }
+import ./helpers { cart, two_tanks, vectors_agree }
 import ./limits { Limits }
 import ./sensors { Gate }
 
@@ -103,4 +103,22 @@ test "a cart on a spring is held at its target" {
   }
 
   expect vectors_agree([position, speed], [0.5, 0.0], 1e-9)
+}
+
+test "a gate expects a fast cart where it's going, and not where it was" {
+  var problem = cart()
+  problem.sensors[0].gate = Gate { deviations: 4.0, patience: 2 }
+  var controller = Controller.new(Design.new(problem), [0.0, 50.0], [0.01, 0.01])
+  _ = controller.step([none, none])
+  (position, verdict) = each((5.0, "used"), (0.0, "outlier"))
+  expect (controller.step([position, 50.0]).skipped.first()?.reason.name else "used") == verdict
+}
+
+test "each command has its own feedforward and limits, and each state its own target" {
+  design = Design.new(two_tanks())
+  var controller = Controller.new(design, [1.0, 2.0], [1.0, 1.0])
+  controller.set_target([3.0, -2.0], [0.25, -5.0])
+  step = controller.step([none, none])
+  expect vectors_agree(step.requested, [0.25 + 0.5 * 2.0, -5.0 - 0.75 * 4.0], 1e-14)
+  expect step.commands == [1.0, -7.0]
 }

@@ -42,6 +42,21 @@ pub fn cart() -> Problem {
   }
 }
 
+// Two separate levels, each with a pump and a gauge. The best feedback gains are 0.5 and 0.75.
+pub fn two_tanks() -> Problem {
+  Problem {
+    model: Model { a: [[1.0, 0.0], [0.0, 1.0]], b: [[1.0, 0.0], [0.0, 1.0]] },
+    error_cost: [[1.0, 0.0], [0.0, 9.0]],
+    effort_cost: [[2.0, 0.0], [0.0, 4.0]],
+    process_noise: [[0.01, 0.0], [0.0, 0.04]],
+    sensors: [
+      Sensor { name: "left", measures: [1.0, 0.0], noise: 0.1 },
+      Sensor { name: "right", measures: [0.0, 1.0], noise: 0.5 },
+    ],
+    command_limits: [Limits.plus_or_minus(1.0), Limits { low: -7.0, high: 3.0 }],
+  }
+}
+
 // About half of these have a motion that grows unless it's steered.
 pub fn random_problem(edit rng: random.Rng, states: Size, inputs: Size, sensors: Size) -> Problem {
   a = random_matrix(edit rng, states, states).scaled(1.0 / F64(states).sqrt())
