@@ -94,3 +94,126 @@ test "the filter settles on the gain that was checked" (
   settled = Matrix.of(problem.model.a).times(filter.correct(problem.sensors, readings))
   expect matrices_agree(Matrix.of(lqg.Design(problem).estimator_gain()), settled, 1e-6)
 }
+
+// The whole controller, as README.md and NOTES.md describe it.
+type PlainController {
+  filter: Filter,
+  gain: Matrix,
+  target: Matrix,
+  feedforward: Matrix,
+  applied: List<F64>? = none,
+  outliers_in_a_row: Map<Text, Int> = Map(),
+}
+
+// The mean and the standard deviation of a sensor's next reading.
+fn Filter.expected(self, sensor: lqg.Sensor) -> (F64, F64) {
+  c = column(sensor.measures).transposed()
+  variance = c.times(@p).times(c.transposed()).at(0, 0) + sensor.noise * sensor.noise
+  (c.times(@x).at(0, 0), variance.sqrt())
+}
+
+fn PlainController.objection(edit self, sensor: lqg.Sensor, reading: F64?) -> lqg.Reason? {
+  value = reading else return :missing
+  if not value.is_finite() { return :not_finite }
+  if value < sensor.range.low or value > sensor.range.high { return :out_of_range }
+
+  gate = try sensor.gate
+  (mean, spread) = @filter.expected(sensor)
+  edit run = @outliers_in_a_row.get_or_insert(sensor.name, 0)
+  run = if (value - mean).abs() > gate.deviations * spread { run + 1 } else { 0 }
+  if 1 <= run <= gate.patience { :outlier } else { none }
+}
+
+fn PlainController.correct_and_steer(edit self, readings: [F64?]) -> lqg.Step {
+  problem = copy @filter.problem
+  var skipped = List<lqg.Skipped>(), working = List<lqg.Sensor>(), values = List<F64>()
+  for i, sensor in problem.sensors {
+    if @objection(sensor, readings[i]) is some(reason) {
+      skipped.push(lqg.Skipped { sensor: i, name: sensor.name, reason })
+    } else {
+      working.push(sensor)
+      values.push(readings[i] else panic("a missing reading is skipped"))
+    }
+  }
+
+  _ = @filter.correct(working, values)
+  requested = @feedforward.plus(@gain.times(@target.minus(@filter.x))).rows().join([])
+  limits = problem.command_limits
+  commands = List.filled_by(limits.size, i => max(limits[i].low, min(limits[i].high, requested[i])))
+  @applied = commands
+  lqg.Step {
+    commands,
+    requested,
+    estimate: @filter.x.rows().join([]),
+    uncertainty: List.filled_by(@filter.x.height, i => @filter.p.at(i, i).sqrt()),
+    skipped,
+  }
+}
+
+fn add_ranges_and_gates(edit sensors: [lqg.Sensor], edit rng: random.Rng) {
+  for edit sensor in sensors {
+    if rng.chance(0.5) {
+      sensor.range = lqg.Limits { low: -20.0 * rng.float(), high: 20.0 * rng.float() }
+    }
+
+    if rng.chance(0.7) {
+      sensor.gate = lqg.Gate { deviations: 0.5 + 2.0 * rng.float(), patience: rng.below(4) }
+    }
+  }
+}
+
+// About half of the finite readings fall outside their gates, so runs of outliers are common.
+fn Filter.random_reading(self, sensor: lqg.Sensor, edit rng: random.Rng) -> F64? {
+  (mean, spread) = @expected(sensor)
+  match rng.below(10) {
+    0 | 1 => none
+    2 => [F64.nan(), F64.infinity(), -F64.infinity()][rng.below(3)]
+    else => mean + 2.0 * spread * rng.normal()
+  }
+}
+
+test "any series of calls matches, with gates, targets and reports" (
+  seed: u32,
+  states: Dimension,
+  inputs: Dimension,
+  sensors: Dimension,
+) {
+  var rng = random.new(seed)
+  var problem = random_problem(edit rng, states, inputs, sensors)
+  add_ranges_and_gates(edit problem.sensors, edit rng)
+  design = lqg.Design(problem)
+  start = random_vector(edit rng, states)
+  spreads = List.filled_by(states, _ => 2.0 * rng.float())
+  var controller = lqg.Controller(design, start, spreads)
+  var plain = PlainController {
+    filter: Filter { problem, x: column(start), p: Matrix.diagonal(spreads.map(s => s * s)) },
+    gain: Matrix.of(design.feedback_gain()),
+    target: column(List.filled(states, 0.0)),
+    feedforward: column(List.filled(inputs, 0.0)),
+  }
+
+  for _ in 0..15 {
+    while rng.chance(0.2) {
+      (target, feedforward) = (random_vector(edit rng, states), random_vector(edit rng, inputs))
+      controller.set_target(target, feedforward)
+      plain.target = column(target)
+      plain.feedforward = column(feedforward)
+    }
+
+    while rng.chance(0.2) {
+      applied = random_vector(edit rng, inputs)
+      controller.report_applied(applied)
+      plain.applied = applied
+    }
+
+    if plain.applied is some(applied) { plain.filter.predict(applied) }
+    readings = problem.sensors.map(sensor => plain.filter.random_reading(sensor, edit rng))
+    step = controller.step(readings)
+    expected = plain.correct_and_steer(readings)
+    expect step.skipped == expected.skipped
+    expect vectors_agree(step.estimate, expected.estimate, 1e-7)
+    expect vectors_agree(step.uncertainty, expected.uncertainty, 1e-7)
+    expect vectors_agree(step.requested, expected.requested, 1e-7)
+    expect vectors_agree(step.commands, expected.commands, 1e-7)
+  }
+}
