@@ -6,7 +6,6 @@ import ./matrix { Matrix, Rows }
 import ./problem { InvalidInput, Problem }
 import ./riccati { Equation }
 import ./sensors { Sensor }
-import ./stability
 
 pub type Part = feedback | estimator
 pub type Refusal = not_converged(Part) | unstable(Part)
@@ -29,7 +28,7 @@ pub Refusal is Shown {
 // A solved Riccati equation. Every design holds two, so none can skip these checks.
 type Solution { equation: Equation, cost: Matrix, gain: Matrix }
   claim @equation.is_solved_by(@cost)
-  claim stability.is_stable(@equation.closed_loop(@gain))
+  claim @equation.is_stabilized_by(@gain)
 
 pub type Design {
   feedback: Solution,
@@ -81,7 +80,7 @@ fn plant_of(problem: Problem) -> Plant {
 fn solve(take equation: Equation, part: Part) -> Solution {
   cost = equation.solve() else fail Refusal.not_converged(part)
   gain = equation.gain(cost) else panic("the last step of the recurrence found this gain")
-  if not stability.is_stable(equation.closed_loop(gain)) { fail Refusal.unstable(part) }
+  if not equation.is_stabilized_by(gain) { fail Refusal.unstable(part) }
   Solution { equation, cost, gain }
 }
 

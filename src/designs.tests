@@ -1,6 +1,8 @@
 import math
 import random
-import ./helpers { Dimension, cart, matrices_agree, random_matrix, random_problem, random_vector }
+import ./helpers {
+  Dimension, cart, matrices_agree, random_matrix, random_problem, random_vector, two_tanks,
+}
 import ./problem { Model }
 
 fn random_walk() -> Problem {
@@ -97,4 +99,20 @@ test "a malformed problem is refused before any design work" {
     what: "effort_cost",
     flaw: :not_definite,
   }
+}
+
+test "rounding in huge gains doesn't hide a motion that no command can stop" {
+  // Neither the plant nor the commands ever change 2 x + 3 y. The two commands are nearly the same,
+  // so their gains are near ±500,000, and A - B K is off by enough to look as if that shrinks.
+  problem = Problem {
+    ..two_tanks(),
+    model: Model {
+      a: [[0.25, -0.75], [0.5, 1.5]],
+      b: [[-2.25, -2.2499996423721313], [1.5, 1.499999761581421]],
+    },
+    error_cost: [[5.0, 7.0], [7.0, 10.0]],
+    effort_cost: [[1e-10, 0.0], [0.0, 1e-10]],
+  }
+
+  expect Design.new(problem) fails Refusal.unstable(:feedback)
 }

@@ -50,6 +50,10 @@ pub fn Matrix.scaled(self, factor: F64) -> Matrix {
   Matrix { height: @height, width: @width, cells: @cells.map(cell => cell * factor) }
 }
 
+pub fn Matrix.magnitudes(self) -> Matrix {
+  Matrix { height: @height, width: @width, cells: @cells.map(cell => cell.abs()) }
+}
+
 pub fn Matrix.plus(self, other: Matrix) -> Matrix {
   require @height == other.height, @width == other.width
 

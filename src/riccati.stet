@@ -47,6 +47,13 @@ pub fn Equation.gain(self, cost: Matrix) -> Matrix? {
 
 pub fn Equation.closed_loop(self, gain: Matrix) -> Matrix { @a.minus(@b.times(gain)) }
 
+// Large gains that nearly cancel leave far more rounding in A - B K than its own size suggests.
+pub fn Equation.is_stabilized_by(self, gain: Matrix) -> Bool {
+  terms = @a.magnitudes().plus(@b.magnitudes().times(gain.magnitudes()))
+  error = terms.scaled(F64(@b.width + 1) * F64.epsilon())
+  stability.is_stable_within(@closed_loop(gain), error)
+}
+
 // One step of the recurrence, written as a sum of costs so that rounding can't make it negative.
 fn Equation.step(self, cost: Matrix) -> Matrix? {
   gain = try @gain(cost)

@@ -85,7 +85,7 @@ test "cheap effort converges when the model is sampled very fast" {
   }
 
   cost = solved(equation)
-  expect equation.gain(cost) is some(gain) and stability.is_stable(equation.closed_loop(gain))
+  expect equation.gain(cost) is some(gain) and equation.is_stabilized_by(gain)
 }
 
 test "nearly free effort converges when it only acts on the cost after a delay" {

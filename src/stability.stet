@@ -8,14 +8,17 @@ import ./matrix { Matrix }
 // at each, which F64 can barely tell from one that doesn't shrink at all.
 pub const max_doublings = 40
 
-pub fn is_stable(closed_loop: Matrix) -> Bool {
+pub fn is_stable(motion: Matrix) -> Bool { is_stable_within(motion, motion.scaled(0.0)) }
+
+// Whether the loop is stable even if each of its cells is off by as much as that cell of `error`.
+pub fn is_stable_within(closed_loop: Matrix, error: Matrix) -> Bool {
   rough = total_energy(closed_loop, Matrix.identity(closed_loop.height)) else return false
-  if always_falls(rough, closed_loop) { return true }
+  if always_falls(rough, closed_loop, error) { return true }
 
   // Equal weights get lost in rounding if the states have very different units. The first attempt
   // shows each state's scale, so the second uses those as its weights.
   weights = Matrix.diagonal(List.filled_by(rough.height, i => rough.at(i, i)))
-  total_energy(closed_loop, weights) is some(energy) and always_falls(energy, closed_loop)
+  total_energy(closed_loop, weights) is some(energy) and always_falls(energy, closed_loop, error)
 }
 
 // Adds up a state's weighted size over all later steps, doubling the number of steps each time.
@@ -33,19 +36,30 @@ fn total_energy(closed_loop: Matrix, weights: Matrix) -> Matrix? {
 }
 
 // Tests that X and X - Fᵀ X F are both positive definite, by more than rounding could explain.
-fn always_falls(energy: Matrix, closed_loop: Matrix) -> Bool {
+fn always_falls(energy: Matrix, closed_loop: Matrix, error: Matrix) -> Bool {
   fall = energy.minus(energy.seen_through(closed_loop))
   cholesky.is_positive_definite(energy)
-    and cholesky.is_positive_definite(fall.minus(rounding_bound(energy, closed_loop)))
+    and cholesky.is_positive_definite(fall.minus(rounding_bound(energy, closed_loop, error)))
 }
 
-// With s the square roots of X's diagonal and g = s + |F|ᵀ s, cell (i, j) of X - Fᵀ X F is off by
-// at most (n + 2) ε g[i] g[j]. Such an error is no greater than n times that bound's own diagonal.
-fn rounding_bound(energy: Matrix, closed_loop: Matrix) -> Matrix {
+// With s the square roots of X's diagonal and g = s + |F|ᵀ s, rounding moves cell (i, j) of
+// X - Fᵀ X F by at most (n + 2) ε g[i] g[j]. If F's own error E has Eᵀ s <= d g, that adds at most
+// d (2 + d) g[i] g[j]. Such an error is no greater than n times that bound's own diagonal.
+fn rounding_bound(energy: Matrix, closed_loop: Matrix, error: Matrix) -> Matrix {
   size = energy.height
-  Matrix.diagonal(List.filled_by(size, j => {
-    var reach = energy.at(j, j).sqrt()
-    for i in 0..size { reach += closed_loop.at(i, j).abs() * energy.at(i, i).sqrt() }
-    F64(size) * F64(size + 2) * F64.epsilon() * reach * reach
-  }))
+  var reaches = List<F64>(), doubt = 0.0
+  for j in 0..size {
+    var reach = energy.at(j, j).sqrt(), stray = 0.0
+    for i in 0..size {
+      scale = energy.at(i, i).sqrt()
+      reach += closed_loop.at(i, j).abs() * scale
+      stray += error.at(i, j) * scale
+    }
+
+    reaches.push(reach)
+    doubt = max(doubt, stray / reach)
+  }
+
+  precision = F64(size + 2) * F64.epsilon() + doubt * (2.0 + doubt)
+  Matrix.diagonal(reaches.map(reach => F64(size) * precision * reach * reach))
 }

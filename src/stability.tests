@@ -50,8 +50,21 @@ test "a stable loop passes whatever its units" {
 }
 
 test "the deciding test refuses a wrong energy" {
-  expect always_falls(Matrix.diagonal([1.0]), Matrix.diagonal([0.5]))
-  expect not always_falls(Matrix.diagonal([-1.0]), Matrix.diagonal([2.0]))
-  expect not always_falls(Matrix.diagonal([1.0]), Matrix.diagonal([1.0 - F64.epsilon()]))
+  exact = Matrix.diagonal([0.0])
+  expect always_falls(Matrix.diagonal([1.0]), Matrix.diagonal([0.5]), exact)
+  expect not always_falls(Matrix.diagonal([-1.0]), Matrix.diagonal([2.0]), exact)
+  expect not always_falls(Matrix.diagonal([1.0]), Matrix.diagonal([1.0 - F64.epsilon()]), exact)
   expect not is_stable(Matrix.diagonal([F64.nan()]))
+}
+
+test "a loop fails if its error could hide a pole on the unit circle" {
+  slow = Matrix.diagonal([each(0.9, -0.9)])
+  expect is_stable_within(slow, Matrix.diagonal([0.01]))
+  expect not is_stable_within(slow, Matrix.diagonal([0.1]))
+
+  // 0.0025 in the lower left corner would make a pole of 1. In the upper right it's harmless.
+  lopsided = Matrix.of([[0.5, 100.0], [0.0, 0.5]])
+  error = Matrix.of([[0.0, 0.0], [0.0025, 0.0]])
+  expect not is_stable_within(lopsided, error)
+  expect is_stable_within(lopsided, error.transposed())
 }

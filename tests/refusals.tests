@@ -1,0 +1,92 @@
+// Plants that are built to have no safe answer. Their numbers are small multiples of powers of two,
+// so the flaw is exact, and it's only the package's own rounding that could hide it.
+import lqg
+import random
+import /src/matrix { Matrix }
+
+// A steering problem. Turned around, it's an estimating one that has the same flaw.
+data Plant { a: Matrix, b: Matrix, q: Matrix, effort: F64 }
+
+fn quarters(edit rng: random.Rng, height: Size, width: Size) -> Matrix {
+  Matrix.filled_by(height, width, (_, _) => F64(rng.between(-4, 4)) / 4.0)
+}
+
+// The first state is multiplied by `pole` at each step, whatever the others do.
+fn random_plant(edit rng: random.Rng, pole: F64) -> Plant {
+  states = rng.between(2, 4)
+  var a = quarters(edit rng, states, states)
+  for i in 0..states {
+    a.row(0)[i] = 0.0
+    a.row(i)[0] = 0.0
+  }
+
+  a.row(0)[0] = pole
+  Plant { a, b: quarters(edit rng, states, 2), q: Matrix.identity(states), effort: 1.0 }
+}
+
+// Changes coordinates, so that the first state's motion is spread over all of them.
+fn Plant.disguise(edit self, edit rng: random.Rng) {
+  identity = Matrix.identity(@a.height)
+  for other in 1..@a.height {
+    for (i, j) in [(0, other), (other, 0)] {
+      var shear = identity.scaled(0.0)
+      shear.row(i)[j] = F64(rng.between(-1, 1))
+      @a = identity.minus(shear).times(@a).times(identity.plus(shear))
+      @b = identity.minus(shear).times(@b)
+      @q = @q.seen_through(identity.plus(shear))
+    }
+  }
+}
+
+fn sensors(rows: Matrix, noise: F64) -> List<lqg.Sensor> {
+  List.filled_by(rows.height, i => lqg.Sensor { name: "{i}", measures: rows.row(i), noise })
+}
+
+// The other part of the problem is as easy as it can be.
+fn Plant.problem(self, part: lqg.Part) -> lqg.Problem {
+  identity = Matrix.identity(@a.height)
+  match part {
+    :feedback => lqg.Problem {
+      model: lqg.Model { a: @a.rows(), b: @b.rows() },
+      error_cost: @q.rows(),
+      effort_cost: Matrix.identity(@b.width).scaled(@effort).rows(),
+      process_noise: identity.rows(),
+      sensors: sensors(identity, 1.0),
+      command_limits: List.filled(@b.width, lqg.Limits {}),
+    }
+    :estimator => lqg.Problem {
+      model: lqg.Model { a: @a.transposed().rows(), b: identity.rows() },
+      error_cost: identity.rows(),
+      effort_cost: identity.rows(),
+      process_noise: @q.rows(),
+      sensors: sensors(@b.transposed(), @effort.sqrt()),
+      command_limits: List.filled(@a.height, lqg.Limits {}),
+    }
+  }
+}
+
+fn refusal(problem: lqg.Problem) -> lqg.Refusal? {
+  _ = lqg.Design(problem) catch lqg.Refusal(reason) { return reason }
+  none
+}
+
+test "a lasting motion that's out of reach is always refused" (seed: u32, part: lqg.Part) {
+  var rng = random.new(seed)
+  for _ in 0..5 {
+    var plant = random_plant(edit rng, [1.0, -1.0, 1.25][rng.below(3)])
+    if rng.chance(0.8) { plant.q.row(0)[0] = 0.0 }
+
+    // Two cheap commands that are nearly the same get huge gains.
+    plant.effort = (10.0).powi(-rng.between(11, 16))
+    difference = (2.0).powi(-rng.between(10, 22))
+    for i in 0..plant.b.height {
+      plant.b.row(i)[1] = plant.b.at(i, 0) + difference * plant.b.at(i, 1)
+    }
+
+    for edit cell in plant.b.row(0) { cell = 0.0 }
+
+    plant.disguise(edit rng)
+    reason = refusal(plant.problem(part))
+    expect reason == :unstable(part) or reason == :not_converged(part)
+  }
+}
