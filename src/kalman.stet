@@ -25,12 +25,14 @@ pub fn Belief.is_finite(self) -> Bool { all_finite(@state) and @root.is_finite()
 
 // The belief one step later, if the plant gets these commands.
 pub fn Belief.predicted(self, plant: Plant, commands: [F64]) -> Belief {
+  claim every value in result.state { -1e100 <= value <= 1e100 }
+
   state = List.filled_by(@state.size, i => {
     math.dot(plant.a.row(i), @state) + math.dot(plant.b.row(i), commands)
   })
 
   root = @root.times(plant.a.transposed()).above(plant.noise_root).triangular()
-  Belief { state: state.map(value => value.clamp(-unknown, unknown)), root: held_at_unknown(root) }
+  Belief { state: state.map(within_unknown), root: held_at_unknown(root) }
 }
 
 // How many standard deviations a reading is from the one that this belief expects.
@@ -74,6 +76,12 @@ fn Belief.rounding_beyond(self, measures: [F64], noise: F64) -> Matrix? {
   seen = math.sum_of_pairs(measures, @state, (weight, value) => (weight * value).abs())
   if precision * seen <= noise { return none }
   Matrix.diagonal(@state).scaled(precision)
+}
+
+// A sum whose terms overflowed with opposite signs is NaN. That's unknown too, and if it were left
+// to fail the step, every later step would fail in the same way.
+fn within_unknown(value: F64) -> F64 {
+  if value.is_nan() { unknown } else { value.clamp(-unknown, unknown) }
 }
 
 fn held_at_unknown(root: Matrix) -> Matrix {

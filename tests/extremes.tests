@@ -1,7 +1,7 @@
 // Any F64 can reach the package from a caller or a sensor, and none may crash it.
 import lqg
 import random
-import /src/helpers { cart }
+import /src/helpers { cart, two_tanks }
 
 const extremes: List<F64> = [
   0.0,
@@ -74,4 +74,25 @@ test "the largest starting uncertainty stays unknown" {
   for _ in 0..3 {
     expect controller.step([none, none]).uncertainty.all(spread => spread > 1e99)
   }
+}
+
+test "a wild reading or report whose prediction overflows doesn't fail every later step" {
+  // Both terms of each prediction overflow, with opposite signs.
+  swings: List<List<F64>> = [[4.0, -4.0], [4.0, -4.0]]
+  design = lqg.Design(lqg.Problem {
+    ..two_tanks(),
+    model: lqg.Model { a: swings, b: swings },
+    sensors: [lqg.Sensor { name: "mean", measures: [0.5, 0.5], noise: 1.0 }],
+  })
+
+  var controller = lqg.Controller(design, [0.0, 0.0], [10.0, 10.0])
+  if each(true, false) {
+    _ = controller.step([1e308])
+  } else {
+    controller.report_applied([1e308, 1e308])
+  }
+
+  expect controller.step([none]).estimate.all(value => value.abs() == 1e100)
+  for _ in 0..20 { _ = controller.step([0.0]) }
+  expect controller.step([0.0]).estimate.all(value => value.abs() < 0.01)
 }
