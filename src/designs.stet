@@ -3,6 +3,7 @@ import ./cholesky
 import ./kalman { Plant }
 import ./limits { Limits }
 import ./matrix { Matrix, Rows }
+import ./neglect
 import ./problem { InvalidInput, Problem }
 import ./riccati { Equation }
 import ./sensors { Sensor }
@@ -29,6 +30,7 @@ pub Refusal is Shown {
 type Solution { equation: Equation, cost: Matrix, gain: Matrix }
   claim @equation.is_solved_by(@cost)
   claim @equation.is_stabilized_by(@gain)
+  claim not neglect.ignores_lasting_motion(@equation.a, @equation.q)
 
 pub type Design {
   feedback: Solution,
@@ -81,6 +83,7 @@ fn solve(take equation: Equation, part: Part) -> Solution {
   cost = equation.solve() else fail Refusal.not_converged(part)
   gain = equation.gain(cost) else panic("the last step of the recurrence found this gain")
   if not equation.is_stabilized_by(gain) { fail Refusal.unstable(part) }
+  if neglect.ignores_lasting_motion(equation.a, equation.q) { fail Refusal.unstable(part) }
   Solution { equation, cost, gain }
 }
 

@@ -116,3 +116,13 @@ test "rounding in huge gains doesn't hide a motion that no command can stop" {
 
   expect Design.new(problem) fails Refusal.unstable(:feedback)
 }
+
+test "two levels are refused if only their difference has a cost, or noise" {
+  var problem = two_tanks()
+  problem.model.b = [[each(0.1, 0.3, 1.0), 0.0], [0.0, each(0.2, 0.7)]]
+  difference: Rows = [[1.0, -1.0], [-1.0, 1.0]]
+  expect Design.new(Problem { ..problem, error_cost: difference }) fails Refusal.unstable(:feedback)
+  expect Design.new(Problem { ..problem, process_noise: difference }) fails Refusal.unstable(
+    :estimator
+  )
+}

@@ -65,8 +65,14 @@ fn Plant.problem(self, part: lqg.Part) -> lqg.Problem {
   }
 }
 
-fn refusal(problem: lqg.Problem) -> lqg.Refusal? {
-  _ = lqg.Design(problem) catch lqg.Refusal(reason) { return reason }
+// Rounding decides whether such a plant fails to converge, or converges and fails the check.
+fn refused_part(problem: lqg.Problem) -> lqg.Part? {
+  _ = lqg.Design(problem) catch lqg.Refusal(reason) {
+    return match reason {
+      :not_converged(part) | :unstable(part) => part
+    }
+  }
+
   none
 }
 
@@ -86,7 +92,20 @@ test "a lasting motion that's out of reach is always refused" (seed: u32, part: 
     for edit cell in plant.b.row(0) { cell = 0.0 }
 
     plant.disguise(edit rng)
-    reason = refusal(plant.problem(part))
-    expect reason == :unstable(part) or reason == :not_converged(part)
+    expect refused_part(plant.problem(part)) == part
+  }
+}
+
+test "a motion with no cost or noise is refused unless it dies away by itself" (
+  seed: u32,
+  part: lqg.Part,
+) {
+  var rng = random.new(seed)
+  for pole in [1.0, -1.0, 1.25, 0.875] {
+    var plant = random_plant(edit rng, pole)
+    plant.b = Matrix.identity(plant.a.height)
+    plant.q.row(0)[0] = 0.0
+    plant.disguise(edit rng)
+    expect refused_part(plant.problem(part)) == if pole.abs() < 1.0 { none } else { part }
   }
 }

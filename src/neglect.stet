@@ -1,0 +1,53 @@
+// Finds the motions of x' = A x that the cost xᵀ Q x never notices. The best gain leaves those
+// alone, so they have to die away by themselves. Checking the closed loop doesn't show that, since
+// rounding gives them a cost near 1e-16, and that's enough to move a pole by 1e-8.
+import math
+import ./cholesky
+import ./matrix { Matrix }
+import ./stability
+
+// A sum that's no more than this part of its terms' sizes is taken to be zero.
+const rounding = 1e-12
+
+pub fn ignores_lasting_motion(a: Matrix, q: Matrix) -> Bool {
+  if cholesky.is_positive_definite(q) { return false }
+
+  unseen = unseen_states(a, q)
+  terms = unseen.magnitudes().times(a.magnitudes()).times(unseen.magnitudes())
+  not stability.is_stable_within(unseen.times(a).times(unseen), terms.scaled(rounding))
+}
+
+// Returns a projection onto the states that no row of Q sees, now or after any number of steps.
+fn unseen_states(a: Matrix, q: Matrix) -> Matrix {
+  size = a.height
+  var unseen = Matrix.identity(size), views = q.rows()
+  for _ in 0..size {
+    var later_views = List<List<F64>>()
+    for view in views {
+      // Following only what's new in a view keeps its digits when A is near the identity.
+      news = product(view, unseen)
+      pivot = news.find_max_by(weight => weight.abs()) else continue
+      if news[pivot] == 0.0 { continue }
+
+      weights = news.map(weight => weight / news[pivot])
+      later_views.push(product(weights, a))
+      unseen = Matrix.filled_by(size, size, (i, j) => {
+        dot_or_zero([unseen.at(i, j), unseen.at(i, pivot)], [1.0, -weights[j]])
+      })
+    }
+
+    views = later_views
+  }
+
+  unseen
+}
+
+fn product(row: [F64], matrix: Matrix) -> List<F64> {
+  columns = matrix.transposed()
+  List.filled_by(columns.height, j => dot_or_zero(row, columns.row(j)))
+}
+
+fn dot_or_zero(a: [F64], b: [F64]) -> F64 {
+  sum = math.dot(a, b)
+  if sum.abs() <= rounding * math.sum_of_pairs(a, b, (x, y) => (x * y).abs()) { 0.0 } else { sum }
+}
