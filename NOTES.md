@@ -20,7 +20,7 @@
 - Each of a step's readings is judged against the same prediction, before any of them corrects it.
 - A reading that's missing, not finite or out of range neither adds to a gate's run of outliers nor ends it.
 - Ranges, limits and gates include their ends.
-- A predicted state and its uncertainty are held within 1e100, which means "unknown", so that an outage of any length doesn't overflow them.
+- A predicted state and its uncertainty are held within 1e100, which means "unknown", so that an outage of any length doesn't overflow them. The parts above 1e50 are scaled down together, and the rest are left alone.
 - Sensors' names must differ, and their noise must be above zero. `effort_cost` must be positive definite, and `error_cost` and `process_noise` positive semidefinite. All three must be symmetric, apart from rounding.
 - A design is refused as unstable if a motion that doesn't die away by itself has no cost, or no process noise.
 - A motion that shrinks by less than about one part in 10^11 in a step doesn't count as stable.

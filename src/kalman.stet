@@ -8,6 +8,10 @@ import ./matrix { Matrix, all_finite }
 // "unknown", so that a long outage can't overflow them.
 const unknown = 1e100
 
+// Holding a prediction leaves alone any part that's below this, which a sensor may still be
+// tracking.
+const lost = 1e50
+
 // The covariance of the state's error is rootᵀ root. Kept that way, rounding can't make a variance
 // negative, as it otherwise does when a precise sensor returns after a long outage.
 pub type Belief { pub readonly state: List<F64>, root: Matrix }
@@ -16,7 +20,7 @@ pub type Belief { pub readonly state: List<F64>, root: Matrix }
 pub data Plant { a: Matrix, b: Matrix, noise_root: Matrix }
 
 pub fn Belief.new(state: [F64], uncertainty: [F64]) -> Belief {
-  Belief { state, root: held_at_unknown(Matrix.diagonal(uncertainty)) }
+  Belief { state, root: Matrix.diagonal(uncertainty.map(spread => min(spread, unknown))) }
 }
 
 // The standard deviation of each state's error.
@@ -31,8 +35,10 @@ pub fn Belief.predicted(self, plant: Plant, commands: [F64]) -> Belief {
     math.dot(plant.a.row(i), @state) + math.dot(plant.b.row(i), commands)
   })
 
+  common = common_shrink(state)
+  held = state.map(value => within_unknown(value * shrink(value, common)))
   root = @root.times(plant.a.transposed()).above(plant.noise_root).triangular()
-  Belief { state: state.map(within_unknown), root: held_at_unknown(root) }
+  Belief { state: held, root: held_at_unknown(root) }
 }
 
 // How many standard deviations a reading is from the one that this belief expects.
@@ -86,9 +92,23 @@ fn within_unknown(value: F64) -> F64 {
 
 fn held_at_unknown(root: Matrix) -> Matrix {
   lengths = column_lengths(root)
-  Matrix.filled_by(root.height, root.width, (i, j) => {
-    if lengths[j] > unknown { root.at(i, j) * (unknown / lengths[j]) } else { root.at(i, j) }
-  })
+  common = common_shrink(lengths)
+  Matrix.filled_by(root.height, root.width, (i, j) => root.at(i, j) * shrink(lengths[j], common))
+}
+
+// The parts that have run away are all scaled by this one factor. Holding each by itself would turn
+// the estimate at every step, and could keep it for ever where the sensors can't correct it.
+fn common_shrink(values: [F64]) -> F64 {
+  var largest = unknown
+  for value in values {
+    if value.is_finite() { largest = max(largest, value.abs()) }
+  }
+
+  unknown / largest
+}
+
+fn shrink(value: F64, common: F64) -> F64 {
+  if value.abs() > lost { max(common, lost / value.abs()) } else { 1.0 }
 }
 
 fn column_lengths(root: Matrix) -> List<F64> {

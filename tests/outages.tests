@@ -1,0 +1,68 @@
+// Outages that last until an unstable plant's estimate is held at "unknown".
+import lqg
+import random
+import /src/helpers { two_tanks, vectors_agree }
+import /src/matrix { Matrix, Rows }
+
+// Only the first state is measured, and the commands are stuck at zero.
+fn stalled(a: Rows) -> lqg.Problem {
+  identity = Matrix.identity(a.size).rows()
+  lqg.Problem {
+    model: lqg.Model { a, b: identity },
+    error_cost: identity,
+    effort_cost: identity,
+    process_noise: identity,
+    sensors: [lqg.Sensor { name: "first", measures: identity[0], noise: 1.0 }],
+    command_limits: List.filled(a.size, lqg.Limits.plus_or_minus(0.0)),
+  }
+}
+
+// Whether a controller that was blind comes to agree with one that never was.
+fn recovers(design: lqg.Design) -> Bool {
+  var interrupted = lqg.Controller(design, [30.0, 30.0, 30.0], [1.0, 1.0, 1.0])
+  var steady = copy interrupted
+  for _ in 0..1_000 { _ = interrupted.step([none]) }
+  for _ in 0..10_000 {
+    (step, expected) = (interrupted.step([0.0]), steady.step([0.0]))
+    if vectors_agree(
+      step.estimate + step.uncertainty,
+      expected.estimate + expected.uncertainty,
+      1e-6,
+    ) {
+      return true
+    }
+  }
+
+  false
+}
+
+test "plants that once stayed at unknown for ever recover" {
+  plants: List<Rows> = [
+    [[-2.0, -1.0, 0.0], [-1.0, -2.0, 2.0], [-2.0, 0.0, -2.0]],
+    [[0.0, 1.0, 1.0], [2.0, 2.0, -1.0], [0.0, -1.0, 1.0]],
+    [[0.0, 2.0, -2.0], [1.0, 2.0, 1.0], [0.0, 2.0, -1.0]],
+  ]
+
+  expect recovers(lqg.Design(stalled(plants[each(0..plants.size)])))
+}
+
+test "any plant that can be designed for recovers" (seed: u32) {
+  var rng = random.new(seed)
+  a = Matrix.filled_by(3, 3, (_, _) => F64(rng.between(-2, 2)))
+  design = lqg.Design(stalled(a.rows())) catch lqg.Refusal(_) { return }
+  expect recovers(design)
+}
+
+test "a part that's still measured isn't disturbed by another that runs away" {
+  var problem = two_tanks()
+  problem.model.a[1][1] = 2.0
+  var half_blind = lqg.Controller(lqg.Design(problem), [0.0, 30.0], [1.0, 1.0])
+  var steady = copy half_blind
+  for tick in 0..1_500 {
+    (step, expected) = (half_blind.step([5.0, none]), steady.step([5.0, 0.0]))
+    expect step.estimate[0].is_near(expected.estimate[0], 1e-12)
+    expect step.uncertainty[0].is_near(expected.uncertainty[0], 1e-12)
+    expect tick < 400
+      or vectors_agree([step.estimate[1], step.uncertainty[1]], [1e100, 1e100], 1e-12)
+  }
+}
