@@ -4,7 +4,7 @@ import ./kalman { Belief }
 import ./limits { are_nearest, are_within, limit_each }
 import ./matrix { all_finite }
 import ./problem { InvalidInput, validate_size, validate_vector }
-import ./screening { is_honest_list, screen, unlisted }
+import ./screening { follows_gates, is_honest_list, screen, unlisted }
 import ./sensors { Sensor, Skipped }
 
 pub type Controller {
@@ -99,7 +99,7 @@ pub fn Controller.step(edit self, readings: [F64?]) -> Step fails InvalidInput |
   claim if succeeds { is_honest_list(result.skipped, @design.sensors, readings) }
 
   // The estimate is predicted from the commands that were last applied, and corrected by just the
-  // readings that aren't listed. The commands that are returned are the next to count as applied.
+  // readings that aren't listed. The gates judge the readings against that same prediction.
   claim if succeeds {
     prior = if old @applied is some(last) {
       (old @belief).predicted(@design.plant, last)
@@ -108,9 +108,20 @@ pub fn Controller.step(edit self, readings: [F64?]) -> Step fails InvalidInput |
     }
 
     identical(@belief, corrected_by(prior, @design.sensors, unlisted(readings, result.skipped)))
+      and follows_gates(
+        result.skipped,
+        @design.sensors,
+        readings,
+        prior,
+        old @outlier_streaks,
+        @outlier_streaks,
+      )
   }
 
   claim if succeeds { identical(result.estimate, @belief.state) }
+  claim if succeeds { identical(result.uncertainty, @belief.uncertainty()) }
+
+  // The commands that are returned are the next to count as applied.
   claim if succeeds { @applied is some(next) and identical(next, result.commands) }
 
   validate_size("readings", readings.size, @design.sensors.size)
@@ -147,6 +158,7 @@ fn Controller.request_at(self, state: [F64]) -> List<F64> {
 fn corrected_by(prediction: Belief, sensors: [Sensor], readings: [F64?]) -> Belief {
   require readings.size == sensors.size
 
+  claim identical(result, corrected_by_first(prediction, sensors, readings, sensors.size))
   claim if readings.all(reading => reading is none) { identical(result, prediction) }
   claim before Belief.corrected(_, measures, _, value) {
     any i in 0..sensors.size {
@@ -158,10 +170,26 @@ fn corrected_by(prediction: Belief, sensors: [Sensor], readings: [F64?]) -> Beli
 
   var belief = copy prediction
   for i, sensor in sensors {
+    invariant identical(belief, corrected_by_first(prediction, sensors, readings, i))
+
     if readings[i] is some(reading) {
       belief = belief.corrected(sensor.measures, sensor.noise, reading)
     }
   }
 
   belief
+}
+
+// Each reading that's given corrects the estimate once, with its own sensor's row and noise.
+spec fn corrected_by_first(
+  prediction: Belief,
+  sensors: [Sensor],
+  readings: [F64?],
+  count: Int,
+) -> Belief {
+  if not (0 < count <= min(sensors.size, readings.size)) { return prediction }
+
+  earlier = corrected_by_first(prediction, sensors, readings, count - 1)
+  reading = readings[count - 1] else return earlier
+  earlier.corrected(sensors[count - 1].measures, sensors[count - 1].noise, reading)
 }

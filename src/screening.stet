@@ -16,9 +16,27 @@ pub fn screen(
 
   claim is_honest_list(result.skipped, sensors, readings)
   claim identical(result.accepted, unlisted(readings, result.skipped))
+  claim follows_gates(result.skipped, sensors, readings, prediction, streaks, result.streaks)
 
   var accepted = List<F64?>(), skipped = List<Skipped>(), next_streaks = List<Size>()
   for i, sensor in sensors {
+    invariant accepted.size == i and next_streaks.size == i
+    invariant every entry in skipped {
+      entry.sensor < i and is_true_of(entry, sensors[entry.sensor], readings[entry.sensor])
+    }
+
+    invariant every k in 1..skipped.size { skipped[k - 1].sensor < skipped[k].sensor }
+    invariant every k in 0..i { is_listed(skipped, k) == (accepted[k] is none) }
+    invariant every k in 0..i {
+      accepted[k] is none
+        or (identical(accepted[k], readings[k]) and is_plausible(sensors[k], readings[k]))
+    }
+
+    invariant every k in 0..i {
+      (accepted[k] is none, Int(next_streaks[k]))
+        == ruling(sensors[k], readings[k], prediction, streaks[k])
+    }
+
     (verdict, streak) = if readings[i] is some(reading) {
       sensor.judge(reading, prediction.surprise(sensor.measures, sensor.noise, reading), streaks[i])
     } else {
@@ -70,4 +88,34 @@ spec fn is_true_of(entry: Skipped, sensor: Sensor, reading: F64?) -> Bool {
     :out_of_range => reading is some(value) and not (sensor.range.low <= value <= sensor.range.high)
     :outlier => is_plausible(sensor, reading) and sensor.gate is not none
   }
+}
+
+// Each sensor's reading is judged by that sensor's own gate and run of outliers.
+pub spec fn follows_gates(
+  skipped: [Skipped],
+  sensors: [Sensor],
+  readings: [F64?],
+  prediction: Belief,
+  streaks: [Size],
+  next_streaks: [Size],
+) -> Bool {
+  readings.size == sensors.size
+    and streaks.size == sensors.size
+    and next_streaks.size == sensors.size
+    and every i, sensor in sensors {
+      (is_rejected, streak) = ruling(sensor, readings[i], prediction, streaks[i])
+      is_listed(skipped, i) == is_rejected and next_streaks[i] == streak
+    }
+}
+
+// Whether a reading should be listed, and the sensor's run of outliers after it.
+spec fn ruling(sensor: Sensor, reading: F64?, prediction: Belief, streak: Int) -> (Bool, Int) {
+  value = reading else return (true, streak)
+  if not is_plausible(sensor, value) { return (true, streak) }
+  gate = sensor.gate else return (false, 0)
+  if prediction.surprise(sensor.measures, sensor.noise, value) <= gate.deviations {
+    return (false, 0)
+  }
+
+  if streak < gate.patience { (true, streak + 1) } else { (false, streak) }
 }
