@@ -29,6 +29,7 @@ pub Refusal is Shown {
 // A solved Riccati equation. Every design holds two, so none can skip these checks.
 type Solution { equation: Equation, cost: Matrix, gain: Matrix }
   claim @equation.is_solved_by(@cost)
+  claim @equation.gain(@cost) is some(best) and identical(@gain, best)
   claim @equation.is_stabilized_by(@gain)
   claim not neglect.ignores_lasting_motion(@equation.a, @equation.q)
 
@@ -43,6 +44,12 @@ pub type Design {
 
 // Fails with InvalidInput if the problem is malformed, and with Refusal if it has no safe answer.
 pub fn Design.new(problem: Problem) -> Design fails InvalidInput | Refusal {
+  claim (fails InvalidInput) == not problem.is_well_formed()
+
+  // The equations that were solved and checked, and the model that predicts, are the user's own.
+  claim if succeeds { is_feedback_for(result.feedback.equation, problem) }
+  claim if succeeds { is_estimator_for(result.estimator.equation, problem) }
+  claim if succeeds { is_plant_for(result.plant, problem) }
   claim if succeeds { identical(result.sensors, problem.sensors) }
   claim if succeeds { identical(result.command_limits, problem.command_limits) }
 
@@ -57,11 +64,19 @@ pub fn Design.new(problem: Problem) -> Design fails InvalidInput | Refusal {
 }
 
 // K, with a row for each command. Before it's limited, the feedback is -K times the error.
-pub fn Design.feedback_gain(self) -> Rows { @feedback.gain.rows() }
+pub fn Design.feedback_gain(self) -> Rows {
+  claim @feedback.gain.has_rows(result)
+
+  @feedback.gain.rows()
+}
 
 // L, with a column for each sensor. While every reading is used, the estimator tends to the one
 // that predicts A x + B u + L (y - C x) from the last prediction x and the readings y.
-pub fn Design.estimator_gain(self) -> Rows { @estimator.gain.transposed().rows() }
+pub fn Design.estimator_gain(self) -> Rows {
+  claim @estimator.gain.has_columns(result)
+
+  @estimator.gain.transposed().rows()
+}
 
 internal fn Design.state_count(self) -> Size { @plant.a.height }
 
@@ -105,4 +120,31 @@ fn estimator_equation(problem: Problem) -> Equation {
     q: Matrix.of(problem.process_noise),
     r: Matrix.diagonal(sensors.map(sensor => sensor.noise * sensor.noise)),
   }
+}
+
+spec fn is_feedback_for(equation: Equation, problem: Problem) -> Bool {
+  equation.a.has_rows(problem.model.a)
+    and equation.b.has_rows(problem.model.b)
+    and equation.q.has_rows(problem.error_cost)
+    and equation.r.has_rows(problem.effort_cost)
+}
+
+spec fn is_estimator_for(equation: Equation, problem: Problem) -> Bool {
+  sensors = problem.sensors
+  equation.a.has_columns(problem.model.a)
+    and equation.b.has_columns(sensors.map(sensor => sensor.measures))
+    and equation.q.has_rows(problem.process_noise)
+    and equation.r.has_shape(sensors.size, sensors.size)
+    and every i, sensor in sensors {
+      every j in 0..sensors.size {
+        identical(equation.r.cell(i, j), if i == j { sensor.noise * sensor.noise } else { 0.0 })
+      }
+    }
+}
+
+spec fn is_plant_for(plant: Plant, problem: Problem) -> Bool {
+  plant.a.has_rows(problem.model.a)
+    and plant.b.has_rows(problem.model.b)
+    and cholesky.square_root(Matrix.of(problem.process_noise)) is some(root)
+    and identical(plant.noise_root, root.transposed())
 }

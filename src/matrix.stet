@@ -6,12 +6,52 @@ import math
 pub type Rows = List<List<F64>>
 
 pub type Matrix { pub readonly height: Size, pub readonly width: Size, cells: List<F64> }
+  claim @cells.size == @height * @width
+
+pub spec fn Matrix.cell(self, i: Int, j: Int) -> F64 { @cells.get(i * @width + j) else 0.0 }
+
+pub spec fn Matrix.has_shape(self, height: Int, width: Int) -> Bool {
+  @height == height and @width == width
+}
+
+// Whether the matrix is exactly the one that a user wrote as `rows`.
+pub spec fn Matrix.has_rows(self, rows: [List<F64>]) -> Bool {
+  @height == rows.size and every i, row in rows {
+    row.size == @width and every j, value in row { identical(@cell(i, j), value) }
+  }
+}
+
+pub spec fn Matrix.has_columns(self, columns: [List<F64>]) -> Bool {
+  @width == columns.size and every j, column in columns {
+    column.size == @height and every i, value in column { identical(@cell(i, j), value) }
+  }
+}
 
 pub fn Matrix.filled_by(height: Size, width: Size, cell: fn(Int, Int) -> F64) -> Matrix {
+  claim result.has_shape(height, width)
+  claim every i in 0..height {
+    every j in 0..width { identical(result.cell(i, j), cell(i, j)) }
+  }
+
   var cells = List<F64>()
   cells.reserve(height * width)
   for i in 0..height {
-    for j in 0..width { cells.push(cell(i, j)) }
+    invariant cells.size == i * width
+    invariant every row in 0..i {
+      every j in 0..width { identical(cells[row * width + j], cell(row, j)) }
+    }
+
+    for j in 0..width {
+      invariant cells.size == i * width + j
+      invariant every row in 0..i {
+        every k in 0..width { identical(cells[row * width + k], cell(row, k)) }
+      }
+
+      invariant every k in 0..j { identical(cells[i * width + k], cell(i, k)) }
+
+      cells.push(cell(i, j))
+      prove identical(cells[i * width + j], cell(i, j))
+    }
   }
 
   Matrix { height, width, cells }
@@ -19,6 +59,8 @@ pub fn Matrix.filled_by(height: Size, width: Size, cell: fn(Int, Int) -> F64) ->
 
 pub fn Matrix.of(rows: [List<F64>]) -> Matrix {
   require rows.all(row => row.size == rows[0].size)
+
+  claim result.has_rows(rows)
 
   Matrix.filled_by(rows.size, rows.first()?.size else 0, (i, j) => rows[i][j])
 }
@@ -31,11 +73,24 @@ pub fn Matrix.identity(size: Size) -> Matrix { Matrix.diagonal(List.filled(size,
 
 pub fn Matrix.row(self, i: Int) -> edit [F64] { @cells.chunk(i, @width) }
 pub fn Matrix.at(self, i: Int, j: Int) -> F64 { @row(i)[j] }
-pub fn Matrix.rows(self) -> Rows { List.filled_by(@height, i => copy @row(i)) }
+
+pub fn Matrix.rows(self) -> Rows {
+  claim @has_rows(result)
+
+  List.filled_by(@height, i => copy @row(i))
+}
+
 pub fn Matrix.is_finite(self) -> Bool { all_finite(@cells) }
 pub fn all_finite(values: [F64]) -> Bool { values.all(value => value.is_finite()) }
 
-pub fn Matrix.transposed(self) -> Matrix { Matrix.filled_by(@width, @height, (i, j) => @at(j, i)) }
+pub fn Matrix.transposed(self) -> Matrix {
+  claim result.has_shape(@width, @height)
+  claim every i in 0..@width {
+    every j in 0..@height { identical(result.cell(i, j), @cell(j, i)) }
+  }
+
+  Matrix.filled_by(@width, @height, (i, j) => @at(j, i))
+}
 
 pub fn Matrix.above(self, lower: Matrix) -> Matrix {
   require @width == lower.width
@@ -66,7 +121,14 @@ pub fn Matrix.times(self, other: Matrix) -> Matrix {
   require @width == other.height
 
   columns = other.transposed()
-  Matrix.filled_by(@height, other.width, (i, j) => math.dot(@row(i), columns.row(j)))
+  Matrix.filled_by(@height, other.width, (i, j) => dot(@row(i), columns.row(j)))
+}
+
+// filled_by's proof can tell that two calls of this agree, but not two inlined copies of math.dot.
+fn dot(a: [F64], b: [F64]) -> F64 {
+  require a.size == b.size
+
+  math.dot(a, b)
 }
 
 pub fn Matrix.apply(self, vector: [F64]) -> List<F64> {

@@ -72,6 +72,8 @@ internal fn Model.validate(self) {
 }
 
 internal fn Problem.validate(self) {
+  claim succeeds == @is_well_formed()
+
   @model.validate()
   states = @model.a.size
   inputs = @model.b[0].size
@@ -93,6 +95,8 @@ internal fn Problem.validate(self) {
 }
 
 fn validate_sensor(sensor: Sensor, states: Size) {
+  claim succeeds == is_sound_sensor(sensor, states)
+
   validate_vector("measures of sensor {sensor.name}", sensor.measures, states)
   validate_positive("noise of sensor {sensor.name}", sensor.noise)
   validate_limits("range of sensor {sensor.name}", sensor.range)
@@ -120,6 +124,8 @@ pub fn validate_vector(what: Str, values: [F64], size: Size) {
 }
 
 fn validate_matrix(what: Str, rows: Rows, height: Size, width: Size) {
+  claim succeeds == is_finite_matrix(rows, height, width)
+
   if rows.size != height or rows.any(row => row.size != width) {
     fail InvalidInput { what, flaw: :wrong_shape(height, width) }
   }
@@ -132,4 +138,38 @@ fn validate_semidefinite(what: Str, rows: Rows, size: Size) {
   if cholesky.square_root(Matrix.of(rows)) is none {
     fail InvalidInput { what, flaw: :not_semidefinite }
   }
+}
+
+internal spec fn Problem.is_well_formed(self) -> Bool {
+  (states, inputs) = (@model.a.size, @command_limits.size)
+  states > 0
+    and inputs > 0
+    and is_finite_matrix(@model.a, states, states)
+    and is_finite_matrix(@model.b, states, inputs)
+    and is_finite_matrix(@error_cost, states, states)
+    and is_finite_matrix(@effort_cost, inputs, inputs)
+    and is_finite_matrix(@process_noise, states, states)
+    and cholesky.square_root(Matrix.of(@error_cost)) is not none
+    and cholesky.square_root(Matrix.of(@process_noise)) is not none
+    and cholesky.is_positive_definite(Matrix.of(@effort_cost))
+    and (every limits in @command_limits { limits.is_usable() })
+    and (every sensor in @sensors { is_sound_sensor(sensor, states) })
+    and (every i, sensor in @sensors {
+      every k in 0..i { @sensors[k].name != sensor.name }
+    })
+}
+
+spec fn is_sound_sensor(sensor: Sensor, states: Int) -> Bool {
+  is_finite_vector(sensor.measures, states)
+    and 0.0 < sensor.noise < F64.infinity()
+    and sensor.range.is_usable()
+    and if sensor.gate is some(gate) { 0.0 < gate.deviations < F64.infinity() } else { true }
+}
+
+spec fn is_finite_matrix(rows: [List<F64>], height: Int, width: Int) -> Bool {
+  rows.size == height and every row in rows { is_finite_vector(row, width) }
+}
+
+pub spec fn is_finite_vector(values: [F64], size: Int) -> Bool {
+  values.size == size and every value in values { value.is_finite() }
 }
