@@ -1,9 +1,10 @@
 // Runs a design, one step at a time.
+import math
 import ./designs { Design }
 import ./kalman { Belief }
 import ./limits { are_nearest, are_within, limit_each }
 import ./matrix { all_finite }
-import ./problem { InvalidInput, validate_size, validate_vector }
+import ./problem { InvalidInput, is_finite_vector, validate_size, validate_vector }
 import ./screening { follows_gates, is_honest_list, screen, unlisted }
 import ./sensors { Sensor, Skipped }
 
@@ -17,6 +18,10 @@ pub type Controller {
   target: List<F64>,
   feedforward: List<F64>,
 }
+  claim @belief.state.size == @design.state_count() and @target.size == @design.state_count()
+  claim @feedforward.size == @design.command_limits.size
+  claim if @applied is some(commands) { commands.size == @design.command_limits.size }
+  claim @outlier_streaks.size == @design.sensors.size
 
 pub data Step {
   // What to send to the actuators, and what the feedback asked for before it was limited.
@@ -41,7 +46,24 @@ pub Overflow is Shown {
 // target starts as zero.
 pub fn Controller.new(take design: Design, estimate: [F64], uncertainty: [F64]) -> Controller
     fails InvalidInput {
+  spec states = (old design).state_count()
+
+  claim succeeds
+    == (is_finite_vector(estimate, states)
+      and is_finite_vector(uncertainty, states)
+      and every spread in uncertainty { spread >= 0.0 })
   claim if succeeds { identical(result.design, old design) }
+  claim if succeeds {
+    identical(result.belief.state, estimate) and result.applied is none
+  }
+
+  claim if succeeds {
+    every streak in result.outlier_streaks { streak == 0 }
+  }
+
+  claim if succeeds {
+    every value in result.target + result.feedforward { value == 0.0 }
+  }
 
   validate_vector("estimate", estimate, design.state_count())
   validate_vector("uncertainty", uncertainty, design.state_count())
@@ -63,6 +85,9 @@ pub fn Controller.new(take design: Design, estimate: [F64], uncertainty: [F64]) 
 // Steers toward `state` from the next step on. `feedforward` is the commands that hold the plant
 // there, or keep it on a moving target's path, and feedback is added to them.
 pub fn Controller.set_target(edit self, state: [F64], feedforward: [F64]) fails InvalidInput {
+  claim succeeds
+    == (is_finite_vector(state, @design.state_count())
+      and is_finite_vector(feedforward, @design.command_limits.size))
   claim if fails { identical(self, old self) }
   claim if succeeds {
     identical(@target, state) and identical(@feedforward, feedforward)
@@ -79,6 +104,7 @@ pub fn Controller.set_target(edit self, state: [F64], feedforward: [F64]) fails 
 // Says what the plant really got, if something else limited the last step's commands further, such
 // as a current limit or an emergency stop. The next step predicts from these instead.
 pub fn Controller.report_applied(edit self, commands: [F64]) fails InvalidInput {
+  claim succeeds == is_finite_vector(commands, @design.command_limits.size)
   claim if fails { identical(self, old self) }
   claim if succeeds { @applied is some(next) and identical(next, commands) }
   claim identical(self, Controller { ..old self, applied: @applied })
@@ -90,7 +116,11 @@ pub fn Controller.report_applied(edit self, commands: [F64]) fails InvalidInput 
 // Call this once in each of the model's periods, with a reading or none for each sensor.
 pub fn Controller.step(edit self, readings: [F64?]) -> Step fails InvalidInput | Overflow {
   claim if fails { identical(self, old self) }
+  claim (fails InvalidInput) == (readings.size != @design.sensors.size)
   claim identical(@design, old @design)
+  claim identical(@target, old @target) and identical(@feedforward, old @feedforward)
+  claim if succeeds { @follows_gain(result.requested, result.estimate) }
+  claim if succeeds { is_finite_vector(result.estimate, @design.state_count()) }
   claim if succeeds { are_within(result.commands, @design.command_limits) }
   claim if succeeds {
     are_nearest(result.commands, result.requested, @design.command_limits)
@@ -149,8 +179,27 @@ fn Controller.prediction(self) -> Belief {
   if @applied is some(commands) { @belief.predicted(@design.plant, commands) } else { @belief }
 }
 
+// Each request is its own feedforward, less its row of K times the whole state's error.
+spec fn Controller.follows_gain(self, requested: [F64], state: [F64]) -> Bool {
+  gain = @design.feedback_gain()
+  if state.size != @target.size or requested.size != gain.size or @feedforward.size != gain.size {
+    return false
+  }
+
+  error = range_list(0, state.size).map(j => state[j] - @target[j])
+  every i, row in gain {
+    row.size == state.size and identical(requested[i], @feedforward[i] + -math.dot(row, error))
+  }
+}
+
 fn Controller.request_at(self, state: [F64]) -> List<F64> {
-  feedback = @design.feedback_for(List.filled_by(state.size, i => state[i] - @target[i]))
+  require state.size == @target.size
+
+  claim @follows_gain(result, state)
+
+  error = List.filled_by(state.size, i => state[i] - @target[i])
+  prove identical(error, range_list(0, state.size).map(j => state[j] - @target[j]))
+  feedback = @design.feedback_for(error)
   List.filled_by(feedback.size, i => @feedforward[i] + feedback[i])
 }
 

@@ -1,4 +1,5 @@
 // Turns a problem into gains, or refuses it.
+import math
 import ./cholesky
 import ./kalman { Plant }
 import ./limits { Limits }
@@ -41,6 +42,7 @@ pub type Design {
   internal readonly command_limits: List<Limits>,
 }
   claim @command_limits.all(limits => limits.is_usable())
+  claim @feedback.gain.has_shape(@command_limits.size, @plant.a.height)
 
 // Fails with InvalidInput if the problem is malformed, and with Refusal if it has no safe answer.
 pub fn Design.new(problem: Problem) -> Design fails InvalidInput | Refusal {
@@ -81,6 +83,12 @@ pub fn Design.estimator_gain(self) -> Rows {
 internal fn Design.state_count(self) -> Size { @plant.a.height }
 
 internal fn Design.feedback_for(self, error: [F64]) -> List<F64> {
+  require error.size == @state_count()
+
+  claim result.size == @command_limits.size
+  claim every i, row in @feedback_gain() { identical(result[i], -math.dot(row, error)) }
+
+  prove every i, row in @feedback_gain() { identical(row, @feedback.gain.row(i)) }
   @feedback.gain.apply(error).map(push => -push)
 }
 

@@ -134,6 +134,9 @@ fn dot(a: [F64], b: [F64]) -> F64 {
 pub fn Matrix.apply(self, vector: [F64]) -> List<F64> {
   require @width == vector.size
 
+  claim result.size == @height
+  claim every i in 0..@height { identical(result[i], math.dot(@row(i), vector)) }
+
   List.filled_by(@height, i => math.dot(@row(i), vector))
 }
 
