@@ -3,6 +3,9 @@
 
 pub module
 
+// A panic would stop the caller's control loop, so every index and matrix shape is proved.
+must only panic explicitly
+
 import ./src/controller
 import ./src/designs
 import ./src/limits

@@ -10,6 +10,8 @@ const rounding = 1e-13
 pub fn square_root(matrix: Matrix) -> Matrix? {
   require matrix.height == matrix.width
 
+  claim if result is some(root) { root.height == matrix.height }
+
   size = matrix.height
   scales = List.filled_by(size, i => matrix.at(i, i).sqrt())
 
@@ -21,6 +23,8 @@ pub fn square_root(matrix: Matrix) -> Matrix? {
 
   var columns = List<List<F64>>()
   for _ in 0..size {
+    invariant rest.is_square(size) and every earlier in columns { earlier.size == size }
+
     pivot = largest_on_diagonal(rest)
     if not (rest.at(pivot, pivot) > rounding) { break }
 
@@ -34,10 +38,16 @@ pub fn square_root(matrix: Matrix) -> Matrix? {
 }
 
 pub fn is_positive_definite(matrix: Matrix) -> Bool {
+  require matrix.height == matrix.width
+
   square_root(matrix) is some(root) and root.width == matrix.height
 }
 
 fn largest_on_diagonal(matrix: Matrix) -> Int {
+  require 0 < matrix.height, matrix.height == matrix.width
+
+  claim 0 <= result < matrix.height
+
   var largest = 0
   for i in 0..matrix.height {
     if matrix.at(i, i) > matrix.at(largest, largest) { largest = i }

@@ -206,6 +206,7 @@ fn Controller.request_at(self, state: [F64]) -> List<F64> {
 // The sensors' errors are independent, so taking readings in turn equals taking them all at once.
 fn corrected_by(prediction: Belief, sensors: [Sensor], readings: [F64?]) -> Belief {
   require readings.size == sensors.size
+  proved require every sensor in sensors { sensor.measures.size == prediction.state.size }
 
   claim identical(result, corrected_by_first(prediction, sensors, readings, sensors.size))
   claim if readings.all(reading => reading is none) { identical(result, prediction) }
@@ -236,9 +237,15 @@ spec fn corrected_by_first(
   readings: [F64?],
   count: Int,
 ) -> Belief {
-  if not (0 < count <= min(sensors.size, readings.size)) { return prediction }
+  require 0 <= count <= sensors.size, readings.size == sensors.size
+
+  if count == 0 { return prediction }
 
   earlier = corrected_by_first(prediction, sensors, readings, count - 1)
   reading = readings[count - 1] else return earlier
-  earlier.corrected(sensors[count - 1].measures, sensors[count - 1].noise, reading)
+  sensor = sensors[count - 1]
+
+  // The sizes always match, but a spec function needs a value for every input.
+  if sensor.measures.size != earlier.state.size { return earlier }
+  earlier.corrected(sensor.measures, sensor.noise, reading)
 }

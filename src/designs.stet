@@ -29,6 +29,7 @@ pub Refusal is Shown {
 
 // A solved Riccati equation. Every design holds two, so none can skip these checks.
 type Solution { equation: Equation, cost: Matrix, gain: Matrix }
+  claim @cost.is_square(@equation.a.height)
   claim @equation.is_solved_by(@cost)
   claim @equation.gain(@cost) is some(best) and identical(@gain, best)
   claim @equation.is_stabilized_by(@gain)
@@ -43,6 +44,8 @@ pub type Design {
 }
   claim @command_limits.all(limits => limits.is_usable())
   claim @feedback.gain.has_shape(@command_limits.size, @plant.a.height)
+  claim @plant.b.width == @command_limits.size
+  claim every sensor in @sensors { sensor.measures.size == @plant.a.height }
 
 // Fails with InvalidInput if the problem is malformed, and with Refusal if it has no safe answer.
 pub fn Design.new(problem: Problem) -> Design fails InvalidInput | Refusal {
@@ -93,8 +96,11 @@ internal fn Design.feedback_for(self, error: [F64]) -> List<F64> {
 }
 
 fn plant_of(problem: Problem) -> Plant {
-  root =
-    cholesky.square_root(Matrix.of(problem.process_noise)) else panic("validated noise has a root")
+  proved require problem.is_well_formed()
+
+  claim is_plant_for(result, problem)
+
+  root = cholesky.square_root(Matrix.of(problem.process_noise)) else never
   Plant {
     a: Matrix.of(problem.model.a),
     b: Matrix.of(problem.model.b),
@@ -103,14 +109,20 @@ fn plant_of(problem: Problem) -> Plant {
 }
 
 fn solve(take equation: Equation, part: Part) -> Solution {
+  claim if succeeds { identical(result.equation, old equation) }
+
   cost = equation.solve() else fail Refusal.not_converged(part)
-  gain = equation.gain(cost) else panic("the last step of the recurrence found this gain")
+  gain = equation.gain(cost) else never
   if not equation.is_stabilized_by(gain) { fail Refusal.unstable(part) }
   if neglect.ignores_lasting_motion(equation.a, equation.q) { fail Refusal.unstable(part) }
   Solution { equation, cost, gain }
 }
 
 fn feedback_equation(problem: Problem) -> Equation {
+  proved require problem.is_well_formed()
+
+  claim is_feedback_for(result, problem)
+
   Equation {
     a: Matrix.of(problem.model.a),
     b: Matrix.of(problem.model.b),
@@ -121,10 +133,14 @@ fn feedback_equation(problem: Problem) -> Equation {
 
 // Estimating is the dual of steering: sensors take the place of commands, and noise that of cost.
 fn estimator_equation(problem: Problem) -> Equation {
+  proved require problem.is_well_formed()
+
+  claim is_estimator_for(result, problem)
+
   sensors = problem.sensors
   Equation {
     a: Matrix.of(problem.model.a).transposed(),
-    b: Matrix.filled_by(problem.model.a.size, sensors.size, (i, j) => sensors[j].measures[i]),
+    b: Matrix.of_width(problem.model.a.size, sensors.map(sensor => sensor.measures)).transposed(),
     q: Matrix.of(problem.process_noise),
     r: Matrix.diagonal(sensors.map(sensor => sensor.noise * sensor.noise)),
   }

@@ -14,12 +14,15 @@ const lost = 1e50
 
 // The covariance of the state's error is rootᵀ root. Kept that way, rounding can't make a variance
 // negative, as it otherwise does when a precise sensor returns after a long outage.
-pub type Belief { pub readonly state: List<F64>, root: Matrix }
+pub type Belief { pub readonly state: List<F64>, root: Matrix } where root.is_square(state.size)
 
 // The covariance of each step's disturbance is noise_rootᵀ noise_root.
 pub data Plant { a: Matrix, b: Matrix, noise_root: Matrix }
+  where a.is_square(b.height) and noise_root.width == a.height
 
 pub fn Belief.new(state: [F64], uncertainty: [F64]) -> Belief {
+  require state.size == uncertainty.size
+
   Belief { state, root: Matrix.diagonal(uncertainty.map(spread => min(spread, unknown))) }
 }
 
@@ -29,6 +32,9 @@ pub fn Belief.is_finite(self) -> Bool { all_finite(@state) and @root.is_finite()
 
 // The belief one step later, if the plant gets these commands.
 pub fn Belief.predicted(self, plant: Plant, commands: [F64]) -> Belief {
+  require plant.b.has_shape(@state.size, commands.size)
+
+  claim result.state.size == @state.size
   claim every value in result.state { -1e100 <= value <= 1e100 }
 
   state = List.filled_by(@state.size, i => {
@@ -43,11 +49,17 @@ pub fn Belief.predicted(self, plant: Plant, commands: [F64]) -> Belief {
 
 // How many standard deviations a reading is from the one that this belief expects.
 pub fn Belief.surprise(self, measures: [F64], noise: F64, reading: F64) -> F64 {
+  require measures.size == @state.size
+
   (reading - math.dot(measures, @state)).abs() / length(@root.apply(measures)).hypot(noise)
 }
 
 // The belief after one reading of `measures` times the state.
 pub fn Belief.corrected(self, measures: [F64], noise: F64, reading: F64) -> Belief {
+  require measures.size == @state.size
+
+  claim result.state.size == @state.size
+
   size = @state.size
   seen = @root.apply(measures)
 
@@ -78,6 +90,8 @@ pub fn Belief.corrected(self, measures: [F64], noise: F64, reading: F64) -> Beli
 // than the sensor's noise, this returns it as a root to add to the uncertainty. Otherwise the
 // filter would trust a wrong answer, and take thousands of steps to recover.
 fn Belief.rounding_beyond(self, measures: [F64], noise: F64) -> Matrix? {
+  require measures.size == @state.size
+
   precision = F64(@state.size + 2) * F64.epsilon()
   seen = math.sum_of_pairs(measures, @state, (weight, value) => (weight * value).abs())
   if precision * seen <= noise { return none }
@@ -112,6 +126,8 @@ fn shrink(value: F64, common: F64) -> F64 {
 }
 
 fn column_lengths(root: Matrix) -> List<F64> {
+  claim result.size == root.width
+
   columns = root.transposed()
   List.filled_by(columns.height, j => length(columns.row(j)))
 }

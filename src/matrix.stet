@@ -6,13 +6,15 @@ import math
 pub type Rows = List<List<F64>>
 
 pub type Matrix { pub readonly height: Size, pub readonly width: Size, cells: List<F64> }
-  claim @cells.size == @height * @width
+  where cells.size == height * width
 
 pub spec fn Matrix.cell(self, i: Int, j: Int) -> F64 { @cells.get(i * @width + j) else 0.0 }
 
-pub spec fn Matrix.has_shape(self, height: Int, width: Int) -> Bool {
+pub fn Matrix.has_shape(self, height: Int, width: Int) -> Bool {
   @height == height and @width == width
 }
+
+pub fn Matrix.is_square(self, size: Int) -> Bool { @has_shape(size, size) }
 
 // Whether the matrix is exactly the one that a user wrote as `rows`.
 pub spec fn Matrix.has_rows(self, rows: [List<F64>]) -> Bool {
@@ -27,14 +29,14 @@ pub spec fn Matrix.has_columns(self, columns: [List<F64>]) -> Bool {
   }
 }
 
-pub fn Matrix.filled_by(height: Size, width: Size, cell: fn(Int, Int) -> F64) -> Matrix {
+pub inline fn Matrix.filled_by(height: Size, width: Size, cell: fn(Int, Int) -> F64) -> Matrix {
   claim result.has_shape(height, width)
   claim every i in 0..height {
     every j in 0..width { identical(result.cell(i, j), cell(i, j)) }
   }
 
   var cells = List<F64>()
-  cells.reserve(height * width)
+  cells.reserve(cell_count(height, width))
   for i in 0..height {
     invariant cells.size == i * width
     invariant every row in 0..i {
@@ -57,12 +59,38 @@ pub fn Matrix.filled_by(height: Size, width: Size, cell: fn(Int, Int) -> F64) ->
   Matrix { height, width, cells }
 }
 
+fn cell_count(height: Size, width: Size) -> Size {
+  count = height.checked_mul(width) else too_large()
+  Size.of(count) else too_large()
+}
+
+fn too_large() -> never { panic("a matrix fits in memory") }
+
 pub fn Matrix.of(rows: [List<F64>]) -> Matrix {
-  require rows.all(row => row.size == rows[0].size)
+  proved require rows.all(row => row.size == rows[0].size)
 
   claim result.has_rows(rows)
 
-  Matrix.filled_by(rows.size, rows.first()?.size else 0, (i, j) => rows[i][j])
+  Matrix.of_width(rows.first()?.size else 0, rows)
+}
+
+// Like `of`, but it keeps its width if there are no rows.
+pub fn Matrix.of_width(width: Size, rows: [List<F64>]) -> Matrix {
+  proved require rows.all(row => row.size == width)
+
+  claim result.has_rows(rows) and result.width == width
+
+  var cells = List<F64>()
+  for i, row in rows {
+    invariant cells.size == i * width
+    invariant every k in 0..i {
+      every j in 0..width { identical(cells[k * width + j], rows[k][j]) }
+    }
+
+    cells.extend(row)
+  }
+
+  Matrix { height: rows.size, width, cells }
 }
 
 pub fn Matrix.diagonal(values: [F64]) -> Matrix {
@@ -71,8 +99,17 @@ pub fn Matrix.diagonal(values: [F64]) -> Matrix {
 
 pub fn Matrix.identity(size: Size) -> Matrix { Matrix.diagonal(List.filled(size, 1.0)) }
 
-pub fn Matrix.row(self, i: Int) -> edit [F64] { @cells.chunk(i, @width) }
-pub fn Matrix.at(self, i: Int, j: Int) -> F64 { @row(i)[j] }
+pub fn Matrix.row(self, i: Int) -> edit [F64] {
+  require 0 <= i < @height
+
+  @cells.chunk(i, @width)
+}
+
+pub fn Matrix.at(self, i: Int, j: Int) -> F64 {
+  require 0 <= i < @height, 0 <= j < @width
+
+  @row(i)[j]
+}
 
 pub fn Matrix.rows(self) -> Rows {
   claim @has_rows(result)
@@ -95,11 +132,16 @@ pub fn Matrix.transposed(self) -> Matrix {
 pub fn Matrix.above(self, lower: Matrix) -> Matrix {
   require @width == lower.width
 
-  Matrix { height: @height + lower.height, width: @width, cells: @cells + lower.cells }
+  height = Size.of(@height + lower.height) else too_large()
+  Matrix { height, width: @width, cells: @cells + lower.cells }
 }
 
 // Averages the matrix with its transpose, to undo the asymmetry that rounding leaves.
-pub fn Matrix.symmetrized(self) -> Matrix { @plus(@transposed()).scaled(0.5) }
+pub fn Matrix.symmetrized(self) -> Matrix {
+  require @height == @width
+
+  @plus(@transposed()).scaled(0.5)
+}
 
 pub fn Matrix.scaled(self, factor: F64) -> Matrix {
   Matrix { height: @height, width: @width, cells: @cells.map(cell => cell * factor) }
@@ -112,13 +154,21 @@ pub fn Matrix.magnitudes(self) -> Matrix {
 pub fn Matrix.plus(self, other: Matrix) -> Matrix {
   require @height == other.height, @width == other.width
 
+  claim result.has_shape(@height, @width)
+
   Matrix.filled_by(@height, @width, (i, j) => @at(i, j) + other.at(i, j))
 }
 
-pub fn Matrix.minus(self, other: Matrix) -> Matrix { @plus(other.scaled(-1.0)) }
+pub fn Matrix.minus(self, other: Matrix) -> Matrix {
+  require @height == other.height, @width == other.width
+
+  @plus(other.scaled(-1.0))
+}
 
 pub fn Matrix.times(self, other: Matrix) -> Matrix {
   require @width == other.height
+
+  claim result.has_shape(@height, other.width)
 
   columns = other.transposed()
   Matrix.filled_by(@height, other.width, (i, j) => dot(@row(i), columns.row(j)))
@@ -143,6 +193,10 @@ pub fn Matrix.apply(self, vector: [F64]) -> List<F64> {
 // Returns Fᵀ M F, where M is this matrix, which is symmetric. If M prices a state, the result
 // prices the state that F turns into it.
 pub fn Matrix.seen_through(self, f: Matrix) -> Matrix {
+  require @height == @width, @width == f.height
+
+  claim result.is_square(f.width)
+
   f.transposed().times(@times(f)).symmetrized()
 }
 
@@ -150,6 +204,8 @@ pub fn Matrix.seen_through(self, f: Matrix) -> Matrix {
 // or a number overflows.
 pub fn Matrix.solve(self, right: Matrix) -> Matrix? {
   require @height == @width, @height == right.height
+
+  claim if result is some(answer) { answer.has_shape(right.height, right.width) }
 
   var left = copy self, solution = copy right
   for k in 0..@height {
@@ -180,6 +236,8 @@ pub fn Matrix.solve(self, right: Matrix) -> Matrix? {
 pub fn Matrix.triangular(self) -> Matrix {
   require @height >= @width
 
+  claim result.is_square(@width)
+
   var rotated = copy self
   for k in 0..@width {
     // Going upward keeps the zeros of rows that are triangular already.
@@ -193,6 +251,8 @@ pub fn Matrix.triangular(self) -> Matrix {
 
 // Rotates rows i and k, whose first k cells are zero, so that cell (i, k) is zero too.
 fn Matrix.rotate_to_zero(edit self, i: Int, k: Int) {
+  require 0 <= k < i < @height, k < @width
+
   radius = @at(k, k).hypot(@at(i, k))
   cosine = @at(k, k) / radius
   sine = @at(i, k) / radius
@@ -207,9 +267,13 @@ fn Matrix.rotate_to_zero(edit self, i: Int, k: Int) {
 }
 
 fn Matrix.swap_rows(edit self, i: Int, k: Int) {
+  require 0 <= i < @height, 0 <= k < @height
+
   for j in 0..@width { @cells.swap(i * @width + j, k * @width + j) }
 }
 
 fn Matrix.subtract_row(edit self, target: Int, source: Int, factor: F64) {
+  require 0 <= target < @height, 0 <= source < @height
+
   for j in 0..@width { @cells[target * @width + j] -= factor * @at(source, j) }
 }

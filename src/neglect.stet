@@ -10,6 +10,8 @@ import ./stability
 const rounding = 1e-12
 
 pub fn ignores_lasting_motion(a: Matrix, q: Matrix) -> Bool {
+  require a.is_square(a.height), q.is_square(a.height)
+
   if cholesky.is_positive_definite(q) { return false }
 
   unseen = unseen_states(a, q)
@@ -19,11 +21,19 @@ pub fn ignores_lasting_motion(a: Matrix, q: Matrix) -> Bool {
 
 // Returns a projection onto the states that no row of Q sees, now or after any number of steps.
 fn unseen_states(a: Matrix, q: Matrix) -> Matrix {
+  require a.is_square(a.height), q.is_square(a.height)
+
+  claim result.is_square(a.height)
+
   size = a.height
   var unseen = Matrix.identity(size), views = q.rows()
   for _ in 0..size {
+    invariant unseen.is_square(size) and every view in views { view.size == size }
+
     var later_views = List<List<F64>>()
     for view in views {
+      invariant unseen.is_square(size) and every later in later_views { later.size == size }
+
       // Following only what's new in a view keeps its digits when A is near the identity.
       news = product(view, unseen)
       pivot = news.find_max_by(weight => weight.abs()) else continue
@@ -31,9 +41,7 @@ fn unseen_states(a: Matrix, q: Matrix) -> Matrix {
 
       weights = news.map(weight => weight / news[pivot])
       later_views.push(product(weights, a))
-      unseen = Matrix.filled_by(size, size, (i, j) => {
-        dot_or_zero([unseen.at(i, j), unseen.at(i, pivot)], [1.0, -weights[j]])
-      })
+      unseen = eliminated(unseen, pivot, weights)
     }
 
     views = later_views
@@ -42,12 +50,27 @@ fn unseen_states(a: Matrix, q: Matrix) -> Matrix {
   unseen
 }
 
+// Subtracts the pivot's column from each column, that column's weight times.
+fn eliminated(matrix: Matrix, pivot: Size, weights: [F64]) -> Matrix {
+  require pivot < matrix.width, weights.size == matrix.width
+
+  Matrix.filled_by(matrix.height, matrix.width, (i, j) => {
+    dot_or_zero([matrix.at(i, j), matrix.at(i, pivot)], [1.0, -weights[j]])
+  })
+}
+
 fn product(row: [F64], matrix: Matrix) -> List<F64> {
+  require row.size == matrix.height
+
+  claim result.size == matrix.width
+
   columns = matrix.transposed()
   List.filled_by(columns.height, j => dot_or_zero(row, columns.row(j)))
 }
 
 fn dot_or_zero(a: [F64], b: [F64]) -> F64 {
+  require a.size == b.size
+
   sum = math.dot(a, b)
   if sum.abs() <= rounding * math.sum_of_pairs(a, b, (x, y) => (x * y).abs()) { 0.0 } else { sum }
 }

@@ -16,9 +16,11 @@ const max_leaps = 16
 
 // Minimize the sum of xᵀ Q x + uᵀ R u over all steps of x' = A x + B u.
 pub data Equation { a: Matrix, b: Matrix, q: Matrix, r: Matrix }
+  where a.is_square(b.height) and q.is_square(b.height) and r.is_square(b.width)
 
 // Returns the cost to go, P, at which the recurrence settles, or none if it doesn't.
 pub fn Equation.solve(self) -> Matrix? {
+  claim if result is some(solution) { solution.is_square(@a.height) }
   claim if result is some(solution) { @is_solved_by(solution) }
 
   var cost = copy @q
@@ -37,18 +39,30 @@ pub fn Equation.solve(self) -> Matrix? {
 
 // Whether one more step of the recurrence leaves the cost where it is.
 pub fn Equation.is_solved_by(self, cost: Matrix) -> Bool {
+  require cost.is_square(@a.height)
+
   @step(cost) is some(next) and has_settled(cost, next, step_tolerance)
 }
 
 // K = (R + Bᵀ P B)⁻¹ Bᵀ P A, for the command u = -K x. This is none if the numbers overflow.
 pub fn Equation.gain(self, cost: Matrix) -> Matrix? {
+  require cost.is_square(@a.height)
+
+  claim if result is some(gain) { gain.has_shape(@b.width, @a.height) }
+
   @r.plus(cost.seen_through(@b)).solve(@b.transposed().times(cost).times(@a))
 }
 
-pub fn Equation.closed_loop(self, gain: Matrix) -> Matrix { @a.minus(@b.times(gain)) }
+pub fn Equation.closed_loop(self, gain: Matrix) -> Matrix {
+  require gain.has_shape(@b.width, @a.height)
+
+  @a.minus(@b.times(gain))
+}
 
 // Large gains that nearly cancel leave far more rounding in A - B K than its own size suggests.
 pub fn Equation.is_stabilized_by(self, gain: Matrix) -> Bool {
+  require gain.has_shape(@b.width, @a.height)
+
   terms = @a.magnitudes().plus(@b.magnitudes().times(gain.magnitudes()))
   error = terms.scaled(F64(@b.width + 1) * F64.epsilon())
   stability.is_stable_within(@closed_loop(gain), error)
@@ -56,6 +70,10 @@ pub fn Equation.is_stabilized_by(self, gain: Matrix) -> Bool {
 
 // One step of the recurrence, written as a sum of costs so that rounding can't make it negative.
 fn Equation.step(self, cost: Matrix) -> Matrix? {
+  require cost.is_square(@a.height)
+
+  claim if result is some(next) { next.is_square(@a.height) }
+
   gain = try @gain(cost)
   @q.plus(@r.seen_through(gain)).plus(cost.seen_through(@closed_loop(gain)))
 }
@@ -64,6 +82,10 @@ fn Equation.step(self, cost: Matrix) -> Matrix? {
 // of its own, whose R includes what a command does to that cost. So it stays well conditioned even
 // if effort is nearly free or a sensor nearly perfect.
 fn Equation.leap(self, cost: Matrix) -> Matrix? {
+  require cost.is_square(@a.height)
+
+  claim if result is some(next) { next.is_square(@a.height) }
+
   change = Equation {
     a: @closed_loop(try @gain(cost)),
     b: @b,
@@ -77,6 +99,8 @@ fn Equation.leap(self, cost: Matrix) -> Matrix? {
 // The structure-preserving doubling algorithm. Round k gives step 2^k of the recurrence, so a model
 // that's sampled far faster than it moves takes tens of rounds and not millions of steps.
 fn Equation.iterate_by_doubling(self) -> Matrix? {
+  claim if result is some(next) { next.is_square(@a.height) }
+
   identity = Matrix.identity(@a.height)
   var motion = copy @a, reach = @b.times(try @r.solve(@b.transposed())), cost = copy @q
   for _ in 0..stability.max_doublings {
@@ -98,6 +122,8 @@ fn Equation.iterate_by_doubling(self) -> Matrix? {
 // one in small units that's still moving. A state that costs nothing has no scale of its own, and
 // is allowed the rounding that leaks in from the largest.
 fn has_settled(cost: Matrix, next: Matrix, tolerance: F64) -> Bool {
+  require cost.is_square(next.height), next.is_square(next.height)
+
   if not next.is_finite() { return false }
 
   scales = List.filled_by(next.height, i => next.at(i, i).abs().sqrt())

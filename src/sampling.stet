@@ -4,6 +4,8 @@ import ./matrix { Matrix }
 // For dx/dt = A x + B u, with u held for each period, returns the A and B of one step. They're the
 // top rows of the exponential of [A B; 0 0] times the period. Returns none if they overflow.
 pub fn sample(a: Matrix, b: Matrix, period: F64) -> (Matrix, Matrix)? {
+  require a.is_square(b.height)
+
   states = a.height
   size = states + b.width
   rates = Matrix.filled_by(size, size, (i, j) => {
@@ -11,10 +13,13 @@ pub fn sample(a: Matrix, b: Matrix, period: F64) -> (Matrix, Matrix)? {
   })
 
   step = try exponential(rates.scaled(period))
-  (
-    Matrix.filled_by(states, states, (i, j) => step.at(i, j)),
-    Matrix.filled_by(states, b.width, (i, j) => step.at(i, states + j)),
-  )
+  (top_block(step, states, 0, states), top_block(step, states, states, size))
+}
+
+fn top_block(matrix: Matrix, height: Size, left: Size, right: Size) -> Matrix {
+  require height <= matrix.height, left <= right <= matrix.width
+
+  Matrix.filled_by(height, right - left, (i, j) => matrix.at(i, left + j))
 }
 
 // Once a matrix's norm is at most a half, later terms of its series are below F64's precision.
@@ -23,6 +28,10 @@ const series_terms = 16
 // Scaling and squaring. The identity is only added at the end, since it would round away a slow
 // motion that was scaled down for the sake of a fast one.
 fn exponential(matrix: Matrix) -> Matrix? {
+  require matrix.is_square(matrix.height)
+
+  claim if result is some(power) { power.is_square(matrix.height) }
+
   if not matrix.is_finite() { return none }
 
   var small = copy matrix, halvings = 0

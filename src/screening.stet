@@ -13,6 +13,7 @@ pub fn screen(
   streaks: [Size],
 ) -> Screening {
   require readings.size == sensors.size, streaks.size == sensors.size
+  proved require every sensor in sensors { sensor.measures.size == prediction.state.size }
 
   claim is_honest_list(result.skipped, sensors, readings)
   claim identical(result.accepted, unlisted(readings, result.skipped))

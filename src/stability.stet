@@ -8,10 +8,16 @@ import ./matrix { Matrix }
 // at each, which F64 can barely tell from one that doesn't shrink at all.
 pub const max_doublings = 40
 
-pub fn is_stable(motion: Matrix) -> Bool { is_stable_within(motion, motion.scaled(0.0)) }
+pub fn is_stable(motion: Matrix) -> Bool {
+  require motion.is_square(motion.height)
+
+  is_stable_within(motion, motion.scaled(0.0))
+}
 
 // Whether the loop is stable even if each of its cells is off by as much as that cell of `error`.
 pub fn is_stable_within(closed_loop: Matrix, error: Matrix) -> Bool {
+  require closed_loop.is_square(closed_loop.height), error.is_square(closed_loop.height)
+
   rough = total_energy(closed_loop, Matrix.identity(closed_loop.height)) else return false
   if always_falls(rough, closed_loop, error) { return true }
 
@@ -23,6 +29,10 @@ pub fn is_stable_within(closed_loop: Matrix, error: Matrix) -> Bool {
 
 // Adds up a state's weighted size over all later steps, doubling the number of steps each time.
 fn total_energy(closed_loop: Matrix, weights: Matrix) -> Matrix? {
+  require closed_loop.is_square(closed_loop.height), weights.is_square(closed_loop.height)
+
+  claim if result is some(total) { total.is_square(closed_loop.height) }
+
   var energy = copy weights, power = copy closed_loop
   for _ in 0..max_doublings {
     longer = energy.plus(energy.seen_through(power))
@@ -37,6 +47,10 @@ fn total_energy(closed_loop: Matrix, weights: Matrix) -> Matrix? {
 
 // Tests that X and X - Fᵀ X F are both positive definite, by more than rounding could explain.
 fn always_falls(energy: Matrix, closed_loop: Matrix, error: Matrix) -> Bool {
+  require energy.is_square(energy.height),
+    closed_loop.is_square(energy.height),
+    error.is_square(energy.height)
+
   fall = energy.minus(energy.seen_through(closed_loop))
   cholesky.is_positive_definite(energy)
     and cholesky.is_positive_definite(fall.minus(rounding_bound(energy, closed_loop, error)))
@@ -46,6 +60,10 @@ fn always_falls(energy: Matrix, closed_loop: Matrix, error: Matrix) -> Bool {
 // X - Fᵀ X F by at most (n + 2) ε g[i] g[j]. If F's own error E has Eᵀ s <= d g, that adds at most
 // d (2 + d) g[i] g[j]. Such an error is no greater than n times that bound's own diagonal.
 fn rounding_bound(energy: Matrix, closed_loop: Matrix, error: Matrix) -> Matrix {
+  require energy.is_square(energy.height),
+    closed_loop.is_square(energy.height),
+    error.is_square(energy.height)
+
   size = energy.height
   var reaches = List<F64>(), doubt = 0.0
   for j in 0..size {
