@@ -98,3 +98,24 @@ test "nearly free effort converges when it only acts on the cost after a delay" 
 
   expect matrices_agree(solved(equation), by_the_book(equation, 1_000), 1e-7)
 }
+
+test "a cost that's slightly off doesn't count as converged" {
+  equation = scalar(1.0, 1.0, 1.0, 2.0)
+  expect equation.is_solved_by(Matrix.diagonal([each(2.0, 2.0 + 1e-10)]))
+  wrong = each(2.0 + 1e-8, 2.0 - 1e-8, 0.0, F64.infinity(), F64.nan())
+  expect not equation.is_solved_by(Matrix.diagonal([wrong]))
+}
+
+test "a large cost doesn't hide a small one that's still moving" {
+  cost = Matrix.diagonal([1e8, 1.0])
+  expect has_settled(cost, Matrix.of([[1e8 + 0.05, 5e-6], [5e-6, 1.0 + 5e-10]]), 1e-9)
+  expect not has_settled(cost, Matrix.diagonal([1e8, 1.0 + 2e-9]), 1e-9)
+  expect not has_settled(cost, Matrix.of([[1e8, 2e-5], [2e-5, 1.0]]), 1e-9)
+  expect not has_settled(cost, Matrix.diagonal([F64.infinity(), 1.0]), 1e-9)
+}
+
+test "a state that costs nothing is allowed only the rounding of the others" {
+  cost = Matrix.diagonal([1e8, 0.0])
+  expect has_settled(cost, Matrix.of([[1e8, 1e-7], [1e-7, -1e-22]]), 1e-9)
+  expect not has_settled(cost, Matrix.diagonal([1e8, 1e-16]), 1e-9)
+}

@@ -18,6 +18,13 @@ pub fn is_stable(motion: Matrix) -> Bool {
 pub fn is_stable_within(closed_loop: Matrix, error: Matrix) -> Bool {
   require closed_loop.is_square(closed_loop.height), error.is_square(closed_loop.height)
 
+  // No loop passes on the search's word alone.
+  claim if result {
+    any proposed: Matrix {
+      proposed.is_square(closed_loop.height) and always_falls(proposed, closed_loop, error)
+    }
+  }
+
   rough = total_energy(closed_loop, Matrix.identity(closed_loop.height)) else return false
   if always_falls(rough, closed_loop, error) { return true }
 

@@ -1,5 +1,5 @@
 import random
-import ./helpers { Dimension, random_matrix }
+import ./helpers { Dimension, matrices_agree, random_matrix }
 
 // The same motion in other coordinates, where its poles can't be read from the diagonal.
 fn disguised(motion: Matrix, edit rng: random.Rng) -> Matrix {
@@ -67,4 +67,23 @@ test "a loop fails if its error could hide a pole on the unit circle" {
   error = Matrix.of([[0.0, 0.0], [0.0025, 0.0]])
   expect not is_stable_within(lopsided, error)
   expect is_stable_within(lopsided, error.transposed())
+}
+
+test "a motion has to shrink by about a part in 10^11 to count as stable" {
+  side = each(1.0, -1.0)
+  expect is_stable(Matrix.diagonal([side * (1.0 - 1e-10)]))
+  expect not is_stable(Matrix.diagonal([side * (1.0 - 1e-11)]))
+}
+
+test "the rounding bound is the one worked out by hand" {
+  // s is (2, 3), so g is (2 + 2 + 9, 3 + 4 + 12).
+  energy = Matrix.diagonal([4.0, 9.0])
+  closed_loop = Matrix.of([[1.0, -2.0], [-3.0, 4.0]])
+  squares = Matrix.diagonal([13.0 * 13.0, 19.0 * 19.0])
+  exact = Matrix.diagonal([0.0, 0.0])
+  expect rounding_bound(energy, closed_loop, exact) == squares.scaled(2.0 * 4.0 * F64.epsilon())
+
+  // Eᵀ s is (6.5, 3), so d is a half.
+  bound = rounding_bound(energy, closed_loop, Matrix.of([[1.0, 0.0], [1.5, 1.0]]))
+  expect matrices_agree(bound, squares.scaled(2.0 * 1.25), 1e-14)
 }
