@@ -1,5 +1,6 @@
 import ./helpers { cart, two_tanks, vectors_agree }
 import ./limits { Limits }
+import ./problem { Problem }
 import ./sensors { Gate }
 
 fn plain_cart(position: F64) -> Controller {
@@ -121,4 +122,14 @@ test "each command has its own feedforward and limits, and each state its own ta
   step = controller.step([none, none])
   expect vectors_agree(step.requested, [0.25 + 0.5 * 2.0, -5.0 - 0.75 * 4.0], 1e-14)
   expect step.commands == [1.0, -7.0]
+}
+
+test "a plant with no sensors and no noise is steered by prediction alone" {
+  var problem = Problem { ..two_tanks(), sensors: [], process_noise: [[0.0, 0.0], [0.0, 0.0]] }
+  problem.model.a = [[0.5, 0.0], [0.0, 0.5]]
+  var controller = Controller.new(Design.new(problem), [9.0, 9.0], [1.0, 0.0])
+  controller.set_target([1.0, -4.0], [0.5, -2.0])
+  for _ in 0..60 { _ = controller.step([]) }
+  step = controller.step([])
+  expect vectors_agree(step.estimate + step.commands, [1.0, -4.0, 0.5, -2.0], 1e-12)
 }

@@ -126,3 +126,9 @@ test "two levels are refused if only their difference has a cost, or noise" {
     :estimator
   )
 }
+
+test "a refusal's sentence names its part and its cause" {
+  part = each(Part.all)
+  expect "{Refusal.not_converged(part)}".starts_with("the {part} didn't converge")
+  expect "{Refusal.unstable(part)}".starts_with("the {part} failed the stability check")
+}

@@ -46,3 +46,26 @@ test "an unstable plant's estimate recovers from an outage of any length" {
   expect vectors_agree(interrupted.state, [0.5, 0.0], 1e-9)
   expect vectors_agree(interrupted.uncertainty(), steady.uncertainty(), 1e-9)
 }
+
+test "a state that's far from zero is known as well as one that's near it" {
+  place = each(0.0, 1e6, -1e12)
+  belief = Belief.new([place], [0.03]).corrected([1.0], 0.04, place)
+  expect belief.uncertainty()[0].is_near(0.024, 1e-16)
+}
+
+test "a belief isn't finite if its state or its uncertainty isn't" {
+  expect Belief.new([1.0], [1.0]).is_finite()
+  expect not Belief.new([F64.infinity()], [1.0]).is_finite()
+  expect not Belief.new([1.0], [F64.nan()]).is_finite()
+}
+
+test "a prediction that's held keeps its direction, and its small parts" {
+  plant = Plant {
+    a: Matrix.identity(5).scaled(2.0),
+    b: Matrix.identity(5),
+    noise_root: Matrix.identity(5),
+  }
+
+  belief = Belief.new([-1e120, 5e119, 1e60, 3.0, -1e308], [1.0; 5]).predicted(plant, [0.0; 5])
+  expect vectors_agree(belief.state, [-1e100, 5e99, 1e50, 6.0, -1e100], 1e-15)
+}

@@ -18,6 +18,7 @@ test "solving swaps rows to avoid a zero pivot" {
 test "a singular or infinite system has no solution" {
   expect Matrix.of([[1.0, 2.0], [2.0, 4.0]]).solve(Matrix.identity(2)) is none
   expect Matrix.diagonal([F64.infinity()]).solve(Matrix.identity(1)) is none
+  expect Matrix.diagonal([1e-200]).solve(Matrix.diagonal([1e200])) is none
 }
 
 test "a solution satisfies its equation" (seed: u32, size: Dimension, columns: Dimension) {

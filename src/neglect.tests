@@ -16,3 +16,8 @@ test "one view reveals every coupled state, however fast it's sampled" (
   view = random_matrix(edit rng, 1, size)
   expect not ignores_lasting_motion(a, view.transposed().times(view))
 }
+
+test "a bias that decays very slowly needs no cost" {
+  biased = Matrix.of([[1.0, 0.0], [0.0, 1.0 - 1e-9]])
+  expect not ignores_lasting_motion(biased, Matrix.diagonal([1.0, 0.0]))
+}
