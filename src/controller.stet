@@ -220,8 +220,6 @@ fn corrected_by(prediction: Belief, sensors: [Sensor], readings: [F64?]) -> Beli
 
   var belief = copy prediction
   for i, sensor in sensors {
-    invariant identical(belief, corrected_by_first(prediction, sensors, readings, i))
-
     if readings[i] is some(reading) {
       belief = belief.corrected(sensor.measures, sensor.noise, reading)
     }

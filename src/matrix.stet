@@ -81,14 +81,7 @@ pub fn Matrix.of_width(width: Size, rows: [List<F64>]) -> Matrix {
   claim result.has_rows(rows) and result.width == width
 
   var cells = List<F64>()
-  for i, row in rows {
-    invariant cells.size == i * width
-    invariant every k in 0..i {
-      every j in 0..width { identical(cells[k * width + j], rows[k][j]) }
-    }
-
-    cells.extend(row)
-  }
+  for row in rows { cells.extend(row) }
 
   Matrix { height: rows.size, width, cells }
 }

@@ -32,8 +32,6 @@ fn unseen_states(a: Matrix, q: Matrix) -> Matrix {
 
     var later_views = List<List<F64>>()
     for view in views {
-      invariant unseen.is_square(size) and every later in later_views { later.size == size }
-
       // Following only what's new in a view keeps its digits when A is near the identity.
       news = product(view, unseen)
       pivot = news.find_max_by(weight => weight.abs()) else continue

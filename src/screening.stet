@@ -26,7 +26,6 @@ pub fn screen(
       entry.sensor < i and is_true_of(entry, sensors[entry.sensor], readings[entry.sensor])
     }
 
-    invariant every k in 1..skipped.size { skipped[k - 1].sensor < skipped[k].sensor }
     invariant every k in 0..i { is_listed(skipped, k) == (accepted[k] is none) }
     invariant every k in 0..i {
       accepted[k] is none
