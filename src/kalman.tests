@@ -66,6 +66,6 @@ test "a prediction that's held keeps its direction, and its small parts" {
     noise_root: Matrix.identity(5),
   }
 
-  belief = Belief.new([-1e120, 5e119, 1e60, 3.0, -1e308], [1.0; 5]).predicted(plant, [0.0; 5])
-  expect vectors_agree(belief.state, [-1e100, 5e99, 1e50, 6.0, -1e100], 1e-15)
+  belief = Belief.new([-1e120, 5e119, -1e60, 3.0, -1e308], [1.0; 5]).predicted(plant, [0.0; 5])
+  expect vectors_agree(belief.state, [-1e100, 5e99, -1e50, 6.0, -1e100], 1e-15)
 }

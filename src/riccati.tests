@@ -119,3 +119,10 @@ test "a state that costs nothing is allowed only the rounding of the others" {
   expect has_settled(cost, Matrix.of([[1e8, 1e-7], [1e-7, -1e-22]]), 1e-9)
   expect not has_settled(cost, Matrix.diagonal([1e8, 1e-16]), 1e-9)
 }
+
+test "a gain that cancels a huge motion has to leave room for rounding" {
+  growth = each(1e12, -1e12)
+  equation = scalar(growth, 1.0, 1.0, 1.0)
+  expect equation.is_stabilized_by(Matrix.diagonal([growth - 0.99]))
+  expect not equation.is_stabilized_by(Matrix.diagonal([growth - 0.9999]))
+}
