@@ -86,12 +86,21 @@ A malformed argument fails with an `InvalidInput` that names it. Every failure p
 
 ## How sure it is
 **Proved,** for calls that return:
+- No design skips the checks that are listed below. They're given exactly your A, B, costs, process noise and sensors. The gains that they check are the ones that `feedback_gain()` and `estimator_gain()` show, and the estimator predicts with your A and B.
+- Each request is its own feedforward, less its row of that feedback gain times the estimate's difference from the target.
 - Every command is finite and within its limits. It's the one that was requested, or else the limit that the request passed.
-- Every reading that's missing, not finite or out of range is listed, once, with its sensor's name and a true reason. Any other is only listed as an outlier, and only if its sensor has a gate.
-- A listed reading never corrects the estimate. If all are listed, the estimate is just the prediction.
+- Every reading that's missing, not finite or out of range is listed, once, with its sensor's name and a true reason. Any other is listed exactly when it's outside its own sensor's gate, around this step's prediction, and that gate still has patience. Working out how many deviations away it is, is only tested.
+- A listed reading never corrects the estimate, and every other does so once, with its own sensor's row and noise. If all are listed, the estimate is just the prediction.
 - Each prediction is given the limited commands that the last step returned, or those that you reported.
+- `Design` and the controller's calls fail with `InvalidInput` exactly when an argument is malformed. Telling whether a matrix is positive definite or semidefinite is only tested, and so is the failure's wording.
 - A call that fails leaves the controller as it was.
 
-**Checked on every design:** that both Riccati iterations converged, and that both loops pass a Lyapunov stability test. It's proved that no design skips those checks. That the checks are right, and are given your matrices, is only tested.
+It's also proved that no index or matrix shape in the package is ever wrong. Its one `panic` is for a matrix that's too large for memory.
 
-**Only tested:** all the arithmetic, which readings are outliers, that good designs and steps succeed, and that nothing panics. Gains are compared with closed forms, the plain recurrence and the cost of nearby gains, and estimates with a textbook Kalman filter under random dropouts. Other tests cover long outages, extreme numbers and the nonlinear robot. Indexes and matrix shapes are checked at run time.
+**Checked on every design:** that both Riccati iterations converged, that both loops pass a Lyapunov stability test that allows for rounding, and that no lasting motion is left without a cost or without process noise. That these checks are right is only tested. Rounding can very rarely hide a motion from the last one, and the design then still has to pass the others.
+
+**Only tested:** the arithmetic of gains, predictions, corrections and sampling, and so that they're the best ones; that the running estimator settles on the gain that was checked; that a good design isn't refused; and that a step only overflows on extreme numbers.
+- Gains are compared with closed forms, the plain recurrence and the cost of nearby gains.
+- The whole controller is compared with a plain one on a textbook Kalman filter, under random dropouts, outliers, targets and reports.
+- Plants that are built to have no safe answer have to be refused.
+- Other tests cover recovery from long outages, extreme numbers, the nonlinear robot and the example above.
