@@ -86,10 +86,10 @@ A malformed argument fails with an `InvalidInput` that names it. Every failure p
 
 ## How sure it is
 **Proved,** for calls that return:
-- No design skips the checks that are listed below. They're given exactly your A, B, costs, process noise and sensors. The gains that they check are the ones that `feedback_gain()` and `estimator_gain()` show, and the estimator predicts with your A and B.
+- No design skips the checks that are listed below. They're given exactly your A, B, costs, process noise and sensors. The gains that they check are the ones that `feedback_gain()` and `estimator_gain()` show, and each prediction is given your A and B.
 - Each request is its own feedforward, less its row of that feedback gain times the estimate's difference from the target.
 - Every command is finite and within its limits. It's the one that was requested, or else the limit that the request passed.
-- Every reading that's missing, not finite or out of range is listed, once, with its sensor's name and a true reason. Any other is listed exactly when it's outside its own sensor's gate, around this step's prediction, and that gate still has patience. Working out how many deviations away it is, is only tested.
+- Every reading that's missing, not finite or out of range is listed, once, with its sensor's name and a true reason. Any other is listed exactly when it's outside its own sensor's gate, around this step's prediction, and that gate still has patience. A reading's distance from the prediction is arithmetic, which is only tested.
 - A listed reading never corrects the estimate, and every other does so once, with its own sensor's row and noise. If all are listed, the estimate is just the prediction.
 - Each prediction is given the limited commands that the last step returned, or those that you reported.
 - `Design` and the controller's calls fail with `InvalidInput` exactly when an argument is malformed. Telling whether a matrix is positive definite or semidefinite is only tested, and so is the failure's wording.

@@ -1,5 +1,9 @@
 // Compares the package with the Kalman filter as textbooks give it: a full covariance, and one
 // correction by all of a step's readings. The two share only matrix arithmetic.
+//
+// A full covariance loses digits on a barely observable plant, so a long search can find a seed
+// where it's this filter that's off. With seed 100, 3 states, 1 input and 1 sensor, 80-digit
+// arithmetic shows that it's off by 3e-7 at a step where the package is off by 2e-11.
 import lqg
 import random
 import /src/helpers { Dimension, matrices_agree, random_problem, random_vector, vectors_agree }
