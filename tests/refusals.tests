@@ -109,3 +109,27 @@ test "a motion with no cost or noise is refused unless it dies away by itself" (
     expect refused_part(plant.problem(part)) == if pole.abs() < 1.0 { none } else { part }
   }
 }
+
+// A row of tanks, each with a pump, and with a pipe to the next. Water only moves between them, so
+// its total lasts. Only the difference of the first two levels has a cost, which misses that total.
+fn row_of_tanks(pipes: [F64]) -> Plant {
+  size = pipes.size + 1
+  differences = Matrix.filled_by(pipes.size, size, (i, j) => {
+    if j == i { 1.0 } else if j == i + 1 { -1.0 } else { 0.0 }
+  })
+
+  first = Matrix.diagonal(List.filled_by(pipes.size, i => if i == 0 { 1.0 } else { 0.0 }))
+  rates = Matrix.diagonal(pipes).seen_through(differences).scaled(-1.0)
+  model = lqg.Model.from_continuous(rates.rows(), Matrix.identity(size).rows(), 1.0)
+  Plant {
+    a: Matrix.of(model.a),
+    b: Matrix.of(model.b),
+    q: first.seen_through(differences),
+    effort: 1.0,
+  }
+}
+
+test "seven tanks in a row are refused if their total has no cost, or no noise" {
+  part = each(lqg.Part.all)
+  expect refused_part(row_of_tanks([1.0; 6]).problem(part)) == part
+}
