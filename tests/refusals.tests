@@ -133,3 +133,43 @@ test "seven tanks in a row are refused if their total has no cost, or no noise" 
   part = each(lqg.Part.all)
   expect refused_part(row_of_tanks([1.0; 6]).problem(part)) == part
 }
+
+// Two copies of the plant that turn into each other at each step, so a lasting motion swings.
+fn Plant.swinging(self, angle: F64) -> Plant {
+  turn = Matrix.of([[angle.cos(), angle.sin()], [-angle.sin(), angle.cos()]])
+  both = Matrix.identity(2)
+  Plant { a: tiled(turn, @a), b: tiled(both, @b), q: tiled(both, @q), effort: @effort }
+}
+
+fn tiled(pattern: Matrix, tile: Matrix) -> Matrix {
+  Matrix.filled_by(pattern.height * tile.height, pattern.width * tile.width, (i, j) => {
+    pattern.at(i / tile.height, j / tile.width) * tile.at(i % tile.height, j % tile.width)
+  })
+}
+
+type Motion = steady | alternating | swinging
+
+test "however many states a steady or swinging motion mixes, it needs a cost or noise" (
+  seed: u32,
+  part: lqg.Part,
+  motion: Motion,
+) {
+  var rng = random.new(seed)
+  pipes = List.filled_by(rng.between(1, if motion == :swinging { 7 } else { 13 }), _ => {
+    0.1 + rng.float()
+  })
+
+  var plant = Plant { ..row_of_tanks(pipes), effort: (10.0).powi(rng.between(-4, 4)) }
+  match motion {
+    :steady => {}
+    :alternating => plant.a = plant.a.scaled(-1.0)
+    :swinging => plant = plant.swinging(0.1 + 2.0 * rng.float())
+  }
+
+  expect refused_part(plant.problem(part)) == part
+
+  // A cost on any one level is enough.
+  level = rng.below(plant.a.height)
+  plant.q.row(level)[level] += 1.0
+  expect refused_part(plant.problem(part)) is none
+}
