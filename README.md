@@ -80,7 +80,7 @@ A malformed argument fails with an `InvalidInput` that names it. Every failure p
 
 ## What to expect
 - Stability is checked for the linear model, with every sensor working and no command at its limit. A real plant can still fall if its motors are too weak or it's blind for too long, so watch `uncertainty`. To see whether you can do without a sensor for good, try a design that leaves it out.
-- The checks err toward refusal. They may refuse a plant that can only barely be steered or observed, where rounding hides whether it's stable.
+- The checks err toward refusal. They may refuse a plant that can only barely be steered or observed, or whose cost or noise barely reaches a slow motion, where rounding hides whether it's stable.
 - There's no integral action. To estimate a steady push or a sensor's bias, add it as a state that decays very slowly.
 - A step took about 2 µs for 4 states, 13 µs for 12, 0.25 ms for 50 and 7 ms for 200, and a design took 25 to 40 times as long. Steps allocate memory.
 
@@ -97,7 +97,7 @@ A malformed argument fails with an `InvalidInput` that names it. Every failure p
 
 It's also proved that no index or matrix shape in the package is ever wrong. Its one `panic` is for a matrix that's too large for memory.
 
-**Checked on every design:** that both Riccati iterations converged, that both loops pass a Lyapunov stability test that allows for rounding, and that no lasting motion is left without a cost or without process noise. That these checks are right is only tested. Rounding can very rarely hide a motion from the last one, and the design then still has to pass the others.
+**Checked on every design:** that both Riccati iterations converged, that both loops pass a Lyapunov stability test that allows for rounding, and that no steady or swinging motion is left without a cost or without process noise. That these checks are right is only tested. A growing motion with no cost or noise is refused too, unless it mixes so many states that rounding hides it. Such a design still has to pass the stability test.
 
 **Only tested:** the arithmetic of gains, predictions, corrections and sampling, and so that they're the best ones; that the running estimator settles on the gain that was checked; that a good design isn't refused; and that a step only overflows on extreme numbers.
 - Gains are compared with closed forms, the plain recurrence and the cost of nearby gains.

@@ -34,6 +34,7 @@ type Solution { equation: Equation, cost: Matrix, gain: Matrix }
   claim @equation.gain(@cost) is some(best) and identical(@gain, best)
   claim @equation.is_stabilized_by(@gain)
   claim not neglect.ignores_lasting_motion(@equation.a, @equation.q)
+  claim neglect.charges_steady_motions(@equation.a, @equation.q, @cost)
 
 pub type Design {
   feedback: Solution,
@@ -115,6 +116,10 @@ fn solve(take equation: Equation, part: Part) -> Solution {
   gain = equation.gain(cost) else never
   if not equation.is_stabilized_by(gain) { fail Refusal.unstable(part) }
   if neglect.ignores_lasting_motion(equation.a, equation.q) { fail Refusal.unstable(part) }
+  if not neglect.charges_steady_motions(equation.a, equation.q, cost) {
+    fail Refusal.unstable(part)
+  }
+
   Solution { equation, cost, gain }
 }
 

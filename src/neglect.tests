@@ -14,10 +14,23 @@ test "one view reveals every coupled state, however fast it's sampled" (
   var rng = random.new(seed)
   a = Matrix.identity(size).plus(random_matrix(edit rng, size, size).scaled(each(1.0, 1e-6)))
   view = random_matrix(edit rng, 1, size)
-  expect not ignores_lasting_motion(a, view.transposed().times(view))
+  q = view.transposed().times(view)
+  expect not ignores_lasting_motion(a, q)
+  expect charges_steady_motions(a, q, Matrix.identity(size))
 }
 
 test "a bias that decays very slowly needs no cost" {
   biased = Matrix.of([[1.0, 0.0], [0.0, 1.0 - 1e-9]])
-  expect not ignores_lasting_motion(biased, Matrix.diagonal([1.0, 0.0]))
+  q = Matrix.diagonal([1.0, 0.0])
+  expect not ignores_lasting_motion(biased, q)
+  expect charges_steady_motions(biased, q, q)
+}
+
+test "nothing counts as evidence for a swing that has no cost" (seed: u32) {
+  var rng = random.new(seed)
+  angle = 3.0 * rng.float()
+  swing = Matrix.of([[angle.cos(), -angle.sin()], [angle.sin(), angle.cos()]])
+  (cost, reserve) = (Matrix.identity(2).scaled(rng.float()), Matrix.identity(2).scaled(rng.float()))
+  expect not is_evidence(swing, Matrix.diagonal([0.0, 0.0]), cost, reserve)
+  expect is_evidence(swing, Matrix.diagonal([1e-12, 1e-12]), cost, reserve)
 }

@@ -35,7 +35,7 @@ pub fn is_stable_within(closed_loop: Matrix, error: Matrix) -> Bool {
 }
 
 // Adds up a state's weighted size over all later steps, doubling the number of steps each time.
-fn total_energy(closed_loop: Matrix, weights: Matrix) -> Matrix? {
+pub fn total_energy(closed_loop: Matrix, weights: Matrix) -> Matrix? {
   require closed_loop.is_square(closed_loop.height), weights.is_square(closed_loop.height)
 
   claim if result is some(total) { total.is_square(closed_loop.height) }
@@ -66,7 +66,7 @@ fn always_falls(energy: Matrix, closed_loop: Matrix, error: Matrix) -> Bool {
 // With s the square roots of X's diagonal and g = s + |F|ᵀ s, rounding moves cell (i, j) of
 // X - Fᵀ X F by at most (n + 2) ε g[i] g[j]. If F's own error E has Eᵀ s <= d g, that adds at most
 // d (2 + d) g[i] g[j]. Such an error is no greater than n times that bound's own diagonal.
-fn rounding_bound(energy: Matrix, closed_loop: Matrix, error: Matrix) -> Matrix {
+pub fn rounding_bound(energy: Matrix, closed_loop: Matrix, error: Matrix) -> Matrix {
   require energy.is_square(energy.height),
     closed_loop.is_square(energy.height),
     error.is_square(energy.height)
