@@ -1,7 +1,7 @@
 // Outages that last until an unstable plant's estimate is held at "unknown".
 import lqg
 import random
-import /src/helpers { two_tanks, vectors_agree }
+import /src/helpers { random_vector, two_tanks, vectors_agree }
 import /src/matrix { Matrix, Rows }
 
 // Only the first state is measured, and the commands are stuck at zero.
@@ -65,4 +65,52 @@ test "a part that's still measured isn't disturbed by another that runs away" {
     expect tick < 400
       or vectors_agree([step.estimate[1], step.uncertainty[1]], [1e100, 1e100], 1e-12)
   }
+}
+
+// A plant that follows its model exactly, with a sensor for each state. A backup controller cancels
+// its motion and reports doing so, which leaves it near zero however far the estimate runs away.
+type BackedUp { a: Matrix, state: List<F64>, controller: lqg.Controller }
+
+const disturbance = 0.01
+
+fn BackedUp.new(a: Rows) -> BackedUp {
+  identity = Matrix.identity(a.size)
+  design = lqg.Design(lqg.Problem {
+    ..stalled(a),
+    process_noise: identity.scaled(disturbance * disturbance).rows(),
+    sensors: List.filled_by(a.size, i => {
+      lqg.Sensor { name: "{i}", measures: identity.row(i), noise: disturbance }
+    }),
+  })
+
+  zeros = List.filled(a.size, 0.0)
+  BackedUp { a: Matrix.of(a), state: zeros, controller: lqg.Controller(design, zeros, zeros) }
+}
+
+// Returns the estimate's worst error, in its own standard deviations. Chance won't take that to 8.
+fn BackedUp.run(edit self, steps: Int, is_working: [Bool], edit rng: random.Rng) -> F64 {
+  var worst = 0.0
+  for _ in 0..steps {
+    readings = List<F64?>.filled_by(@state.size, i => {
+      if is_working[i] { @state[i] + disturbance * rng.normal() } else { none }
+    })
+
+    step = @controller.step(readings)
+    for i, truth in @state {
+      error = (step.estimate[i] - truth).abs()
+      if error > 0.0 { worst = max(worst, error / step.uncertainty[i]) }
+    }
+
+    @controller.report_applied(@a.apply(@state).map(motion => -motion))
+    @state = random_vector(edit rng, @state.size).map(push => disturbance * push)
+  }
+
+  worst
+}
+
+test "an estimate isn't sure and wrong when some sensors come back from a long outage" {
+  var rng = random.new(each(0..20))
+  var plant = BackedUp.new([[0.25, 0.25, -0.5], [0.0, 1.5, 0.5], [1.0, 1.5, -0.5]])
+  _ = plant.run(200, [false, false, false], edit rng)
+  expect plant.run(25, [false, true, true], edit rng) < 8.0
 }
