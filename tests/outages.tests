@@ -1,7 +1,7 @@
 // Outages that last until an unstable plant's estimate is held at "unknown".
 import lqg
 import random
-import /src/helpers { random_vector, two_tanks, vectors_agree }
+import /src/helpers { random_matrix, random_vector, two_tanks, vectors_agree }
 import /src/matrix { Matrix, Rows }
 
 // Only the first state is measured, and the commands are stuck at zero.
@@ -113,4 +113,30 @@ test "an estimate isn't sure and wrong when some sensors come back from a long o
   var plant = BackedUp.new([[0.25, 0.25, -0.5], [0.0, 1.5, 0.5], [1.0, 1.5, -0.5]])
   _ = plant.run(200, [false, false, false], edit rng)
   expect plant.run(25, [false, true, true], edit rng) < 8.0
+}
+
+test "the uncertainty covers the error through any series of outages" (seed: u32) {
+  var rng = random.new(seed)
+
+  // Round numbers and zeros give sensors that miss a motion, and sums that cancel. Like a cart's
+  // position, the first state often just adds up the others.
+  cells = [0.0, 0.0, 0.25, 0.5, -0.5, 1.0, 1.5, 2.0]
+  size = rng.between(2, 5)
+  var a = if rng.chance(0.7) {
+    Matrix.filled_by(size, size, (_, _) => cells[rng.below(cells.size)])
+  } else {
+    random_matrix(edit rng, size, size)
+  }
+
+  if rng.chance(0.5) {
+    for i in 0..size {
+      a.row(i)[0] = if i == 0 { 1.0 } else { 0.0 }
+    }
+  }
+
+  var plant = BackedUp.new(a.rows())
+  for _ in 0..5 {
+    expect plant.run(rng.below(300), List.filled(size, false), edit rng) < 8.0
+    expect plant.run(rng.below(30), List.filled_by(size, _ => rng.chance(0.6)), edit rng) < 8.0
+  }
 }
