@@ -20,7 +20,8 @@
 - Each of a step's readings is judged against the same prediction, before any of them corrects it.
 - A reading that's missing, not finite or out of range neither adds to a gate's run of outliers nor ends it.
 - Ranges, limits and gates include their ends.
-- A predicted state and its uncertainty are held within 1e100, which means "unknown", so that an outage of any length doesn't overflow them. The parts above 1e50 are scaled down together, and the rest are left alone.
+- A predicted state and its uncertainty are held within 1e100, which means "unknown", so that an outage of any length doesn't overflow them. The parts above 1e50 are scaled down together, each with its uncertainty, and the rest are left alone.
+- Rounding counts as uncertainty. So if an estimate or its uncertainty is over about 10^14 times a sensor's noise, it takes a few more readings to settle.
 - The starting estimate isn't held like that, so one near 1e308 can fail every step with `Overflow`.
 - Sensors' names must differ, and their noise must be above zero. `effort_cost` must be positive definite, and `error_cost` and `process_noise` positive semidefinite. All three must be symmetric, apart from rounding.
 - A design is refused as unstable if a motion that doesn't die away by itself has no cost, or no process noise. That includes a mix of states, such as the sum of two levels when only their difference has a cost. A cost that cancels to about one part in 10^12 counts as none. Rounding can hide a *growing* motion that mixes many states from this rule, and the design is then accepted if it's stable.

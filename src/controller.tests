@@ -133,3 +133,14 @@ test "a plant with no sensors and no noise is steered by prediction alone" {
   step = controller.step([])
   expect vectors_agree(step.estimate + step.commands, [1.0, -4.0, 0.5, -2.0], 1e-12)
 }
+
+test "a cart that starts out wholly unknown is placed within ten readings of its position" {
+  spread = each(1e6, 1e15, 1e100)
+  var controller = Controller.new(Design.new(cart()), [0.0, 0.0], [spread, spread])
+  for tick in 0..10 {
+    step = controller.step([3.0 + 0.2 * F64(tick), none])
+    controller.report_applied([0.0])
+    expect tick == 0 or step.estimate[1].is_near(2.0, 1e-6)
+    expect tick < 9 or step.uncertainty.all(left => left < 0.1)
+  }
+}

@@ -41,10 +41,8 @@ pub fn Belief.predicted(self, plant: Plant, commands: [F64]) -> Belief {
     math.dot(plant.a.row(i), @state) + math.dot(plant.b.row(i), commands)
   })
 
-  common = common_shrink(state)
-  held = state.map(value => within_unknown(value * shrink(value, common)))
   root = @root.times(plant.a.transposed()).above(plant.noise_root).triangular()
-  Belief { state: held, root: held_at_unknown(root) }
+  held_at_unknown(state, @with_prediction_rounding(root, plant, commands))
 }
 
 // How many standard deviations a reading is from the one that this belief expects.
@@ -78,24 +76,71 @@ pub fn Belief.corrected(self, measures: [F64], noise: F64, reading: F64) -> Beli
   deviations = (reading - math.dot(measures, @state)) / joint.at(0, 0)
   Belief {
     state: List.filled_by(size, i => @state[i] + joint.at(0, i + 1) * deviations),
-    root: if @rounding_beyond(measures, noise) is some(rounding) {
-      root.above(rounding).triangular()
-    } else {
-      root
-    },
+    root: @with_correction_rounding(root, measures, noise),
   }
 }
 
-// Correcting an estimate that has run far away leaves its rounding error behind. If that's more
-// than the sensor's noise, this returns it as a root to add to the uncertainty. Otherwise the
-// filter would trust a wrong answer, and take thousands of steps to recover.
-fn Belief.rounding_beyond(self, measures: [F64], noise: F64) -> Matrix? {
-  require measures.size == @state.size
+// Once an estimate or its uncertainty has run far away, rounding swamps whatever was known about
+// the other directions. It has to count as uncertainty, or the filter would trust a wrong answer,
+// and could take thousands of steps to recover.
+fn Belief.with_prediction_rounding(self, root: Matrix, plant: Plant, commands: [F64]) -> Matrix {
+  require root.is_square(@state.size), plant.b.has_shape(@state.size, commands.size)
 
-  precision = F64(@state.size + 2) * F64.epsilon()
-  seen = math.sum_of_pairs(measures, @state, (weight, value) => (weight * value).abs())
-  if precision * seen <= noise { return none }
-  Matrix.diagonal(@state).scaled(precision)
+  claim result.is_square(@state.size)
+
+  rounding = List.filled_by(@state.size, i => {
+    error = @rounding_in(plant.a.row(i)) + @precision() * size_of_terms(plant.b.row(i), commands)
+    if error.is_finite() { error } else { unknown }
+  })
+
+  for i, error in rounding {
+    // The diagonal is what would still be uncertain if the states before this one were known.
+    if error > root.at(i, i).abs() { return widened(root, rounding) }
+  }
+
+  root
+}
+
+// Likewise, a correction leaves behind the rounding of the belief that it started from.
+fn Belief.with_correction_rounding(self, root: Matrix, measures: [F64], noise: F64) -> Matrix {
+  require root.is_square(@state.size), measures.size == @state.size
+
+  claim result.is_square(@state.size)
+
+  if @rounding_in(measures) <= noise { return root }
+
+  (before, after) = (@uncertainty(), column_lengths(root))
+  widened(root, List.filled_by(@state.size, i => {
+    // A measured state whose uncertainty fell to the sensor's noise has none of the old one left.
+    is_pinned = measures[i] != 0.0 and after[i] * measures[i].abs() <= 2.0 * noise
+    @precision() * (@state[i].abs() + if is_pinned { 0.0 } else { before[i] })
+  }))
+}
+
+// About the most that rounding adds to a weighted sum of the states, or to that sum's uncertainty.
+fn Belief.rounding_in(self, weights: [F64]) -> F64 {
+  require weights.size == @state.size
+
+  var largest = size_of_terms(weights, @state)
+  for i in 0..@root.height { largest = max(largest, size_of_terms(weights, @root.row(i))) }
+  @precision() * largest
+}
+
+fn Belief.precision(self) -> F64 { F64(@state.size + 2) * F64.epsilon() }
+
+fn size_of_terms(weights: [F64], values: [F64]) -> F64 {
+  require weights.size == values.size
+
+  math.sum_of_pairs(weights, values, (weight, value) => (weight * value).abs())
+}
+
+// Adds an independent error to each state, with these standard deviations.
+fn widened(root: Matrix, spreads: [F64]) -> Matrix {
+  require root.is_square(spreads.size)
+
+  claim result.is_square(spreads.size)
+
+  root.above(Matrix.diagonal(spreads)).triangular()
 }
 
 // A sum whose terms overflowed with opposite signs is NaN. That's unknown too, and if it were left
@@ -104,25 +149,37 @@ fn within_unknown(value: F64) -> F64 {
   if value.is_nan() { unknown } else { value.clamp(-unknown, unknown) }
 }
 
-fn held_at_unknown(root: Matrix) -> Matrix {
-  lengths = column_lengths(root)
-  common = common_shrink(lengths)
-  Matrix.filled_by(root.height, root.width, (i, j) => root.at(i, j) * shrink(lengths[j], common))
+// A part's estimate and its uncertainty are scaled alike, or the one would no longer describe the
+// other's error.
+fn held_at_unknown(state: [F64], root: Matrix) -> Belief {
+  require root.is_square(state.size)
+
+  claim result.state.size == state.size
+  claim every value in result.state { -1e100 <= value <= 1e100 }
+
+  spreads = column_lengths(root)
+  sizes = List.filled_by(state.size, i => max(state[i].abs(), spreads[i]))
+  common = common_shrink(sizes)
+  factors = sizes.map(size => shrink(size, common))
+  Belief {
+    state: List.filled_by(state.size, i => within_unknown(state[i] * factors[i])),
+    root: Matrix.filled_by(state.size, state.size, (i, j) => root.at(i, j) * factors[j]),
+  }
 }
 
 // The parts that have run away are all scaled by this one factor. Holding each by itself would turn
 // the estimate at every step, and could keep it for ever where the sensors can't correct it.
-fn common_shrink(values: [F64]) -> F64 {
+fn common_shrink(sizes: [F64]) -> F64 {
   var largest = unknown
-  for value in values {
-    if value.is_finite() { largest = max(largest, value.abs()) }
+  for size in sizes {
+    if size.is_finite() { largest = max(largest, size) }
   }
 
   unknown / largest
 }
 
-fn shrink(value: F64, common: F64) -> F64 {
-  if value.abs() > lost { max(common, lost / value.abs()) } else { 1.0 }
+fn shrink(size: F64, common: F64) -> F64 {
+  if lost < size < F64.infinity() { max(common, lost / size) } else { 1.0 }
 }
 
 fn column_lengths(root: Matrix) -> List<F64> {

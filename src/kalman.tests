@@ -69,3 +69,8 @@ test "a prediction that's held keeps its direction, and its small parts" {
   belief = Belief.new([-1e120, 5e119, -1e60, 3.0, -1e308], [1.0; 5]).predicted(plant, [0.0; 5])
   expect vectors_agree(belief.state, [-1e100, 5e99, -1e50, 6.0, -1e100], 1e-15)
 }
+
+test "a state that a wild command takes to unknown is uncertain too" {
+  belief = Belief.new([0.0, 0.0], [1.0, 1.0]).predicted(falling_pole(), [each(1e120, 1e300)])
+  expect belief.state[1].is_near(1e100, 1e86) and belief.uncertainty()[1] > 1e84
+}

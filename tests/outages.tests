@@ -58,12 +58,16 @@ test "a part that's still measured isn't disturbed by another that runs away" {
   problem.model.a[1][1] = 2.0
   var half_blind = lqg.Controller(lqg.Design(problem), [0.0, 30.0], [1.0, 1.0])
   var steady = copy half_blind
+
+  // With its pump at -7, the second level is 7 + 23 * 2^t, and its variance nears (1 + 0.04 / 3)
+  // 4^t.
+  held_spread = 1e100 * (1.0 + 0.04 / 3.0).sqrt() / 23.0
   for tick in 0..1_500 {
     (step, expected) = (half_blind.step([5.0, none]), steady.step([5.0, 0.0]))
     expect step.estimate[0].is_near(expected.estimate[0], 1e-12)
     expect step.uncertainty[0].is_near(expected.uncertainty[0], 1e-12)
     expect tick < 400
-      or vectors_agree([step.estimate[1], step.uncertainty[1]], [1e100, 1e100], 1e-12)
+      or vectors_agree([step.estimate[1], step.uncertainty[1]], [1e100, held_spread], 1e-12)
   }
 }
 
@@ -115,7 +119,8 @@ test "an estimate isn't sure and wrong when some sensors come back from a long o
   expect plant.run(25, [false, true, true], edit rng) < 8.0
 }
 
-test "the uncertainty covers the error through any series of outages" (seed: u32) {
+// The worst error of a random plant's estimate, over a series of outages and partial returns.
+fn worst_error_in_outages(seed: u32) -> F64 {
   var rng = random.new(seed)
 
   // Round numbers and zeros give sensors that miss a motion, and sums that cancel. Like a cart's
@@ -134,9 +139,20 @@ test "the uncertainty covers the error through any series of outages" (seed: u32
     }
   }
 
-  var plant = BackedUp.new(a.rows())
+  var plant = BackedUp.new(a.rows()), worst = 0.0
   for _ in 0..5 {
-    expect plant.run(rng.below(300), List.filled(size, false), edit rng) < 8.0
-    expect plant.run(rng.below(30), List.filled_by(size, _ => rng.chance(0.6)), edit rng) < 8.0
+    blind = plant.run(rng.below(300), List.filled(size, false), edit rng)
+    back = plant.run(rng.below(30), List.filled_by(size, _ => rng.chance(0.6)), edit rng)
+    worst = max(worst, max(blind, back))
   }
+
+  worst
+}
+
+test "the uncertainty covers the error through any series of outages" (seed: u32) {
+  expect worst_error_in_outages(seed) < 8.0
+}
+
+test "the uncertainty covers the error when only some parts are held at unknown" {
+  expect worst_error_in_outages(each(2706308899, 1416071324)) < 8.0
 }
