@@ -2,8 +2,11 @@
 
 ## Open questions about the spec
 - **What makes a reading "rejected"?** The spec doesn't say. One that isn't finite always is. A range and an outlier gate are up to each sensor, and off by default.
-- **Should a gate ever give way?** Here it does, after a number of outliers that the user must choose. That saves a robot that was shoved, but it also lets in a sensor that's stuck inside its range. A huge `patience` makes the opposite trade.
+- **Should a gate ever give way?** Here it does, after a number of outliers that the user must choose. That saves a robot that was shoved, but it also lets in a sensor that's stuck inside its range. A huge `patience` makes the opposite trade. Nothing tells the caller that a gate has given way: with two gated encoders at 0, one that sticks at 9 gives an estimate of 4.45 ± 0.005, and stops being listed. Should a step report that?
 - **Who limits the command?** The package holds each command to its own range. Any further limit, such as a slew rate, is the caller's to apply and to pass to `report_applied`.
+- **Should a number near 1e308 be rejected?** Here it's believed. A sensor with no `range` that sticks there, or a starting estimate there, can fail every step with `Overflow`, though other sensors work. The alternative is a default range, such as ±1e100.
+- **Should a growing motion need a cost and process noise?** Here it does, so `x' = 1.1 x` with no process noise is refused. A stable gain exists for it, and the alternative is to find that.
+- **Should a design be refused when rounding blurs its gains?** Here it's accepted if it's stable. That happens when commands or sensors duplicate each other and are nearly free or perfect. Twin encoders with a noise of 1e-10 get an `estimator_gain()` that's 2% off, and at 1e-12 are refused as not converged. Refusing sooner would turn away controllers that work.
 
 ## Rules that must always hold
 1. I never get a controller whose Riccati iteration didn't converge, or whose feedback or estimator failed the stability check.
@@ -11,7 +14,7 @@
 3. Each reading that wasn't used is listed once, with its sensor and the reason.
 4. No command is ever outside its actuator's limits, or NaN or infinite.
 5. The estimator predicts with the command as it was limited, and never with the one that was wished for.
-6. The gains and the estimates are the best ones for my model, costs and noise, whichever sensors drop out.
+6. The gains and the estimates are the best ones for my model, costs and noise, whichever sensors drop out, as far as an F64's digits allow. When an estimate loses digits, its uncertainty says so.
 7. A call that fails leaves my controller as it was.
 
 ## Other rules

@@ -81,8 +81,11 @@ A malformed argument fails with an `InvalidInput` that names it. Every failure p
 ## What to expect
 - Stability is checked for the linear model, with every sensor working and no command at its limit. A real plant can still fall if its motors are too weak or it's blind for too long, so watch `uncertainty`. To see whether you can do without a sensor for good, try a design that leaves it out.
 - The checks err toward refusal. They may refuse a plant that can only barely be steered or observed, or whose cost or noise barely reaches a slow motion, where rounding hides whether it's stable.
+- Prefer physical states, such as position and speed, with `from_continuous`. A model whose states are its last few samples may be refused as not converged if it's sampled fast, as a third-order motor at 1 kHz was.
+- An outage that lets an unstable plant's uncertainty grow about 10^16 times wipes out what was known of the other states. For the demo's robot that takes about 9 seconds. A state that the returning sensors don't reveal then stays unknown, so start a new `Controller` with a fresh guess.
 - There's no integral action. To estimate a steady push or a sensor's bias, add it as a state that decays very slowly.
-- A step took about 2 µs for 4 states, 13 µs for 12, 0.25 ms for 50 and 7 ms for 200, and a design took 25 to 40 times as long. Steps allocate memory.
+- A step took about 5 µs for 4 states and 3 sensors, 30 µs for 12 and 6, 0.6 ms for 50 and 20, and 16 ms for 200 and 50. Steps allocate memory.
+- A design took 30 ms for 50 states and 0.6 s for 200. With a cost or noise that's only semidefinite it took up to 5 times as long, and a refusal up to 20 times.
 
 ## How sure it is
 **Proved,** for calls that return:
@@ -103,4 +106,5 @@ It's also proved that no index or matrix shape in the package is ever wrong. Its
 - Gains are compared with closed forms, the plain recurrence and the cost of nearby gains.
 - The whole controller is compared with a plain one on a textbook Kalman filter, under random dropouts, outliers, targets and reports.
 - Plants that are built to have no safe answer have to be refused.
+- Through random outages of unstable plants, each estimate has to stay within 8 times its uncertainty of the true state.
 - Other tests cover recovery from long outages, extreme numbers, the nonlinear robot and the example above.
