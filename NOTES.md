@@ -16,6 +16,7 @@
 5. The estimator predicts with the command as it was limited, and never with the one that was wished for.
 6. The gains and the estimates are the best ones for my model, costs and noise, whichever sensors drop out, as far as an F64's digits allow. When an estimate loses digits, its uncertainty says so.
 7. A call that fails leaves my controller as it was.
+8. A reading is in `forced` exactly when it was outside its gate and was used. None is in both `forced` and `skipped`.
 
 ## Other rules
 - The first step corrects the starting guess without predicting, unless `report_applied` came before it.

@@ -72,7 +72,7 @@ A reading is skipped if it's `:missing`, `:not_finite`, `:out_of_range` or an `:
 |-|-|
 | `Design(problem)` | Finds the gains, which `feedback_gain()` and `estimator_gain()` show. It fails with a `Refusal` that's `:not_converged` or `:unstable`, for the `:feedback` or the `:estimator`. |
 | `Controller(design, estimate, uncertainty)` | Starts a controller, with a target of zero. |
-| `step(readings)` | Takes a reading or `none` for each sensor, once in every period. Returns the `commands`, what was `requested` before limiting, the `estimate`, its `uncertainty`, and the `skipped` readings by sensor and reason. It fails with `Overflow` if a number outgrows an F64. |
+| `step(readings)` | Takes a reading or `none` for each sensor, once in every period. Returns the `commands`, what was `requested` before limiting, the `estimate`, its `uncertainty`, the `skipped` readings by sensor and reason, and by sensor the `forced` ones, which were used although they were outside their gates. It fails with `Overflow` if a number outgrows an F64. |
 | `set_target(state, feedforward)` | Steers toward a state. `feedforward` is the commands that hold the plant there, which is often zeros. |
 | `report_applied(commands)` | Says what the plant really got, if your hardware limited the last commands further. |
 

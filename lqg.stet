@@ -33,6 +33,7 @@ pub type Controller = controller.Controller
 pub type Step = controller.Step
 pub type Skipped = sensors.Skipped
 pub type Reason = sensors.Reason
+pub type Forced = sensors.Forced
 pub type Overflow = controller.Overflow
 
 // A square matrix with these values on its diagonal, as most costs and noises are.

@@ -5,8 +5,8 @@ import ./kalman { Belief }
 import ./limits { are_nearest, are_within, limit_each }
 import ./matrix { all_finite }
 import ./problem { InvalidInput, is_finite_vector, validate_size, validate_vector }
-import ./screening { follows_gates, is_honest_list, screen, unlisted }
-import ./sensors { Sensor, Skipped }
+import ./screening { follows_gates, is_forced_list, is_honest_list, screen, unlisted }
+import ./sensors { Forced, Sensor, Skipped }
 
 pub type Controller {
   pub readonly design: Design,
@@ -34,6 +34,9 @@ pub data Step {
 
   // Each reading that was missing or rejected, in the sensors' order.
   skipped: List<Skipped>,
+
+  // Each reading that was used although it was outside its gate, in the sensors' order.
+  forced: List<Forced>,
 }
 
 pub data Overflow {}
@@ -146,6 +149,7 @@ pub fn Controller.step(edit self, readings: [F64?]) -> Step fails InvalidInput |
         old @outlier_streaks,
         @outlier_streaks,
       )
+      and is_forced_list(result.forced, result.skipped, @design.sensors, readings, prior)
   }
 
   claim if succeeds { identical(result.estimate, @belief.state) }
@@ -171,6 +175,7 @@ pub fn Controller.step(edit self, readings: [F64?]) -> Step fails InvalidInput |
     estimate: @belief.state,
     uncertainty: @belief.uncertainty(),
     skipped: screened.skipped,
+    forced: screened.forced,
   }
 }
 

@@ -1,9 +1,14 @@
 // Sorts one step's readings into those that correct the estimate and those that are listed.
 import ./kalman { Belief }
-import ./sensors { Sensor, Skipped }
+import ./sensors { Forced, Sensor, Skipped }
 
 // `accepted` and `streaks` have an item for each sensor.
-pub data Screening { accepted: List<F64?>, skipped: List<Skipped>, streaks: List<Size> }
+pub data Screening {
+  accepted: List<F64?>,
+  skipped: List<Skipped>,
+  forced: List<Forced>,
+  streaks: List<Size>,
+}
 
 // Every reading is judged against the same prediction, so the sensors' order doesn't matter.
 pub fn screen(
@@ -18,8 +23,10 @@ pub fn screen(
   claim is_honest_list(result.skipped, sensors, readings)
   claim identical(result.accepted, unlisted(readings, result.skipped))
   claim follows_gates(result.skipped, sensors, readings, prediction, streaks, result.streaks)
+  claim is_forced_list(result.forced, result.skipped, sensors, readings, prediction)
 
-  var accepted = List<F64?>(), skipped = List<Skipped>(), next_streaks = List<Size>()
+  var accepted = List<F64?>(), next_streaks = List<Size>()
+  var skipped = List<Skipped>(), forced = List<Forced>()
   for i, sensor in sensors {
     invariant accepted.size == i and next_streaks.size == i
     invariant every entry in skipped {
@@ -37,6 +44,15 @@ pub fn screen(
         == ruling(sensors[k], readings[k], prediction, streaks[k])
     }
 
+    invariant every entry in forced {
+      entry.sensor < i and entry.name == sensors[entry.sensor].name
+    }
+
+    invariant every k in 0..i {
+      is_forced(forced, k)
+        == (accepted[k] is not none and is_outside_gate(sensors[k], readings[k], prediction))
+    }
+
     (verdict, streak) = if readings[i] is some(reading) {
       sensor.judge(reading, prediction.surprise(sensor.measures, sensor.noise, reading), streaks[i])
     } else {
@@ -46,6 +62,10 @@ pub fn screen(
     next_streaks.push(streak)
     match verdict {
       :use(reading) => accepted.push(reading)
+      :force(reading) => {
+        accepted.push(reading)
+        forced.push(Forced { sensor: i, name: sensor.name })
+      }
       :skip(reason) => {
         accepted.push(none)
         skipped.push(Skipped { sensor: i, name: sensor.name, reason })
@@ -53,7 +73,7 @@ pub fn screen(
     }
   }
 
-  Screening { accepted, skipped, streaks: next_streaks }
+  Screening { accepted, skipped, forced, streaks: next_streaks }
 }
 
 pub spec fn is_listed(skipped: [Skipped], sensor: Int) -> Bool {
@@ -90,6 +110,36 @@ spec fn is_true_of(entry: Skipped, sensor: Sensor, reading: F64?) -> Bool {
   }
 }
 
+spec fn is_forced(forced: [Forced], sensor: Int) -> Bool {
+  any entry in forced { entry.sensor == sensor }
+}
+
+// The list is in the sensors' order with no repeats, and has just the readings that were outside
+// their gates and weren't skipped.
+pub spec fn is_forced_list(
+  forced: [Forced],
+  skipped: [Skipped],
+  sensors: [Sensor],
+  readings: [F64?],
+  prediction: Belief,
+) -> Bool {
+  readings.size == sensors.size
+    and (every k in 1..forced.size { forced[k - 1].sensor < forced[k].sensor })
+    and (every entry in forced {
+      entry.sensor < sensors.size and entry.name == sensors[entry.sensor].name
+    })
+    and (every i, sensor in sensors {
+      is_forced(forced, i)
+        == (not is_listed(skipped, i) and is_outside_gate(sensor, readings[i], prediction))
+    })
+}
+
+spec fn is_outside_gate(sensor: Sensor, reading: F64?, prediction: Belief) -> Bool {
+  reading is some(value)
+    and sensor.gate is some(gate)
+    and not (prediction.surprise(sensor.measures, sensor.noise, value) <= gate.deviations)
+}
+
 // Each sensor's reading is judged by that sensor's own gate and run of outliers.
 pub spec fn follows_gates(
   skipped: [Skipped],
@@ -110,12 +160,8 @@ pub spec fn follows_gates(
 
 // Whether a reading should be listed, and the sensor's run of outliers after it.
 spec fn ruling(sensor: Sensor, reading: F64?, prediction: Belief, streak: Int) -> (Bool, Int) {
-  value = reading else return (true, streak)
-  if not is_plausible(sensor, value) { return (true, streak) }
+  if not is_plausible(sensor, reading) { return (true, streak) }
   gate = sensor.gate else return (false, 0)
-  if prediction.surprise(sensor.measures, sensor.noise, value) <= gate.deviations {
-    return (false, 0)
-  }
-
+  if not is_outside_gate(sensor, reading, prediction) { return (false, 0) }
   if streak < gate.patience { (true, streak + 1) } else { (false, streak) }
 }

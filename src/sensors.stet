@@ -25,21 +25,25 @@ pub type Reason = missing | not_finite | out_of_range | outlier
 // A reading that wasn't used. `sensor` is the position in the problem's list.
 pub data Skipped { sensor: Size, name: Text, reason: Reason }
 
-internal type Verdict = use(F64) | skip(Reason)
+// A reading that was used although it was outside its gate.
+pub data Forced { sensor: Size, name: Text }
+
+internal type Verdict = use(F64) | force(F64) | skip(Reason)
 
 // `surprise` is the reading's distance from the prediction in standard deviations, and `streak` is
 // how many outliers the gate has rejected since a reading last fell inside it.
 internal fn Sensor.judge(self, reading: F64, surprise: F64, streak: Size) -> (Verdict, Size) {
   spec is_plausible = reading.is_finite() and @range.low <= reading <= @range.high
-  spec is_gated =
-    @gate is some(gate) and not (surprise <= gate.deviations) and streak < gate.patience
+  spec is_outside = @gate is some(gate) and not (surprise <= gate.deviations)
+  spec gives_way = @gate is some(gate) and streak >= gate.patience
 
-  claim (result.0 is :use(_)) == (is_plausible and not is_gated)
-  claim if result.0 is :use(used) { identical(used, reading) }
+  claim (result.0 is :use(_)) == (is_plausible and not is_outside)
+  claim (result.0 is :force(_)) == (is_plausible and is_outside and gives_way)
+  claim if result.0 is :use(used) | :force(used) { identical(used, reading) }
 
   if not reading.is_finite() { return (:skip(:not_finite), streak) }
   if not @range.has(reading) { return (:skip(:out_of_range), streak) }
   gate = @gate else return (:use(reading), 0)
   if surprise <= gate.deviations { return (:use(reading), 0) }
-  if streak < gate.patience { (:skip(:outlier), streak + 1) } else { (:use(reading), streak) }
+  if streak < gate.patience { (:skip(:outlier), streak + 1) } else { (:force(reading), streak) }
 }

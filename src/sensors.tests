@@ -23,7 +23,7 @@ test "a range includes its ends, and never gives way" {
 test "a gate rejects outliers until its patience runs out" {
   expect guarded().judge(1.0, 4.001, 0) == (:skip(:outlier), 1)
   expect guarded().judge(1.0, 4.001, 2) == (:skip(:outlier), 3)
-  expect guarded().judge(1.0, 4.001, 3) == (:use(1.0), 3)
+  expect guarded().judge(1.0, 4.001, 3) == (:force(1.0), 3)
 }
 
 test "a reading inside the gate restores its patience" {

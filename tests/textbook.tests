@@ -130,13 +130,17 @@ fn PlainController.objection(edit self, sensor: lqg.Sensor, reading: F64?) -> lq
 
 fn PlainController.correct_and_steer(edit self, readings: [F64?]) -> lqg.Step {
   problem = copy @filter.problem
-  var skipped = List<lqg.Skipped>(), working = List<lqg.Sensor>(), values = List<F64>()
+  var skipped = List<lqg.Skipped>(), forced = List<lqg.Forced>()
+  var working = List<lqg.Sensor>(), values = List<F64>()
   for i, sensor in problem.sensors {
     if @objection(sensor, readings[i]) is some(reason) {
       skipped.push(lqg.Skipped { sensor: i, name: sensor.name, reason })
     } else {
       working.push(sensor)
       values.push(readings[i] else panic("a missing reading is skipped"))
+      if @outliers_in_a_row.get(sensor.name) is some(run) and run > 0 {
+        forced.push(lqg.Forced { sensor: i, name: sensor.name })
+      }
     }
   }
 
@@ -151,6 +155,7 @@ fn PlainController.correct_and_steer(edit self, readings: [F64?]) -> lqg.Step {
     estimate: @filter.x.rows().join([]),
     uncertainty: List.filled_by(@filter.x.height, i => @filter.p.at(i, i).sqrt()),
     skipped,
+    forced,
   }
 }
 
@@ -215,6 +220,7 @@ test "any series of calls matches, with gates, targets and reports" (
     step = controller.step(readings)
     expected = plain.correct_and_steer(readings)
     expect step.skipped == expected.skipped
+    expect step.forced == expected.forced
     expect vectors_agree(step.estimate, expected.estimate, 1e-7)
     expect vectors_agree(step.uncertainty, expected.uncertainty, 1e-7)
     expect vectors_agree(step.requested, expected.requested, 1e-7)

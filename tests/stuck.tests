@@ -1,0 +1,54 @@
+// README.md's cart is held at 2 m, while its encoders stick or it's shoved.
+import lqg
+import /src/helpers { cart }
+
+fn ungated(name: Str) -> lqg.Sensor { lqg.Sensor { name, measures: [1.0, 0.0], noise: 0.01 } }
+
+fn encoder(name: Str) -> lqg.Sensor {
+  lqg.Sensor { ..ungated(name), gate: lqg.Gate { deviations: 5.0, patience: 5 } }
+}
+
+fn design_with(sensors: List<lqg.Sensor>) -> lqg.Design {
+  error_cost = lqg.diagonal([10.0, 3.0])
+  lqg.Design(lqg.Problem { ..cart(), error_cost, effort_cost: [[1.0]], sensors })
+}
+
+// A cart that follows its model exactly.
+type HeldCart { controller: lqg.Controller, position: F64 = 2.0, speed: F64 = 0.0 }
+
+fn HeldCart.new(sensors: List<lqg.Sensor>) -> HeldCart {
+  var controller = lqg.Controller(design_with(sensors), [2.0, 0.0], [1.0, 1.0])
+  controller.set_target([2.0, 0.0], [0.0])
+  HeldCart { controller }
+}
+
+fn HeldCart.step(edit self, readings: [F64?]) -> lqg.Step {
+  step = @controller.step(readings)
+  @position += 0.1 * @speed + 0.005 * step.commands[0]
+  @speed += 0.1 * step.commands[0]
+  step
+}
+
+// All that a step lists, such as "a outlier, b forced".
+fn listing(step: lqg.Step) -> Text {
+  skipped = step.skipped.map(entry => "{entry.name} {entry.reason}")
+  (skipped + step.forced.map(entry => "{entry.name} forced")).join(", ")
+}
+
+test "a lone encoder's gate gives way after a shove, and the step says so" {
+  var held = HeldCart.new([encoder("a")])
+  for tick in 0..300 {
+    if tick == 50 { held.position += 0.5 }
+    step = held.step([held.position])
+    if tick < 55 {
+      expect listing(step) == if tick < 50 { "" } else { "a outlier" }
+    }
+
+    if tick == 55 {
+      expect step.skipped.is_empty() and step.forced == [lqg.Forced { sensor: 0, name: "a" }]
+      expect step.estimate[0].to_fixed(3) == "2.391"
+    }
+  }
+
+  expect held.position.to_fixed(2) == "2.00"
+}
