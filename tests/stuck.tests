@@ -52,3 +52,28 @@ test "a lone encoder's gate gives way after a shove, and the step says so" {
 
   expect held.position.to_fixed(2) == "2.00"
 }
+
+test "two good encoders keep out a third that's stuck" {
+  var held = HeldCart.new([encoder("a"), encoder("b"), encoder("c")])
+  for tick in 0..300 {
+    step = held.step([held.position, held.position, if tick < 50 { held.position } else { 0.0 }])
+    expect listing(step) == if tick < 50 { "" } else { "c outlier" }
+  }
+
+  expect held.position.to_fixed(2) == "2.00"
+}
+
+test "a stuck encoder stays out while its only twin is missing" {
+  var held = HeldCart.new([encoder("a"), encoder("b")])
+  for tick in 0..300 {
+    a: F64? = if 100 <= tick < 120 { none } else { held.position }
+    step = held.step([a, if tick < 50 { held.position } else { 9.0 }])
+    expect listing(step) == match tick {
+      0..=49 => ""
+      100..=119 => "a missing, b outlier"
+      else => "b outlier"
+    }
+  }
+
+  expect held.position.to_fixed(2) == "2.00"
+}
