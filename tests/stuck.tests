@@ -1,5 +1,6 @@
 // README.md's cart is held at 2 m, while its encoders stick or it's shoved.
 import lqg
+import random
 import /src/helpers { cart }
 
 fn ungated(name: Str) -> lqg.Sensor { lqg.Sensor { name, measures: [1.0, 0.0], noise: 0.01 } }
@@ -76,4 +77,34 @@ test "a stuck encoder stays out while its only twin is missing" {
   }
 
   expect held.position.to_fixed(2) == "2.00"
+}
+
+fn random_encoder(name: Str, edit rng: random.Rng) -> lqg.Sensor {
+  gate = lqg.Gate { deviations: 1.0 + 5.0 * rng.float(), patience: rng.below(8) }
+  lqg.Sensor { ..ungated(name), noise: 0.001 + 0.02 * rng.float(), gate }
+}
+
+// The good encoders drop out at random, except in the step where the fault begins.
+test "an encoder that's stuck far from its twins does no more harm than one that's unplugged" (
+  seed: u32,
+) {
+  var rng = random.new(seed)
+  sensors = List.filled_by(rng.between(2, 5), i => random_encoder("{i}", edit rng))
+  (faulty, onset) = (rng.below(sensors.size), rng.between(10, 30))
+  stuck_at = 2.0 + (if rng.chance(0.5) { 3.0 } else { -3.0 }) * (20.0 * rng.float()).exp()
+  var held = HeldCart.new(sensors)
+  held.controller.set_target([1.0 + 2.0 * rng.float(), 0.0], [0.0])
+  var unplugged = copy held.controller
+  for tick in 0..100 {
+    var readings = List<F64?>.filled_by(sensors.size, _ => {
+      if tick > onset and rng.chance(0.4) { none } else { held.position }
+    })
+
+    if tick >= onset { readings[faulty] = none }
+    expected = unplugged.step(readings)
+    if tick >= onset { readings[faulty] = stuck_at }
+    step = held.step(readings)
+    expect lqg.Step { ..step, skipped: expected.skipped } == expected
+    expect step.skipped.map(entry => entry.name) == expected.skipped.map(entry => entry.name)
+  }
 }
