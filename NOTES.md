@@ -2,7 +2,6 @@
 
 ## Open questions about the spec
 - **What makes a reading "rejected"?** The spec doesn't say. One that isn't finite always is. A range and an outlier gate are up to each sensor, and off by default.
-- **Should a gate ever give way?** Here it does, after a number of outliers that the user must choose. That saves a robot that was shoved, but it also lets in a sensor that's stuck inside its range. A huge `patience` makes the opposite trade. Nothing tells the caller that a gate has given way: with two gated encoders at 0, one that sticks at 9 gives an estimate of 4.45 ± 0.005, and stops being listed. Should a step report that?
 - **Who limits the command?** The package holds each command to its own range. Any further limit, such as a slew rate, is the caller's to apply and to pass to `report_applied`.
 - **Should a number near 1e308 be rejected?** Here it's believed. A sensor with no `range` that sticks there, or a starting estimate there, can fail every step with `Overflow`, though other sensors work. The alternative is a default range, such as ±1e100.
 - **Should a growing motion need a cost and process noise?** Here it does, so `x' = 1.1 x` with no process noise is refused. A stable gain exists for it, and the alternative is to find that.
@@ -15,14 +14,15 @@
 4. No command is ever outside its actuator's limits, or NaN or infinite.
 5. The estimator predicts with the command as it was limited, and never with the one that was wished for.
 6. The gains and the estimates are the best ones for my model, costs and noise, whichever sensors drop out, as far as an F64's digits allow. When an estimate loses digits, its uncertainty says so.
-7. A call that fails leaves my controller as it was.
+7. A call that fails leaves my controller as it was, with its runs and votes.
 8. A reading is in `forced` exactly when it was outside its gate and was used. None is in both `forced` and `skipped`.
+9. An outvoted reading never corrects my estimate, and the order of my sensors never changes a vote.
 
 ## Other rules
 - The first step corrects the starting guess without predicting, unless `report_applied` came before it.
 - A report of applied commands covers one step, and is believed even if it's outside the limits.
 - Each of a step's readings is judged against the same prediction, before any of them corrects it.
-- A reading that's missing, not finite or out of range neither adds to a gate's run of outliers nor ends it.
+- A reading that's missing, not finite or out of range neither adds to a gate's run of outliers nor ends it, and leaves its sensor's last vote as it was.
 - Ranges, limits and gates include their ends.
 - A predicted state and its uncertainty are held within 1e100, which means "unknown", so that an outage of any length doesn't overflow them. The parts above 1e50 are scaled down together, each with its uncertainty, and the rest are left alone.
 - Rounding counts as uncertainty. So if an estimate or its uncertainty is over about 10^14 times a sensor's noise, it takes a few more readings to settle.

@@ -67,6 +67,14 @@ Matrices are lists of rows. Any number of states, commands and sensors will do.
 
 A reading is skipped if it's `:missing`, `:not_finite`, `:out_of_range` or an `:outlier`. The last two need the sensor's optional `range` and `gate`, and without them any finite number is believed. A gate rejects a reading that's more than `deviations` standard deviations from the prediction. After `patience` of those in a row it gives way until a reading fits again, since after a hard shove it's the estimate that's wrong.
 
+### Twins
+A gate doesn't give way to a reading that its twins outvote, so a second or third sensor can keep a stuck one out.
+- Sensors are twins if their `measures` are equal, number for number.
+- When a reading is outside its gate, each twin whose reading in that step is finite and in range votes, gated or not, and listed as an outlier or not. It votes for the reading if the two differ by at most that gate's `deviations` times √(noise₁² + noise₂²), and otherwise against. The reading also counts as one vote for itself.
+- The reading is outvoted unless it has more votes for than against. It's then listed as an `:outlier`, however long its run, and counts toward that run. Otherwise `patience` decides.
+- In a step where no twin can vote, the sensor's last vote stands. A sensor that has had none isn't outvoted.
+- A reading inside its gate is always used, and clears both the run and the last vote.
+
 ## The calls
 | Call | What it does |
 |-|-|

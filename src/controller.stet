@@ -6,7 +6,7 @@ import ./limits { are_nearest, are_within, limit_each }
 import ./matrix { all_finite }
 import ./problem { InvalidInput, is_finite_vector, validate_size, validate_vector }
 import ./screening { follows_gates, is_forced_list, is_honest_list, screen, unlisted }
-import ./sensors { Forced, Sensor, Skipped }
+import ./sensors { Forced, Sensor, Skipped, Streak }
 
 pub type Controller {
   pub readonly design: Design,
@@ -14,7 +14,7 @@ pub type Controller {
 
   // What the plant has been getting since the last step. It's none before the first.
   applied: List<F64>?,
-  outlier_streaks: List<Size>,
+  outlier_streaks: List<Streak>,
   target: List<F64>,
   feedforward: List<F64>,
 }
@@ -61,7 +61,7 @@ pub fn Controller.new(take design: Design, estimate: [F64], uncertainty: [F64]) 
   }
 
   claim if succeeds {
-    every streak in result.outlier_streaks { streak == 0 }
+    every streak in result.outlier_streaks { streak.length == 0 and streak.last_vote is none }
   }
 
   claim if succeeds {
@@ -74,7 +74,7 @@ pub fn Controller.new(take design: Design, estimate: [F64], uncertainty: [F64]) 
     fail InvalidInput { what: "uncertainty", flaw: :negative }
   }
 
-  outlier_streaks = List<Size>.filled(design.sensors.size, 0)
+  outlier_streaks = List.filled(design.sensors.size, Streak {})
   Controller {
     design,
     belief: Belief.new(estimate, uncertainty),

@@ -1,13 +1,13 @@
 // Sorts one step's readings into those that correct the estimate and those that are listed.
 import ./kalman { Belief }
-import ./sensors { Forced, Sensor, Skipped }
+import ./sensors { Forced, Gate, Sensor, Skipped, Streak, Vote }
 
 // `accepted` and `streaks` have an item for each sensor.
 pub data Screening {
   accepted: List<F64?>,
   skipped: List<Skipped>,
   forced: List<Forced>,
-  streaks: List<Size>,
+  streaks: List<Streak>,
 }
 
 // Every reading is judged against the same prediction, so the sensors' order doesn't matter.
@@ -15,7 +15,7 @@ pub fn screen(
   sensors: [Sensor],
   readings: [F64?],
   prediction: Belief,
-  streaks: [Size],
+  streaks: [Streak],
 ) -> Screening {
   require readings.size == sensors.size, streaks.size == sensors.size
   proved require every sensor in sensors { sensor.measures.size == prediction.state.size }
@@ -25,7 +25,7 @@ pub fn screen(
   claim follows_gates(result.skipped, sensors, readings, prediction, streaks, result.streaks)
   claim is_forced_list(result.forced, result.skipped, sensors, readings, prediction)
 
-  var accepted = List<F64?>(), next_streaks = List<Size>()
+  var accepted = List<F64?>(), next_streaks = List<Streak>()
   var skipped = List<Skipped>(), forced = List<Forced>()
   for i, sensor in sensors {
     invariant accepted.size == i and next_streaks.size == i
@@ -40,8 +40,8 @@ pub fn screen(
     }
 
     invariant every k in 0..i {
-      (accepted[k] is none, Int(next_streaks[k]))
-        == ruling(sensors[k], readings[k], prediction, streaks[k])
+      (accepted[k] is none, Int(next_streaks[k].length), next_streaks[k].last_vote)
+        == ruling(sensors[k], readings[k], prediction, streaks[k], vote_on(sensors, readings, k))
     }
 
     invariant every entry in forced {
@@ -54,7 +54,8 @@ pub fn screen(
     }
 
     (verdict, streak) = if readings[i] is some(reading) {
-      sensor.judge(reading, prediction.surprise(sensor.measures, sensor.noise, reading), streaks[i])
+      surprise = prediction.surprise(sensor.measures, sensor.noise, reading)
+      sensor.judge(reading, surprise, streaks[i], gate => poll(sensors, readings, i, reading, gate))
     } else {
       (:skip(:missing), streaks[i])
     }
@@ -74,6 +75,33 @@ pub fn screen(
   }
 
   Screening { accepted, skipped, forced, streaks: next_streaks }
+}
+
+// The twins' vote on the reading of the sensor at `judged`, or none if no twin can vote.
+fn poll(sensors: [Sensor], readings: [F64?], judged: Size, reading: F64, gate: Gate) -> Vote? {
+  require readings.size == sensors.size, judged < sensors.size
+
+  claim result == outcome(ballots(sensors, readings, judged, reading, gate))
+
+  sensor = sensors[judged]
+  var agreeing = 0, disagreeing = 0
+  for i, other in sensors {
+    invariant agreeing == ballots(sensors, readings, judged, reading, gate)[..i].count_of(true)
+    invariant disagreeing == ballots(sensors, readings, judged, reading, gate)[..i].count_of(false)
+
+    value = readings[i] else continue
+    if i == judged or other.measures != sensor.measures or not other.is_in_range(value) { continue }
+    if (reading - value).abs() <= gate.deviations * sensor.noise.hypot(other.noise) {
+      agreeing += 1
+    } else {
+      disagreeing += 1
+    }
+  }
+
+  if agreeing + disagreeing == 0 { return none }
+
+  // The reading counts as one vote for itself, so a tie among its twins upholds it.
+  if agreeing >= disagreeing { :upheld } else { :outvoted }
 }
 
 pub spec fn is_listed(skipped: [Skipped], sensor: Int) -> Bool {
@@ -140,28 +168,77 @@ spec fn is_outside_gate(sensor: Sensor, reading: F64?, prediction: Belief) -> Bo
     and not (prediction.surprise(sensor.measures, sensor.noise, value) <= gate.deviations)
 }
 
-// Each sensor's reading is judged by that sensor's own gate and run of outliers.
+// Each sensor's reading is judged by that sensor's own gate, run of outliers and twins.
 pub spec fn follows_gates(
   skipped: [Skipped],
   sensors: [Sensor],
   readings: [F64?],
   prediction: Belief,
-  streaks: [Size],
-  next_streaks: [Size],
+  streaks: [Streak],
+  next_streaks: [Streak],
 ) -> Bool {
   readings.size == sensors.size
     and streaks.size == sensors.size
     and next_streaks.size == sensors.size
     and every i, sensor in sensors {
-      (is_rejected, streak) = ruling(sensor, readings[i], prediction, streaks[i])
-      is_listed(skipped, i) == is_rejected and next_streaks[i] == streak
+      (is_listed(skipped, i), Int(next_streaks[i].length), next_streaks[i].last_vote)
+        == ruling(sensor, readings[i], prediction, streaks[i], vote_on(sensors, readings, i))
     }
 }
 
-// Whether a reading should be listed, and the sensor's run of outliers after it.
-spec fn ruling(sensor: Sensor, reading: F64?, prediction: Belief, streak: Int) -> (Bool, Int) {
-  if not is_plausible(sensor, reading) { return (true, streak) }
-  gate = sensor.gate else return (false, 0)
-  if not is_outside_gate(sensor, reading, prediction) { return (false, 0) }
-  if streak < gate.patience { (true, streak + 1) } else { (false, streak) }
+// Whether a reading should be listed, and the sensor's run of outliers and last vote after it.
+spec fn ruling(
+  sensor: Sensor,
+  reading: F64?,
+  prediction: Belief,
+  streak: Streak,
+  vote: Vote?,
+) -> (Bool, Int, Vote?) {
+  if not is_plausible(sensor, reading) { return (true, streak.length, streak.last_vote) }
+  gate = sensor.gate else return (false, 0, none)
+  if not is_outside_gate(sensor, reading, prediction) { return (false, 0, none) }
+
+  standing = vote else streak.last_vote
+  is_patient = streak.length < gate.patience
+  (standing == :outvoted or is_patient, streak.length + Int(is_patient), standing)
+}
+
+// How this step's vote goes if the reading at `judged` is outside its gate.
+spec fn vote_on(sensors: [Sensor], readings: [F64?], judged: Int) -> Vote? {
+  require readings.size == sensors.size, 0 <= judged < sensors.size
+
+  outcome(ballots(sensors, readings, judged, try readings[judged], try sensors[judged].gate))
+}
+
+// For each sensor, whether it votes for the judged reading, or none if it isn't a twin that can
+// vote.
+spec fn ballots(
+  sensors: [Sensor],
+  readings: [F64?],
+  judged: Int,
+  reading: F64,
+  gate: Gate,
+) -> [Bool?] {
+  require readings.size == sensors.size, 0 <= judged < sensors.size
+
+  range_list(0, sensors.size).map(i => {
+    if i == judged {
+      none
+    } else {
+      ballot(sensors[judged], reading, gate, sensors[i], readings[i])
+    }
+  })
+}
+
+spec fn ballot(sensor: Sensor, reading: F64, gate: Gate, voter: Sensor, seen: F64?) -> Bool? {
+  if voter.measures != sensor.measures or not is_plausible(voter, seen) { return none }
+  value = try seen
+  (reading - value).abs() <= gate.deviations * sensor.noise.hypot(voter.noise)
+}
+
+// The reading also counts as one vote for itself, and needs more votes for than against.
+spec fn outcome(cast: [Bool?]) -> Vote? {
+  (votes_for, votes_against) = (1 + cast.count_of(true), cast.count_of(false))
+  if votes_for + votes_against == 1 { return none }
+  if votes_for > votes_against { :upheld } else { :outvoted }
 }

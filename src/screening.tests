@@ -1,8 +1,6 @@
-import ./sensors { Gate }
-
 // The first state is 10 ± 3 and the second is 20 ± 5. So the fine sensor should read 10 ± 5 and the
 // coarse one 20 ± 13, and their gates end 10 and 39 from there.
-fn screened(readings: [F64?], streaks: [Size]) -> Screening {
+fn screened(readings: [F64?], runs: [Size]) -> Screening {
   sensors = [
     Sensor {
       name: "fine",
@@ -18,6 +16,7 @@ fn screened(readings: [F64?], streaks: [Size]) -> Screening {
     },
   ]
 
+  streaks = runs.map(length => Streak { length })
   screen(sensors, readings, Belief.new([10.0, 20.0], [3.0, 5.0]), streaks)
 }
 
@@ -32,6 +31,6 @@ test "each gate's width comes from its own sensor" {
 test "each gate counts its own run of outliers" {
   expect screened([99.0, 99.0], [2, 2]).accepted == [99.0, none]
   expect screened([99.0, 99.0], [1, 5]).accepted == [none, 99.0]
-  expect screened([10.0, 99.0], [1, 3]).streaks == [0, 4]
-  expect screened([99.0, each(none, F64.nan())], [0, 3]).streaks == [1, 3]
+  expect screened([10.0, 99.0], [1, 3]).streaks.map(run => run.length) == [0, 4]
+  expect screened([99.0, each(none, F64.nan())], [0, 3]).streaks.map(run => run.length) == [1, 3]
 }

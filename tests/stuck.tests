@@ -108,3 +108,77 @@ test "an encoder that's stuck far from its twins does no more harm than one that
     expect step.skipped.map(entry => entry.name) == expected.skipped.map(entry => entry.name)
   }
 }
+
+test "a coarse twin that agrees within its noise doesn't keep a gate shut after a shove" {
+  var held = HeldCart.new([encoder("a"), lqg.Sensor { ..encoder("b"), noise: 1.0 }])
+  for tick in 0..300 {
+    if tick == 50 { held.position += 0.5 }
+    listed = listing(held.step([held.position, 2.0]))
+    if 50 <= tick <= 55 {
+      expect listed == if tick < 55 { "a outlier" } else { "a forced" }
+    }
+
+    expect not listed.contains("b ")
+  }
+}
+
+test "after a shove, two good encoders outvote a stuck one that fits the prediction" {
+  var held = HeldCart.new([encoder("a"), encoder("b"), encoder("c")])
+  for tick in 0..300 {
+    if tick == 50 { held.position += 0.5 }
+    listed = listing(held.step([held.position, held.position, 2.0]))
+    if 50 <= tick <= 54 { expect listed == "a outlier, b outlier" }
+    if tick == 55 { expect listed == "a forced, b forced" }
+    if tick == 56 { expect listed == "c outlier, a forced, b forced" }
+  }
+
+  expect held.position.to_fixed(2) == "2.00"
+}
+
+test "twins agree up to the gate's deviations of their joint noise" {
+  var held = HeldCart.new([
+    lqg.Sensor { ..ungated("a"), noise: 3.0, gate: lqg.Gate { deviations: 2.0, patience: 0 } },
+    lqg.Sensor { ..ungated("b"), noise: 4.0 },
+  ])
+
+  cases: List<(F64?, Text)> = [
+    (90.0, "a forced"),
+    (89.9, "a outlier"),
+    (110.0, "a forced"),
+    (110.1, "a outlier"),
+    (none, "b missing, a forced"),
+  ]
+
+  (b, expected) = cases[each(0..cases.size)]
+  expect listing(held.step([100.0, b])) == expected
+}
+
+test "only a sensor whose measures are equal, number for number, is a twin" {
+  cases: List<(List<F64>, Text)> = [
+    ([1.0, -0.0], "a outlier"),
+    ([1.0, 1e-300], "a forced"),
+    ([1.0 + F64.epsilon(), 0.0], "a forced"),
+    ([-1.0, 0.0], "a forced"),
+  ]
+
+  (measures, expected) = cases[each(0..cases.size)]
+  var held = HeldCart.new([
+    lqg.Sensor { ..ungated("a"), gate: lqg.Gate { deviations: 5.0, patience: 0 } },
+    lqg.Sensor { ..ungated("b"), measures },
+  ])
+
+  expect listing(held.step([100.0, 2.0])) == expected
+}
+
+test "a step that fails leaves the runs and votes as they were" {
+  var held = HeldCart.new([encoder("a"), encoder("b")])
+  for _ in 0..each(4, 10) { _ = held.step([2.0, 9.0]) }
+  var untouched = copy held
+
+  // These would lengthen a's run, and either uphold b or clear its run and vote.
+  held.controller.set_target([F64.max_value(), 0.0], [0.0])
+  expect held.controller.step([9.0, each(9.0, 2.0)]) fails lqg.Overflow {}
+  held.controller.set_target([2.0, 0.0], [0.0])
+  for _ in 0..3 { expect held.step([none, 9.0]) == untouched.step([none, 9.0]) }
+  for _ in 0..8 { expect held.step([9.0, 9.0]) == untouched.step([9.0, 9.0]) }
+}

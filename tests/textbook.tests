@@ -107,6 +107,7 @@ type PlainController {
   feedforward: Matrix,
   applied: List<F64>? = none,
   outliers_in_a_row: Map<Text, Int> = Map(),
+  lost_last_vote: Map<Text, Bool> = Map(),
 }
 
 // The mean and the standard deviation of a sensor's next reading.
@@ -116,16 +117,44 @@ fn Filter.expected(self, sensor: lqg.Sensor) -> (F64, F64) {
   (c.times(@x).at(0, 0), variance.sqrt())
 }
 
-fn PlainController.objection(edit self, sensor: lqg.Sensor, reading: F64?) -> lqg.Reason? {
+fn defect(sensor: lqg.Sensor, reading: F64?) -> lqg.Reason? {
   value = reading else return :missing
   if not value.is_finite() { return :not_finite }
   if value < sensor.range.low or value > sensor.range.high { return :out_of_range }
+  none
+}
 
-  gate = try sensor.gate
+fn PlainController.objection(edit self, at: Size, readings: [F64?]) -> lqg.Reason? {
+  sensor = @filter.problem.sensors[at]
+  if defect(sensor, readings[at]) is some(reason) { return reason }
+
+  (value, gate) = (try readings[at], try sensor.gate)
   (mean, spread) = @filter.expected(sensor)
   edit run = @outliers_in_a_row.get_or_insert(sensor.name, 0)
-  run = if (value - mean).abs() > gate.deviations * spread { run + 1 } else { 0 }
-  if 1 <= run <= gate.patience { :outlier } else { none }
+  edit is_outvoted = @lost_last_vote.get_or_insert(sensor.name, false)
+  if (value - mean).abs() <= gate.deviations * spread {
+    run = 0
+    is_outvoted = false
+    return none
+  }
+
+  var votes: List<Bool> = [true]
+  for i, twin in @filter.problem.sensors {
+    if twin.name != sensor.name
+        and twin.measures == sensor.measures
+        and defect(twin, readings[i]) is none
+        and readings[i] is some(seen) {
+      joint_noise = (sensor.noise * sensor.noise + twin.noise * twin.noise).sqrt()
+      votes.push((value - seen).abs() <= gate.deviations * joint_noise)
+    }
+  }
+
+  if votes.size > 1 {
+    is_outvoted = 2 * votes.count(is_for => is_for) <= votes.size
+  }
+
+  run += 1
+  if is_outvoted or run <= gate.patience { :outlier } else { none }
 }
 
 fn PlainController.correct_and_steer(edit self, readings: [F64?]) -> lqg.Step {
@@ -133,7 +162,7 @@ fn PlainController.correct_and_steer(edit self, readings: [F64?]) -> lqg.Step {
   var skipped = List<lqg.Skipped>(), forced = List<lqg.Forced>()
   var working = List<lqg.Sensor>(), values = List<F64>()
   for i, sensor in problem.sensors {
-    if @objection(sensor, readings[i]) is some(reason) {
+    if @objection(i, readings) is some(reason) {
       skipped.push(lqg.Skipped { sensor: i, name: sensor.name, reason })
     } else {
       working.push(sensor)
@@ -159,6 +188,16 @@ fn PlainController.correct_and_steer(edit self, readings: [F64?]) -> lqg.Step {
   }
 }
 
+type TwinCount = Int where 0 <= it <= 5
+
+fn add_twins(edit sensors: List<lqg.Sensor>, count: TwinCount, edit rng: random.Rng) {
+  for i in 0..count {
+    measures = sensors[rng.below(sensors.size)].measures
+    twin = lqg.Sensor { name: "twin {i}", measures, noise: 0.1 + rng.float() }
+    sensors.insert(rng.below(sensors.size + 1), twin)
+  }
+}
+
 fn add_ranges_and_gates(edit sensors: [lqg.Sensor], edit rng: random.Rng) {
   for edit sensor in sensors {
     if rng.chance(0.5) {
@@ -181,14 +220,16 @@ fn Filter.random_reading(self, sensor: lqg.Sensor, edit rng: random.Rng) -> F64?
   }
 }
 
-test "any series of calls matches, with gates, targets and reports" (
+test "any series of calls matches, with gates, twins, targets and reports" (
   seed: u32,
   states: Dimension,
   inputs: Dimension,
   sensors: Dimension,
+  twins: TwinCount,
 ) {
   var rng = random.new(seed)
   var problem = random_problem(edit rng, states, inputs, sensors)
+  add_twins(edit problem.sensors, twins, edit rng)
   add_ranges_and_gates(edit problem.sensors, edit rng)
   design = lqg.Design(problem)
   start = random_vector(edit rng, states)
