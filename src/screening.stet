@@ -25,6 +25,13 @@ pub fn screen(
   claim follows_gates(result.skipped, sensors, readings, prediction, streaks, result.streaks)
   claim is_forced_list(result.forced, result.skipped, sensors, readings, prediction)
 
+  // A sensor that all its working twins contradict can't get in from outside its gate.
+  claim every i, sensor in sensors {
+    if is_outside_gate(sensor, readings[i], prediction) and stands_alone(sensors, readings, i) {
+      result.accepted[i] is none
+    }
+  }
+
   var accepted = List<F64?>(), next_streaks = List<Streak>()
   var skipped = List<Skipped>(), forced = List<Forced>()
   for i, sensor in sensors {
@@ -241,4 +248,44 @@ spec fn outcome(cast: [Bool?]) -> Vote? {
   (votes_for, votes_against) = (1 + cast.count_of(true), cast.count_of(false))
   if votes_for + votes_against == 1 { return none }
   if votes_for > votes_against { :upheld } else { :outvoted }
+}
+
+// Some twin can vote on the reading at `judged`, and none agrees with it.
+spec fn stands_alone(sensors: [Sensor], readings: [F64?], judged: Int) -> Bool {
+  require readings.size == sensors.size, 0 <= judged < sensors.size
+
+  reading = readings[judged] else return false
+  gate = sensors[judged].gate else return false
+  cast = ballots(sensors, readings, judged, reading, gate)
+  cast.has(false) and not cast.has(true)
+}
+
+// Swapping two sensors, with their readings, changes no vote. Every order is a series of swaps.
+pub proof fn order_changes_no_vote(
+  sensors: [Sensor],
+  readings: [F64?],
+  a: Int,
+  b: Int,
+  judged: Int,
+) {
+  require readings.size == sensors.size
+  require 0 <= a < sensors.size, 0 <= b < sensors.size, 0 <= judged < sensors.size
+
+  spec moved_to = if judged == a { b } else if judged == b { a } else { judged }
+
+  claim vote_on(swapped(sensors, a, b), swapped(readings, a, b), moved_to)
+    == vote_on(sensors, readings, judged)
+
+  if readings[judged] is some(reading) and sensors[judged].gate is some(gate) {
+    prove identical(
+      ballots(swapped(sensors, a, b), swapped(readings, a, b), moved_to, reading, gate),
+      swapped(ballots(sensors, readings, judged, reading, gate), a, b),
+    )
+  }
+}
+
+spec fn swapped<T: Exact>(items: [T], a: Int, b: Int) -> [T] {
+  require 0 <= a < items.size, 0 <= b < items.size
+
+  items.with_item_at(a, items[b]).with_item_at(b, items[a])
 }

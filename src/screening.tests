@@ -1,3 +1,5 @@
+import random
+
 // The first state is 10 ± 3 and the second is 20 ± 5. So the fine sensor should read 10 ± 5 and the
 // coarse one 20 ± 13, and their gates end 10 and 39 from there.
 fn screened(readings: [F64?], runs: [Size]) -> Screening {
@@ -33,4 +35,26 @@ test "each gate counts its own run of outliers" {
   expect screened([99.0, 99.0], [1, 5]).accepted == [none, 99.0]
   expect screened([10.0, 99.0], [1, 3]).streaks.map(run => run.length) == [0, 4]
   expect screened([99.0, each(none, F64.nan())], [0, 3]).streaks.map(run => run.length) == [1, 3]
+}
+
+test "the sensors' order changes no verdict, run or vote" (seed: u32) {
+  var rng = random.new(seed)
+  sensors = List.filled_by(rng.between(2, 8), i => Sensor {
+    name: "{i}",
+    measures: [if rng.chance(0.7) { 1.0 } else { 2.0 }],
+    noise: 0.1 + rng.float(),
+    gate: Gate { deviations: 0.5 + 2.0 * rng.float(), patience: rng.below(2) },
+  })
+
+  readings = List<F64?>.filled_by(sensors.size, _ => {
+    if rng.chance(0.2) { none } else { 3.0 * rng.float() }
+  })
+
+  var order = List.filled_by(sensors.size, i => i)
+  rng.shuffle(edit order)
+  (prediction, streaks) = (Belief.new([0.0], [0.1]), List.filled(sensors.size, Streak {}))
+  plain = screen(sensors, readings, prediction, streaks)
+  mixed = screen(order.map(i => sensors[i]), order.map(i => readings[i]), prediction, streaks)
+  expect mixed.accepted == order.map(i => plain.accepted[i])
+  expect mixed.streaks == order.map(i => plain.streaks[i])
 }
