@@ -182,3 +182,35 @@ test "a step that fails leaves the runs and votes as they were" {
   for _ in 0..3 { expect held.step([none, 9.0]) == untouched.step([none, 9.0]) }
   for _ in 0..8 { expect held.step([9.0, 9.0]) == untouched.step([9.0, 9.0]) }
 }
+
+test "an ungated encoder that sticks at 1e308 doesn't stop the one that works" {
+  var held = HeldCart.new([ungated("a"), ungated("b")])
+  for tick in 0..300 {
+    step = held.step([held.position, if tick < 50 { held.position } else { 1e308 }])
+    expect listing(step) == if tick < 50 { "" } else { "b out_of_range" }
+  }
+
+  expect held.position.to_fixed(2) == "2.00"
+}
+
+test "a reading beyond 1e100 is out of range, whatever its sensor's range" {
+  range = each(lqg.Limits {}, lqg.Limits.plus_or_minus(1e200))
+  var held = HeldCart.new([ungated("a"), lqg.Sensor { ..ungated("b"), range }])
+  (size, expected) = each((1e100, ""), (1.1e100, "b out_of_range"))
+  expect listing(held.step([2.0, each(-size, size)])) == expected
+}
+
+test "a starting estimate beyond 1e100 is refused" {
+  (position, speed) = each((0.0, 1e308), (-1.1e100, 0.0))
+  expect lqg.Controller(
+    design_with([ungated("a")]),
+    [position, speed],
+    [1.0, 1.0],
+  ) fails lqg.InvalidInput { what: "estimate", .. }
+}
+
+test "a starting estimate of 1e100 fails no step" {
+  speed = each(1e100, -1e100)
+  var controller = lqg.Controller(design_with([ungated("a")]), [0.0, speed], [1.0, 1.0])
+  for _ in 0..50 { expect controller.step([0.0]) succeeds }
+}
