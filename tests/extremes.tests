@@ -1,7 +1,7 @@
 // Any F64 can reach the package from a caller or a sensor, and none may crash it.
 import lqg
 import random
-import /src/helpers { cart, two_tanks }
+import /src/helpers { Dimension, cart, random_problem, two_tanks }
 
 const extremes: List<F64> = [
   0.0,
@@ -95,4 +95,46 @@ test "a wild reading or report whose prediction overflows doesn't fail every lat
   expect controller.step([none]).estimate.all(value => value.abs() == 1e100)
   for _ in 0..20 { _ = controller.step([0.0]) }
   expect controller.step([0.0]).estimate.all(value => value.abs() < 0.01)
+}
+
+// Any sign and power of ten, and often one near the largest that's allowed or that an F64 holds.
+fn any_size(edit rng: random.Rng) -> F64 {
+  if rng.chance(0.3) { return extreme(edit rng) }
+  power = if rng.chance(0.5) { rng.between(-323, 308) } else { [99, 100, 307, 308][rng.below(4)] }
+  10.0.pow(F64(power)) * if rng.chance(0.5) { 1.0 } else { -1.0 }
+}
+
+test "no readings, and no starting estimate that's accepted, fail an ordinary plant's step" (
+  seed: u32,
+  states: Dimension,
+  sensors: Dimension,
+) {
+  var rng = random.new(seed)
+  var problem = random_problem(edit rng, states, 1, sensors)
+  for edit sensor in problem.sensors {
+    if rng.chance(0.3) {
+      sensor.gate = lqg.Gate { deviations: 5.0, patience: rng.below(3) }
+    }
+  }
+
+  design = lqg.Design(problem)
+  for _ in 0..5 {
+    start = List.filled_by(states, _ => if rng.chance(0.3) { any_size(edit rng) } else { 0.0 })
+    var controller = lqg.Controller(design, start, List.filled(states, 1.0)) catch e {
+      expect e.what == "estimate" and not start.all(value => value.abs() <= 1e100)
+      continue
+    }
+
+    // A sensor sticks at each reading for about five steps.
+    var readings = List<F64?>.filled(sensors, none)
+    for _ in 0..30 {
+      for edit reading in readings {
+        if rng.chance(0.2) {
+          reading = if rng.chance(0.2) { none } else { any_size(edit rng) }
+        }
+      }
+
+      expect controller.step(readings) succeeds
+    }
+  }
 }
