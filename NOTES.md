@@ -3,7 +3,6 @@
 ## Open questions about the spec
 - **What makes a reading "rejected"?** The spec doesn't say. One that isn't finite always is. A range and an outlier gate are up to each sensor, and off by default.
 - **Who limits the command?** The package holds each command to its own range. Any further limit, such as a slew rate, is the caller's to apply and to pass to `report_applied`.
-- **Should a number near 1e308 be rejected?** Here it's believed. A sensor with no `range` that sticks there, or a starting estimate there, can fail every step with `Overflow`, though other sensors work. The alternative is a default range, such as ±1e100.
 - **Should a growing motion need a cost and process noise?** Here it does, so `x' = 1.1 x` with no process noise is refused. A stable gain exists for it, and the alternative is to find that.
 - **Should a design be refused when rounding blurs its gains?** Here it's accepted if it's stable. That happens when commands or sensors duplicate each other and are nearly free or perfect. Twin encoders with a noise of 1e-10 get an `estimator_gain()` that's 2% off, and at 1e-12 are refused as not converged. Refusing sooner would turn away controllers that work.
 
@@ -26,7 +25,6 @@
 - Ranges, limits and gates include their ends.
 - A predicted state and its uncertainty are held within 1e100, which means "unknown", so that an outage of any length doesn't overflow them. The parts above 1e50 are scaled down together, each with its uncertainty, and the rest are left alone.
 - Rounding counts as uncertainty. So if an estimate or its uncertainty is over about 10^14 times a sensor's noise, it takes a few more readings to settle.
-- The starting estimate isn't held like that, so one near 1e308 can fail every step with `Overflow`.
 - Sensors' names must differ, and their noise must be above zero. `effort_cost` must be positive definite, and `error_cost` and `process_noise` positive semidefinite. All three must be symmetric, apart from rounding.
 - A design is refused as unstable if a motion that doesn't die away by itself has no cost, or no process noise. That includes a mix of states, such as the sum of two levels when only their difference has a cost. A cost that cancels to about one part in 10^12 counts as none. Rounding can hide a *growing* motion that mixes many states from this rule, and the design is then accepted if it's stable.
 - A motion that shrinks by less than about one part in 10^11 in a step doesn't count as stable.

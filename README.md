@@ -65,7 +65,7 @@ Matrices are lists of rows. Any number of states, commands and sensors will do.
 | `sensors` | Each has a `name`, its row of C as `measures`, and the **standard deviation** of its error as `noise`. Sensors' errors are taken to be independent. |
 | `command_limits` | A `Limits { low, high }` for each command. An end that's left out is unlimited. |
 
-A reading is skipped if it's `:missing`, `:not_finite`, `:out_of_range` or an `:outlier`. The last two need the sensor's optional `range` and `gate`, and without them any finite number is believed. A gate rejects a reading that's more than `deviations` standard deviations from the prediction. After `patience` of those in a row it gives way until a reading fits again, since after a hard shove it's the estimate that's wrong.
+A reading is skipped if it's `:missing`, `:not_finite`, `:out_of_range` or an `:outlier`. The last two come from the sensor's optional `range` and `gate`. Without them any number within ±1e100 is believed, and a finite one beyond that is always out of range. A gate rejects a reading that's more than `deviations` standard deviations from the prediction. After `patience` of those in a row it gives way until a reading fits again, since after a hard shove it's the estimate that's wrong.
 
 ### Twins
 A gate doesn't give way to a reading that its twins outvote, so a second or third sensor can keep a stuck one out.
@@ -79,7 +79,7 @@ A gate doesn't give way to a reading that its twins outvote, so a second or thir
 | Call | What it does |
 |-|-|
 | `Design(problem)` | Finds the gains, which `feedback_gain()` and `estimator_gain()` show. It fails with a `Refusal` that's `:not_converged` or `:unstable`, for the `:feedback` or the `:estimator`. |
-| `Controller(design, estimate, uncertainty)` | Starts a controller, with a target of zero. |
+| `Controller(design, estimate, uncertainty)` | Starts a controller, with a target of zero. An estimate with a part beyond ±1e100 is malformed. |
 | `step(readings)` | Takes a reading or `none` for each sensor, once in every period. Returns the `commands`, what was `requested` before limiting, the `estimate`, its `uncertainty`, the `skipped` readings by sensor and reason, and by sensor the `forced` ones, which were used although they were outside their gates. It fails with `Overflow` if a number outgrows an F64. |
 | `set_target(state, feedforward)` | Steers toward a state. `feedforward` is the commands that hold the plant there, which is often zeros. |
 | `report_applied(commands)` | Says what the plant really got, if your hardware limited the last commands further. |

@@ -2,7 +2,7 @@
 import math
 import ./designs { Design }
 import ./kalman { Belief }
-import ./limits { are_nearest, are_within, limit_each }
+import ./limits { are_nearest, are_within, believable, limit_each }
 import ./matrix { all_finite }
 import ./problem { InvalidInput, is_finite_vector, validate_size, validate_vector }
 import ./screening { follows_gates, is_forced_list, is_honest_list, screen, unlisted }
@@ -53,6 +53,7 @@ pub fn Controller.new(take design: Design, estimate: [F64], uncertainty: [F64]) 
 
   claim succeeds
     == (is_finite_vector(estimate, states)
+      and (every value in estimate { -1e100 <= value <= 1e100 })
       and is_finite_vector(uncertainty, states)
       and every spread in uncertainty { spread >= 0.0 })
   claim if succeeds { identical(result.design, old design) }
@@ -69,6 +70,10 @@ pub fn Controller.new(take design: Design, estimate: [F64], uncertainty: [F64]) 
   }
 
   validate_vector("estimate", estimate, design.state_count())
+  if not estimate.all(value => believable.has(value)) {
+    fail InvalidInput { what: "estimate", flaw: :too_large }
+  }
+
   validate_vector("uncertainty", uncertainty, design.state_count())
   if uncertainty.any(spread => spread < 0.0) {
     fail InvalidInput { what: "uncertainty", flaw: :negative }

@@ -56,7 +56,9 @@ test "a gate gives way to a lasting jump, even if readings go missing in between
 test "a call that fails changes nothing" {
   var controller = plain_cart(1.0), untouched = plain_cart(1.0)
   expect controller.step([1.0]) fails InvalidInput { what: "readings", flaw: :wrong_size(2) }
-  expect controller.step([F64.max_value(), none]) fails Overflow {}
+  controller.set_target([F64.max_value(), 0.0], [0.0])
+  expect controller.step([5.0, none]) fails Overflow {}
+  controller.set_target([0.0, 0.0], [0.0])
   expect controller.set_target([5.0], [0.0]) fails InvalidInput { what: "state", .. }
   expect controller.set_target([5.0, 0.0], []) fails InvalidInput { what: "feedforward", .. }
   expect controller.report_applied([F64.nan()]) fails InvalidInput { flaw: :not_finite, .. }
@@ -68,6 +70,16 @@ test "a malformed starting guess is refused" {
   expect Controller.new(design, [0.0], [1.0, 1.0]) fails InvalidInput {
     what: "estimate",
     flaw: :wrong_size(2),
+  }
+
+  expect Controller.new(design, [0.0, F64.infinity()], [1.0, 1.0]) fails InvalidInput {
+    what: "estimate",
+    flaw: :not_finite,
+  }
+
+  expect Controller.new(design, [0.0, 1.1e100], [1.0, 1.0]) fails InvalidInput {
+    what: "estimate",
+    flaw: :too_large,
   }
 
   expect Controller.new(design, [0.0, 0.0], [1.0, F64.nan()]) fails InvalidInput {

@@ -40,6 +40,7 @@ pub type Flaw =
   | wrong_size(Size)
   | wrong_shape(Size, Size)
   | not_finite
+  | too_large
   | negative
   | not_positive
   | not_semidefinite
@@ -54,6 +55,7 @@ pub InvalidInput is Shown {
       :wrong_size(size) => "{@what} must have {size.with_noun("item", "items")}"
       :wrong_shape(height, width) => "{@what} must be {height} by {width}"
       :not_finite => "{@what} must be finite"
+      :too_large => "{@what} must be between -1e100 and 1e100"
       :negative => "{@what} can't be negative"
       :not_positive => "{@what} must be above zero"
       :not_semidefinite => "{@what} must be symmetric and positive semidefinite"

@@ -133,14 +133,17 @@ pub spec fn is_honest_list(skipped: [Skipped], sensors: [Sensor], readings: [F64
 }
 
 spec fn is_plausible(sensor: Sensor, reading: F64?) -> Bool {
-  reading is some(value) and value.is_finite() and sensor.range.low <= value <= sensor.range.high
+  reading is some(value)
+    and -1e100 <= value <= 1e100
+    and sensor.range.low <= value <= sensor.range.high
 }
 
 spec fn is_true_of(entry: Skipped, sensor: Sensor, reading: F64?) -> Bool {
   entry.name == sensor.name and match entry.reason {
     :missing => reading is none
     :not_finite => reading is some(value) and not value.is_finite()
-    :out_of_range => reading is some(value) and not (sensor.range.low <= value <= sensor.range.high)
+    :out_of_range =>
+      reading is some(value) and value.is_finite() and not is_plausible(sensor, value)
     :outlier => is_plausible(sensor, reading) and sensor.gate is not none
   }
 }

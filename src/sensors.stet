@@ -1,5 +1,5 @@
 // Sensors, and the rule that decides which of their readings correct the estimate.
-import ./limits { Limits }
+import ./limits { Limits, believable }
 
 pub data Sensor {
   name: Text,
@@ -10,7 +10,7 @@ pub data Sensor {
   // The standard deviation of a reading's error, which is independent of the other sensors'.
   noise: F64,
 
-  // A reading outside this range is rejected.
+  // A reading outside this range is rejected, and so is any beyond ±1e100.
   range: Limits = Limits {},
   gate: Gate? = none,
 }
@@ -48,7 +48,7 @@ internal fn Sensor.judge(
   streak: Streak,
   poll: pure fn(Gate) -> Vote?,
 ) -> (Verdict, Streak) {
-  spec is_plausible = reading.is_finite() and @range.low <= reading <= @range.high
+  spec is_plausible = -1e100 <= reading <= 1e100 and @range.low <= reading <= @range.high
   spec is_outside = @gate is some(gate) and not (surprise <= gate.deviations)
   spec gives_way = @gate is some(gate)
     and streak.length >= gate.patience
@@ -73,5 +73,5 @@ internal fn Sensor.judge(
 }
 
 internal fn Sensor.is_in_range(self, reading: F64) -> Bool {
-  reading.is_finite() and @range.has(reading)
+  believable.has(reading) and @range.has(reading)
 }

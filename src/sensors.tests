@@ -14,8 +14,9 @@ fn Sensor.judge_alone(self, reading: F64, surprise: F64, length: Size) -> (Verdi
   (verdict, streak.length)
 }
 
-test "with no range or gate, only readings that aren't finite are rejected" {
+test "with no range or gate, only readings that are huge or aren't finite are rejected" {
   expect plain().judge_alone(1e9, 1e9, 0) == (:use(1e9), 0)
+  expect plain().judge_alone(1e101, 1e101, 0) == (:skip(:out_of_range), 0)
   broken = each(F64.nan(), F64.infinity(), -F64.infinity())
   expect plain().judge_alone(broken, broken, 0) == (:skip(:not_finite), 0)
 }

@@ -10,6 +10,7 @@ const extremes: List<F64> = [
   1e-20,
   1.0,
   1e20,
+  1e100,
   1e200,
   F64.max_value(),
   F64.infinity(),
@@ -63,7 +64,7 @@ test "extreme numbers give a refusal, or finite estimates and commands within th
 
 test "the estimate recovers from a wild reading that no range or gate stopped" {
   var controller = lqg.Controller(lqg.Design(cart()), [0.0, 0.0], [1.0, 1.0])
-  _ = controller.step([each(1e6, 1e12, 1e30, 1e300), 0.0])
+  _ = controller.step([each(1e6, 1e12, 1e30, 1e100, 1e300), 0.0])
   for _ in 0..400 { _ = controller.step([0.0, 0.0]) }
   expect controller.step([0.0, 0.0]).estimate.all(value => value.abs() < 0.01)
 }
@@ -82,19 +83,22 @@ test "a wild reading or report whose prediction overflows doesn't fail every lat
   design = lqg.Design(lqg.Problem {
     ..two_tanks(),
     model: lqg.Model { a: swings, b: swings },
-    sensors: [lqg.Sensor { name: "mean", measures: [0.5, 0.5], noise: 1.0 }],
+    sensors: [
+      lqg.Sensor { name: "mean", measures: [0.5, 0.5], noise: 1.0 },
+      lqg.Sensor { name: "faint", measures: [0.5e-208, 0.5e-208], noise: 1e-150 },
+    ],
   })
 
-  var controller = lqg.Controller(design, [0.0, 0.0], [10.0, 10.0])
+  var controller = lqg.Controller(design, [0.0, 0.0], [1e60, 1e60])
   if each(true, false) {
-    _ = controller.step([1e308])
+    expect controller.step([none, 1e100]).estimate.all(value => value > 9e307)
   } else {
     controller.report_applied([1e308, 1e308])
   }
 
-  expect controller.step([none]).estimate.all(value => value.abs() == 1e100)
-  for _ in 0..20 { _ = controller.step([0.0]) }
-  expect controller.step([0.0]).estimate.all(value => value.abs() < 0.01)
+  expect controller.step([none, none]).estimate.all(value => value.abs() == 1e100)
+  for _ in 0..20 { _ = controller.step([0.0, none]) }
+  expect controller.step([0.0, none]).estimate.all(value => value.abs() < 0.01)
 }
 
 // Any sign and power of ten, and often one near the largest that's allowed or that an F64 holds.

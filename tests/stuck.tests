@@ -214,3 +214,13 @@ test "a starting estimate of 1e100 fails no step" {
   var controller = lqg.Controller(design_with([ungated("a")]), [0.0, speed], [1.0, 1.0])
   for _ in 0..50 { expect controller.step([0.0]) succeeds }
 }
+
+test "a twin whose reading is huge, broken or out of range has no vote" {
+  (seen, reason) = each((1e101, "out_of_range"), (-1.0, "out_of_range"), (F64.nan(), "not_finite"))
+  var held = HeldCart.new([
+    lqg.Sensor { ..ungated("a"), gate: lqg.Gate { deviations: 5.0, patience: 0 } },
+    lqg.Sensor { ..ungated("b"), range: lqg.Limits { low: 0.0 } },
+  ])
+
+  expect listing(held.step([100.0, seen])) == "b {reason}, a forced"
+}

@@ -120,6 +120,7 @@ fn Filter.expected(self, sensor: lqg.Sensor) -> (F64, F64) {
 fn defect(sensor: lqg.Sensor, reading: F64?) -> lqg.Reason? {
   value = reading else return :missing
   if not value.is_finite() { return :not_finite }
+  if value.abs() > 1e100 { return :out_of_range }
   if value < sensor.range.low or value > sensor.range.high { return :out_of_range }
   none
 }
@@ -215,7 +216,7 @@ fn Filter.random_reading(self, sensor: lqg.Sensor, edit rng: random.Rng) -> F64?
   (mean, spread) = @expected(sensor)
   match rng.below(10) {
     0 | 1 => none
-    2 => [F64.nan(), F64.infinity(), -F64.infinity()][rng.below(3)]
+    2 => [F64.nan(), F64.infinity(), -F64.infinity(), 1.1e100, -1e308][rng.below(5)]
     else => mean + 2.0 * spread * rng.normal()
   }
 }
