@@ -75,6 +75,12 @@ A gate doesn't give way to a reading that its twins outvote, so a second or thir
 - In a step where no twin can vote, the sensor's last vote stands. A sensor that has had none isn't outvoted.
 - A reading inside its gate is always used, and clears both the run and the last vote.
 
+The vote has limits.
+- A stuck sensor with no twin still gets in, and shows in `forced` only while it's outside its gate. One with no gate is never outvoted.
+- Of just two twins that disagree, the one that fits the prediction is believed, even if it's the faulty one. If both are outside their gates, neither is used until the growing uncertainty takes one in. After a shove of 0.5 m, that took the example's cart 26 steps.
+- Twins need the same units. An encoder in millimeters isn't the twin of one in meters, so convert its readings first.
+- An outage widens the gates, and a stuck sensor is believed once it's inside its own. With its only twin missing, an encoder that was 7 m off got back into the example's cart after 18 s.
+
 ## The calls
 | Call | What it does |
 |-|-|

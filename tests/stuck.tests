@@ -224,3 +224,52 @@ test "a twin whose reading is huge, broken or out of range has no vote" {
 
   expect listing(held.step([100.0, seen])) == "b {reason}, a forced"
 }
+
+// The rest are the limits that README.md gives.
+
+test "a stuck encoder with no twin gets in, and isn't forced while it's inside its gate" {
+  var held = HeldCart.new([encoder("a")])
+  for tick in 0..300 {
+    listed = listing(held.step([if tick < 50 { held.position } else { 2.5 }]))
+    if tick == 55 { expect listed == "a forced" }
+    if 56 <= tick <= 65 { expect listed == "" }
+  }
+
+  expect held.position < 0.0
+}
+
+test "of two twins that disagree, the one that fits the prediction is believed" {
+  var held = HeldCart.new([encoder("a"), encoder("b")])
+  for tick in 0..300 {
+    if tick == 50 { held.position += 0.5 }
+    expect listing(held.step([held.position, 2.0])) == if tick < 50 { "" } else { "a outlier" }
+  }
+
+  expect held.position.to_fixed(2) == "2.50"
+}
+
+test "if neither of two twins fits, the good one waits for its gate to widen" {
+  var held = HeldCart.new([encoder("a"), encoder("b")])
+  for tick in 0..300 {
+    if tick == 60 { held.position += 0.5 }
+    listed = listing(held.step([held.position, if tick < 50 { held.position } else { 9.0 }]))
+    expect listed == match tick {
+      0..=49 => ""
+      60..=85 => "a outlier, b outlier"
+      else => "b outlier"
+    }
+  }
+
+  expect held.position.to_fixed(2) == "2.00"
+}
+
+test "an outage that widens a gate far enough lets an outvoted encoder back in" {
+  var held = HeldCart.new([encoder("a"), encoder("b")])
+  for tick in 0..=277 {
+    a: F64? = if tick <= 100 { held.position } else { none }
+    listed = listing(held.step([a, if tick < 50 { held.position } else { 9.0 }]))
+    if tick > 100 {
+      expect listed == if tick < 277 { "a missing, b outlier" } else { "a missing" }
+    }
+  }
+}
