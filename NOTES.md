@@ -1,11 +1,5 @@
 # Notes
 
-## Open questions about the spec
-- **What makes a reading "rejected"?** The spec doesn't say. One that isn't finite always is. A range and an outlier gate are up to each sensor, and off by default.
-- **Who limits the command?** The package holds each command to its own range. Any further limit, such as a slew rate, is the caller's to apply and to pass to `report_applied`.
-- **Should a growing motion need a cost and process noise?** Here it does, so `x' = 1.1 x` with no process noise is refused. A stable gain exists for it, and the alternative is to find that.
-- **Should a design be refused when rounding blurs its gains?** Here it's accepted if it's stable. That happens when commands or sensors duplicate each other and are nearly free or perfect. Twin encoders with a noise of 1e-10 get an `estimator_gain()` that's 2% off, and at 1e-12 are refused as not converged. Refusing sooner would turn away controllers that work.
-
 ## Rules that must always hold
 1. I never get a controller whose Riccati iteration didn't converge, or whose feedback or estimator failed the stability check.
 2. A reading that's missing or rejected never corrects my estimate, and every other reading does.

@@ -65,7 +65,7 @@ Matrices are lists of rows. Any number of states, commands and sensors will do.
 | `sensors` | Each has a `name`, its row of C as `measures`, and the **standard deviation** of its error as `noise`. Sensors' errors are taken to be independent. |
 | `command_limits` | A `Limits { low, high }` for each command. An end that's left out is unlimited. |
 
-A reading is skipped if it's `:missing`, `:not_finite`, `:out_of_range` or an `:outlier`. The last two come from the sensor's optional `range` and `gate`. Without them any number within ±1e100 is believed, and a finite one beyond that is always out of range. A gate rejects a reading that's more than `deviations` standard deviations from the prediction. After `patience` of those in a row it gives way until a reading fits again, since after a hard shove it's the estimate that's wrong.
+A reading is skipped if it's `:missing`, `:not_finite`, `:out_of_range` or an `:outlier`, and nothing else rejects one. The last two come from the sensor's optional `range` and `gate`. Without them any number within ±1e100 is believed, and a finite one beyond that is always out of range. A gate rejects a reading that's more than `deviations` standard deviations from the prediction. After `patience` of those in a row it gives way until a reading fits again, since after a hard shove it's the estimate that's wrong.
 
 ### Twins
 A gate doesn't give way to a reading that its twins outvote, so a second or third sensor can keep a stuck one out.
@@ -95,10 +95,14 @@ A malformed argument fails with an `InvalidInput` that names it. Every failure p
 ## What to expect
 - Stability is checked for the linear model, with every sensor working and no command at its limit. A real plant can still fall if its motors are too weak or it's blind for too long, so watch `uncertainty`. To see whether you can do without a sensor for good, try a design that leaves it out.
 - The checks err toward refusal. They may refuse a plant that can only barely be steered or observed, or whose cost or noise barely reaches a slow motion, where rounding hides whether it's stable.
+- A growing motion needs a cost and process noise. So `x' = 1.1 x` with no process noise is refused, though a stable gain exists for it.
+- A stable design is accepted even if rounding blurs its gains, as it does when commands or sensors duplicate each other and are nearly free or perfect. Twin encoders with a noise of 1e-10 get an `estimator_gain()` that's 2% off, and at 1e-12 are refused as not converged.
+- The package holds each command to its own range. Any other limit, such as a slew rate, is yours to apply and to pass to `report_applied`.
 - Prefer physical states, such as position and speed, with `from_continuous`. A model whose states are its last few samples may be refused as not converged if it's sampled fast, as a third-order motor at 1 kHz was.
 - An outage that lets an unstable plant's uncertainty grow about 10^16 times wipes out what was known of the other states. For the demo's robot that takes about 9 seconds. A state that the returning sensors don't reveal then stays unknown, so start a new `Controller` with a fresh guess.
+- A target isn't limited to ±1e100, so one near 1e308 can fail each step with `Overflow` until you set another.
 - There's no integral action. To estimate a steady push or a sensor's bias, add it as a state that decays very slowly.
-- A step took about 5 µs for 4 states and 3 sensors, 30 µs for 12 and 6, 0.6 ms for 50 and 20, and 16 ms for 200 and 50. Steps allocate memory.
+- A step took about 5 µs for 4 states and 3 sensors, 30 µs for 12 and 6, 0.6 ms for 50 and 20, and 16 ms for 200 and 50. Steps allocate memory. A reading that's outside its gate is compared with every sensor, so a step with 1,000 twins that were all outside theirs took 18 ms.
 - A design took 30 ms for 50 states and 0.6 s for 200. With a cost or noise that's only semidefinite it took up to 5 times as long, and a refusal up to 20 times.
 
 ## How sure it is
@@ -106,11 +110,13 @@ A malformed argument fails with an `InvalidInput` that names it. Every failure p
 - No design skips the checks that are listed below. They're given exactly your A, B, costs, process noise and sensors. The gains that they check are the ones that `feedback_gain()` and `estimator_gain()` show, and each prediction is given your A and B.
 - Each request is its own feedforward, less its row of that feedback gain times the estimate's difference from the target.
 - Every command is finite and within its limits. It's the one that was requested, or else the limit that the request passed.
-- Every reading that's missing, not finite or out of range is listed, once, with its sensor's name and a true reason. Any other is listed exactly when it's outside its own sensor's gate, around this step's prediction, and that gate still has patience. A reading's distance from the prediction is arithmetic, which is only tested.
-- A listed reading never corrects the estimate, and every other does so once, with its own sensor's row and noise. If all are listed, the estimate is just the prediction.
+- Every reading that's missing, not finite, out of range or beyond ±1e100 is listed in `skipped`, once, with its sensor's name and a true reason. Any other is listed exactly when it's outside its own sensor's gate, around this step's prediction, and either it's outvoted or that gate still has patience. A reading's distance from the prediction, and two twins' joint noise, are arithmetic, which is only tested.
+- Votes are counted, kept and cleared by the rules under Twins, and the sensors' order changes no vote. A reading that's outside its gate is never used if some twins vote and all are against it.
+- A reading is in `forced` exactly when it was outside its gate and isn't in `skipped`. It's there once, with its sensor's name, in the sensors' order.
+- A skipped reading never corrects the estimate, and every other does so once, with its own sensor's row and noise. If all are skipped, the estimate is just the prediction.
 - Each prediction is given the limited commands that the last step returned, or those that you reported.
 - `Design` and the controller's calls fail with `InvalidInput` exactly when an argument is malformed. Telling whether a matrix is positive definite or semidefinite is only tested, and so is the failure's wording.
-- A call that fails leaves the controller as it was.
+- A call that fails leaves the controller as it was, with its runs and votes.
 
 It's also proved that no index or matrix shape in the package is ever wrong. Its one `panic` is for a matrix that's too large for memory.
 
@@ -118,7 +124,9 @@ It's also proved that no index or matrix shape in the package is ever wrong. Its
 
 **Only tested:** the arithmetic of gains, predictions, corrections and sampling, and so that they're the best ones; that the running estimator settles on the gain that was checked; that a good design isn't refused; and that a step only overflows on extreme numbers.
 - Gains are compared with closed forms, the plain recurrence and the cost of nearby gains.
-- The whole controller is compared with a plain one on a textbook Kalman filter, under random dropouts, outliers, targets and reports.
+- The whole controller is compared with a plain one on a textbook Kalman filter, under random dropouts, outliers, twins, targets and reports.
+- On the example's cart, an encoder that sticks far from its twins has to give the same estimates and commands as one that's unplugged.
+- On random plants of ordinary size, no readings and no accepted starting estimate may fail a step.
 - Plants that are built to have no safe answer have to be refused.
 - Through random outages of unstable plants, each estimate has to stay within 8 times its uncertainty of the true state.
 - Other tests cover recovery from long outages, extreme numbers, the nonlinear robot and the example above.
