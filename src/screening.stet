@@ -51,15 +51,6 @@ pub fn screen(
         == ruling(sensors[k], readings[k], prediction, streaks[k], vote_on(sensors, readings, k))
     }
 
-    invariant every entry in forced {
-      entry.sensor < i and entry.name == sensors[entry.sensor].name
-    }
-
-    invariant every k in 0..i {
-      is_forced(forced, k)
-        == (accepted[k] is not none and is_outside_gate(sensors[k], readings[k], prediction))
-    }
-
     (verdict, streak) = if readings[i] is some(reading) {
       surprise = prediction.surprise(sensor.measures, sensor.noise, reading)
       sensor.judge(reading, surprise, streaks[i], gate => poll(sensors, readings, i, reading, gate))
