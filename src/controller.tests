@@ -156,3 +156,12 @@ test "a cart that starts out wholly unknown is placed within ten readings of its
     expect tick < 9 or step.uncertainty.all(left => left < 0.1)
   }
 }
+
+test "a starting estimate that's too large is told the limit" {
+  _ = Controller.new(Design.new(cart()), [-1e101, 0.0], [1.0, 1.0]) catch e {
+    expect "{e}" == "estimate must be between -1e100 and 1e100"
+    return
+  }
+
+  panic("it was accepted")
+}
