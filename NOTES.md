@@ -10,6 +10,9 @@
 7. A call that fails leaves my controller as it was, with its runs and votes.
 8. A reading is in `forced` exactly when it was outside its gate and was used. None is in both `forced` and `skipped`.
 9. An outvoted reading never corrects my estimate, and the order of my sensors never changes a vote.
+10. Under steady disturbances that I listed, with a true model, exact readings and no command at its limit, each held quantity settles on its setpoint.
+11. A limited or reported command, or a skipped reading, is never mistaken for a disturbance.
+12. If I list no disturbances and hold nothing, those features change none of my gains, refusals, commands or estimates.
 
 ## Other rules
 - The first step corrects the starting guess without predicting, unless `report_applied` came before it.
@@ -23,3 +26,7 @@
 - A design is refused as unstable if a motion that doesn't die away by itself has no cost, or no process noise. That includes a mix of states, such as the sum of two levels when only their difference has a cost. A cost that cancels to about one part in 10^12 counts as none. Rounding can hide a *growing* motion that mixes many states from this rule, and the design is then accepted if it's stable.
 - A motion that shrinks by less than about one part in 10^11 in a step doesn't count as stable.
 - A plant that settles by itself may have no sensors.
+- Disturbances are estimated as further states, so each rule here about an estimate covers them too. A drift counts as process noise, also for the states that its disturbance pushes.
+- Pushes or biases that are given need a number for each state or sensor. An empty list isn't the same as leaving them out.
+- With nothing held, the only setpoints are the empty list, which sets the target and feedforward to zero.
+- A command's limits include their ends for `out_of_reach` too, and it's filled in even if there are no disturbances.
