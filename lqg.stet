@@ -19,6 +19,7 @@ pub type Gate = sensors.Gate
 pub type Problem = problem.Problem
 pub type Model = problem.Model
 pub type Sensor = sensors.Sensor
+pub type Disturbance = problem.Disturbance
 pub type Limits = limits.Limits
 pub type InvalidInput = problem.InvalidInput
 pub type Flaw = problem.Flaw

@@ -18,7 +18,7 @@ pub type Controller {
   target: List<F64>,
   feedforward: List<F64>,
 }
-  claim @belief.state.size == @design.state_count() and @target.size == @design.state_count()
+  claim @belief.state.size == @design.estimate_size() and @target.size == @design.state_count()
   claim @feedforward.size == @design.command_limits.size
   claim if @applied is some(commands) { commands.size == @design.command_limits.size }
   claim @outlier_streaks.size == @design.sensors.size
@@ -28,7 +28,8 @@ pub data Step {
   commands: List<F64>,
   requested: List<F64>,
 
-  // The state when the readings were taken, and the standard deviation of each part's error.
+  // The states and then the disturbances when the readings were taken, and the standard deviation
+  // of each part's error.
   estimate: List<F64>,
   uncertainty: List<F64>,
 
@@ -45,16 +46,16 @@ pub Overflow is Shown {
   fn text(self) -> Text { "the estimate or a command is too large for an F64" }
 }
 
-// Starts from a guess at the state at the first step, with a standard deviation for each part. The
-// target starts as zero.
+// Starts from a guess at the states and then the disturbances at the first step, with a standard
+// deviation for each. The target starts as zero.
 pub fn Controller.new(take design: Design, estimate: [F64], uncertainty: [F64]) -> Controller
     fails InvalidInput {
-  spec states = (old design).state_count()
+  spec size = (old design).estimate_size()
 
   claim succeeds
-    == (is_finite_vector(estimate, states)
+    == (is_finite_vector(estimate, size)
       and (every value in estimate { -1e100 <= value <= 1e100 })
-      and is_finite_vector(uncertainty, states)
+      and is_finite_vector(uncertainty, size)
       and every spread in uncertainty { spread >= 0.0 })
   claim if succeeds { identical(result.design, old design) }
   claim if succeeds {
@@ -69,12 +70,12 @@ pub fn Controller.new(take design: Design, estimate: [F64], uncertainty: [F64]) 
     every value in result.target + result.feedforward { value == 0.0 }
   }
 
-  validate_vector("estimate", estimate, design.state_count())
+  validate_vector("estimate", estimate, design.estimate_size())
   if not estimate.all(value => believable.has(value)) {
     fail InvalidInput { what: "estimate", flaw: :too_large }
   }
 
-  validate_vector("uncertainty", uncertainty, design.state_count())
+  validate_vector("uncertainty", uncertainty, design.estimate_size())
   if uncertainty.any(spread => spread < 0.0) {
     fail InvalidInput { what: "uncertainty", flaw: :negative }
   }
@@ -127,8 +128,11 @@ pub fn Controller.step(edit self, readings: [F64?]) -> Step fails InvalidInput |
   claim (fails InvalidInput) == (readings.size != @design.sensors.size)
   claim identical(@design, old @design)
   claim identical(@target, old @target) and identical(@feedforward, old @feedforward)
-  claim if succeeds { @follows_gain(result.requested, result.estimate) }
-  claim if succeeds { is_finite_vector(result.estimate, @design.state_count()) }
+  claim if succeeds {
+    @follows_gain(result.requested, result.estimate[..@design.state_count()])
+  }
+
+  claim if succeeds { is_finite_vector(result.estimate, @design.estimate_size()) }
   claim if succeeds { are_within(result.commands, @design.command_limits) }
   claim if succeeds {
     are_nearest(result.commands, result.requested, @design.command_limits)
@@ -167,7 +171,7 @@ pub fn Controller.step(edit self, readings: [F64?]) -> Step fails InvalidInput |
   prediction = @prediction()
   screened = screen(@design.sensors, readings, prediction, @outlier_streaks)
   belief = corrected_by(prediction, @design.sensors, screened.accepted)
-  requested = @request_at(belief.state)
+  requested = @request_at(belief.state[..@design.state_count()])
   if not (belief.is_finite() and all_finite(requested)) { fail Overflow {} }
 
   commands = limit_each(requested, @design.command_limits)

@@ -1,6 +1,6 @@
 // Turns a problem into gains, or refuses it.
 import math
-import ./cholesky
+import ./joint
 import ./kalman { Plant }
 import ./limits { Limits }
 import ./matrix { Matrix, Rows }
@@ -39,12 +39,14 @@ type Solution { equation: Equation, cost: Matrix, gain: Matrix }
 pub type Design {
   feedback: Solution,
   estimator: Solution,
+
+  // These two cover the disturbances as well as the states.
   internal readonly plant: Plant,
   internal readonly sensors: List<Sensor>,
   internal readonly command_limits: List<Limits>,
 }
   claim @command_limits.all(limits => limits.is_usable())
-  claim @feedback.gain.has_shape(@command_limits.size, @plant.a.height)
+  claim @feedback.gain.height == @command_limits.size and @feedback.gain.width <= @plant.a.height
   claim @plant.b.width == @command_limits.size
   claim every sensor in @sensors { sensor.measures.size == @plant.a.height }
 
@@ -54,17 +56,23 @@ pub fn Design.new(problem: Problem) -> Design fails InvalidInput | Refusal {
 
   // The equations that were solved and checked, and the model that predicts, are the user's own.
   claim if succeeds { is_feedback_for(result.feedback.equation, problem) }
-  claim if succeeds { is_estimator_for(result.estimator.equation, problem) }
-  claim if succeeds { is_plant_for(result.plant, problem) }
-  claim if succeeds { identical(result.sensors, problem.sensors) }
+  claim if succeeds {
+    is_estimator_for(result.estimator.equation, result.plant.a, result.sensors)
+  }
+
+  claim if succeeds { joint.is_noise_for(result.estimator.equation.q, problem) }
+  claim if succeeds { joint.is_plant_for(result.plant, problem) }
+  claim if succeeds { joint.are_sensors_for(result.sensors, problem) }
+  claim if succeeds { result.state_count() == problem.model.a.size }
   claim if succeeds { identical(result.command_limits, problem.command_limits) }
 
   problem.validate()
+  (plant, sensors) = (joint.plant_of(problem), joint.sensors_of(problem))
   Design {
     feedback: solve(feedback_equation(problem), :feedback),
-    estimator: solve(estimator_equation(problem), :estimator),
-    plant: plant_of(problem),
-    sensors: problem.sensors,
+    estimator: solve(estimator_equation(plant.a, sensors, joint.noise_of(problem)), :estimator),
+    plant,
+    sensors,
     command_limits: problem.command_limits,
   }
 }
@@ -76,15 +84,17 @@ pub fn Design.feedback_gain(self) -> Rows {
   @feedback.gain.rows()
 }
 
-// L, with a column for each sensor. While every reading is used, the estimator tends to the one
-// that predicts A x + B u + L (y - C x) from the last prediction x and the readings y.
+// L, with a row for each state and then each disturbance, and a column for each sensor. While every
+// reading is used, the estimator tends to the one that predicts A x + B u + L (y - C x) from the
+// last prediction x and the readings y.
 pub fn Design.estimator_gain(self) -> Rows {
   claim @estimator.gain.has_columns(result)
 
   @estimator.gain.transposed().rows()
 }
 
-internal fn Design.state_count(self) -> Size { @plant.a.height }
+internal fn Design.state_count(self) -> Size { @feedback.gain.width }
+internal fn Design.estimate_size(self) -> Size { @plant.a.height }
 
 internal fn Design.feedback_for(self, error: [F64]) -> List<F64> {
   require error.size == @state_count()
@@ -94,19 +104,6 @@ internal fn Design.feedback_for(self, error: [F64]) -> List<F64> {
 
   prove every i, row in @feedback_gain() { identical(row, @feedback.gain.row(i)) }
   @feedback.gain.apply(error).map(push => -push)
-}
-
-fn plant_of(problem: Problem) -> Plant {
-  proved require problem.is_well_formed()
-
-  claim is_plant_for(result, problem)
-
-  root = cholesky.square_root(Matrix.of(problem.process_noise)) else never
-  Plant {
-    a: Matrix.of(problem.model.a),
-    b: Matrix.of(problem.model.b),
-    noise_root: root.transposed(),
-  }
 }
 
 fn solve(take equation: Equation, part: Part) -> Solution {
@@ -137,16 +134,16 @@ fn feedback_equation(problem: Problem) -> Equation {
 }
 
 // Estimating is the dual of steering: sensors take the place of commands, and noise that of cost.
-fn estimator_equation(problem: Problem) -> Equation {
-  proved require problem.is_well_formed()
+fn estimator_equation(motion: Matrix, sensors: [Sensor], noise: Matrix) -> Equation {
+  proved require motion.is_square(motion.height), noise.is_square(motion.height)
+  proved require every sensor in sensors { sensor.measures.size == motion.height }
 
-  claim is_estimator_for(result, problem)
+  claim is_estimator_for(result, motion, sensors) and identical(result.q, noise)
 
-  sensors = problem.sensors
   Equation {
-    a: Matrix.of(problem.model.a).transposed(),
-    b: Matrix.of_width(problem.model.a.size, sensors.map(sensor => sensor.measures)).transposed(),
-    q: Matrix.of(problem.process_noise),
+    a: motion.transposed(),
+    b: Matrix.of_width(motion.height, sensors.map(sensor => sensor.measures)).transposed(),
+    q: noise,
     r: Matrix.diagonal(sensors.map(sensor => sensor.noise * sensor.noise)),
   }
 }
@@ -158,22 +155,13 @@ spec fn is_feedback_for(equation: Equation, problem: Problem) -> Bool {
     and equation.r.has_rows(problem.effort_cost)
 }
 
-spec fn is_estimator_for(equation: Equation, problem: Problem) -> Bool {
-  sensors = problem.sensors
-  equation.a.has_columns(problem.model.a)
+spec fn is_estimator_for(equation: Equation, motion: Matrix, sensors: [Sensor]) -> Bool {
+  identical(equation.a, motion.transposed())
     and equation.b.has_columns(sensors.map(sensor => sensor.measures))
-    and equation.q.has_rows(problem.process_noise)
     and equation.r.has_shape(sensors.size, sensors.size)
     and every i, sensor in sensors {
       every j in 0..sensors.size {
         identical(equation.r.cell(i, j), if i == j { sensor.noise * sensor.noise } else { 0.0 })
       }
     }
-}
-
-spec fn is_plant_for(plant: Plant, problem: Problem) -> Bool {
-  plant.a.has_rows(problem.model.a)
-    and plant.b.has_rows(problem.model.b)
-    and cholesky.square_root(Matrix.of(problem.process_noise)) is some(root)
-    and identical(plant.noise_root, root.transposed())
 }

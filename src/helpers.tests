@@ -1,7 +1,8 @@
+import math
 import random
 import ./limits { Limits }
 import ./matrix { Matrix }
-import ./problem { Model, Problem }
+import ./problem { Disturbance, Model, Problem }
 import ./sensors { Sensor }
 
 pub type Dimension = Int where 1 <= it <= 5
@@ -23,6 +24,17 @@ pub fn vectors_agree(a: [F64], b: [F64], tolerance: F64) -> Bool {
   true
 }
 
+// Such as "2.000 0.000", with no sign on a number that rounds to zero.
+pub fn digits(values: [F64], places: u8) -> Text {
+  zero = 0.0.to_fixed(places)
+  values
+    .map(value => value.to_fixed(places))
+    .map(text => {
+      if text == "-{zero}" { zero } else { text }
+    })
+    .join(" ")
+}
+
 pub fn matrices_agree(a: Matrix, b: Matrix, tolerance: F64) -> Bool {
   a.height == b.height and vectors_agree(a.rows().join([]), b.rows().join([]), tolerance)
 }
@@ -39,6 +51,20 @@ pub fn cart() -> Problem {
       Sensor { name: "speed", measures: [0.0, 1.0], noise: 0.1 },
     ],
     command_limits: [Limits.plus_or_minus(1.0)],
+  }
+}
+
+pub fn plain_encoder(name: Str) -> Sensor { Sensor { name, measures: [1.0, 0.0], noise: 0.01 } }
+pub fn slope() -> Disturbance { Disturbance { pushes: [0.005, 0.1], drift: 0.01 } }
+
+// README.md's cart on a slope.
+pub fn sloped_cart() -> Problem {
+  Problem {
+    ..cart(),
+    error_cost: [[10.0, 0.0], [0.0, 3.0]],
+    effort_cost: [[1.0]],
+    sensors: [plain_encoder("encoder")],
+    disturbances: [slope()],
   }
 }
 
@@ -72,6 +98,34 @@ pub fn random_problem(edit rng: random.Rng, states: Size, inputs: Size, sensors:
     }),
     command_limits: List.filled_by(inputs, _ => Limits { low: -rng.float(), high: rng.float() }),
   }
+}
+
+// A plant that follows its model exactly, with steady disturbances and exact readings.
+pub data TruePlant { problem: Problem, state: List<F64>, disturbances: List<F64> }
+
+pub fn TruePlant.at_zero(problem: Problem, disturbances: [F64]) -> TruePlant {
+  TruePlant { problem, state: List.filled(problem.model.a.size, 0.0), disturbances }
+}
+
+pub fn TruePlant.readings(self) -> List<F64?> {
+  List<F64?>.filled_by(@problem.sensors.size, i => {
+    var reading = math.dot(@problem.sensors[i].measures, @state)
+    for k, listed in @problem.disturbances {
+      if listed.biases is some(biases) { reading += biases[i] * @disturbances[k] }
+    }
+
+    reading
+  })
+}
+
+pub fn TruePlant.advance(edit self, commands: [F64]) {
+  Model { a, b } = @problem.model
+  var next = List.filled_by(a.size, i => math.dot(a[i], @state) + math.dot(b[i], commands))
+  for k, listed in @problem.disturbances {
+    for i, push in listed.pushes else [] { next[i] += push * @disturbances[k] }
+  }
+
+  @state = next
 }
 
 fn random_definite(edit rng: random.Rng, size: Size) -> Matrix {

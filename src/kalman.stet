@@ -16,7 +16,7 @@ const lost = 1e50
 // negative, as it otherwise does when a precise sensor returns after a long outage.
 pub type Belief { pub readonly state: List<F64>, root: Matrix } where root.is_square(state.size)
 
-// The covariance of each step's disturbance is noise_rootᵀ noise_root.
+// The covariance of each step's random noise is noise_rootᵀ noise_root.
 pub data Plant { a: Matrix, b: Matrix, noise_root: Matrix }
   where a.is_square(b.height) and noise_root.width == a.height
 

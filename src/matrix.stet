@@ -29,6 +29,13 @@ pub spec fn Matrix.has_columns(self, columns: [List<F64>]) -> Bool {
   }
 }
 
+// Whether the matrix has `rows` in its top left corner.
+pub spec fn Matrix.starts_with_rows(self, rows: [List<F64>]) -> Bool {
+  rows.size <= @height and every i, row in rows {
+    row.size <= @width and every j, value in row { identical(@cell(i, j), value) }
+  }
+}
+
 pub inline fn Matrix.filled_by(height: Size, width: Size, cell: fn(Int, Int) -> F64) -> Matrix {
   claim result.has_shape(height, width)
   claim every i in 0..height {
@@ -127,6 +134,38 @@ pub fn Matrix.above(self, lower: Matrix) -> Matrix {
 
   height = Size.of(@height + lower.height) else too_large()
   Matrix { height, width: @width, cells: @cells + lower.cells }
+}
+
+// Adds a row and a column for each value, which are zero except where they cross.
+pub fn Matrix.with_diagonal(self, values: [F64]) -> Matrix {
+  claim result.is_with_diagonal(self, values)
+
+  height = Size.of(@height + values.size) else too_large()
+  width = Size.of(@width + values.size) else too_large()
+  Matrix.filled_by(height, width, (i, j) => {
+    if i < @height and j < @width {
+      @at(i, j)
+    } else if i - @height == j - @width {
+      values[i - @height]
+    } else {
+      0.0
+    }
+  })
+}
+
+pub spec fn Matrix.is_with_diagonal(self, corner: Matrix, values: [F64]) -> Bool {
+  @height == corner.height + values.size
+    and @width == corner.width + values.size
+    and every i in 0..@height {
+      every j in 0..@width {
+        (down, across) = (i - corner.height, j - corner.width)
+        if down < 0 and across < 0 {
+          identical(@cell(i, j), corner.cell(i, j))
+        } else {
+          identical(@cell(i, j), if down == across { values[down] } else { 0.0 })
+        }
+      }
+    }
 }
 
 // Averages the matrix with its transpose, to undo the asymmetry that rounding leaves.

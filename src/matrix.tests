@@ -10,6 +10,13 @@ test "arithmetic matches sums done by hand" {
   expect Matrix.diagonal([1.0, 2.0]).seen_through(Matrix.of([[3.0], [4.0]])).rows() == [[41.0]]
 }
 
+test "a diagonal carries on from a matrix's corner" {
+  wide = Matrix.of([[1.0, 2.0]])
+  expect wide.with_diagonal([]) == wide
+  expect wide.with_diagonal([3.0, 4.0]).rows()
+    == [[1.0, 2.0, 0.0, 0.0], [0.0, 0.0, 3.0, 0.0], [0.0, 0.0, 0.0, 4.0]]
+}
+
 test "solving swaps rows to avoid a zero pivot" {
   swapped = Matrix.of([[0.0, 2.0], [4.0, 0.0]])
   expect swapped.solve(Matrix.identity(2)) == Matrix.of([[0.0, 0.25], [0.5, 0.0]])

@@ -17,6 +17,29 @@ pub fn Model.from_continuous(a: Rows, b: Rows, period: F64) -> Model fails Inval
   Model { a: step_a.rows(), b: step_b.rows() }
 }
 
+// An unknown number, such as a slope or a sensor's bias, that stays steady apart from random drift.
+pub data Disturbance {
+  // What one unit of it adds to each state in a step, and to each sensor's reading. Either is all
+  // zeros if it's left out.
+  pushes: List<F64>? = none,
+  biases: List<F64>? = none,
+
+  // The standard deviation of its change in a step, which is independent of all other noise.
+  drift: F64,
+}
+
+internal fn Disturbance.push_on(self, state: Size) -> F64 {
+  proved require if @pushes is some(given) { state < given.size }
+
+  if @pushes is some(given) { given[state] } else { 0.0 }
+}
+
+internal fn Disturbance.bias_of(self, sensor: Size) -> F64 {
+  proved require if @biases is some(given) { sensor < given.size }
+
+  if @biases is some(given) { given[sensor] } else { 0.0 }
+}
+
 pub data Problem {
   model: Model,
 
@@ -24,13 +47,17 @@ pub data Problem {
   error_cost: Rows,
   effort_cost: Rows,
 
-  // The covariance of the disturbance that's added to the state at each step.
+  // The covariance of the random noise that's added to the state at each step.
   process_noise: Rows,
   sensors: List<Sensor>,
 
   // One for each column of B.
   command_limits: List<Limits>,
+  disturbances: List<Disturbance> = [],
 }
+
+// An estimate lists the states, and then the disturbances.
+internal fn Problem.estimate_size(self) -> Size { @model.a.size + @disturbances.size }
 
 // `what` names the input, such as "effort_cost" or "noise of sensor gyro".
 pub data InvalidInput { what: Text, flaw: Flaw }
@@ -94,6 +121,18 @@ internal fn Problem.validate(self) {
       fail InvalidInput { what: "name of sensor {sensor.name}", flaw: :repeated }
     }
   }
+
+  for i, disturbance in @disturbances {
+    validate_disturbance("disturbances[{i}]", disturbance, states, @sensors.size)
+  }
+}
+
+fn validate_disturbance(what: Str, disturbance: Disturbance, states: Size, sensors: Size) {
+  claim succeeds == is_sound_disturbance(disturbance, states, sensors)
+
+  if disturbance.pushes is some(pushes) { validate_vector("{what}.pushes", pushes, states) }
+  if disturbance.biases is some(biases) { validate_vector("{what}.biases", biases, sensors) }
+  validate_positive("{what}.drift", disturbance.drift)
 }
 
 fn validate_sensor(sensor: Sensor, states: Size) {
@@ -159,6 +198,15 @@ internal spec fn Problem.is_well_formed(self) -> Bool {
     and (every i, sensor in @sensors {
       every k in 0..i { @sensors[k].name != sensor.name }
     })
+    and (every disturbance in @disturbances {
+      is_sound_disturbance(disturbance, states, @sensors.size)
+    })
+}
+
+spec fn is_sound_disturbance(disturbance: Disturbance, states: Int, sensors: Int) -> Bool {
+  (if disturbance.pushes is some(pushes) { is_finite_vector(pushes, states) } else { true })
+    and (if disturbance.biases is some(biases) { is_finite_vector(biases, sensors) } else { true })
+    and 0.0 < disturbance.drift < F64.infinity()
 }
 
 spec fn is_sound_sensor(sensor: Sensor, states: Int) -> Bool {

@@ -63,3 +63,22 @@ test "a flawed sensor is named" {
   expect verdict_on_sensors([Sensor { ..gyro, gate: Gate { deviations: 0.0, patience: 1 } }])
     == "gate.deviations of sensor gyro must be above zero"
 }
+
+test "a flawed disturbance is named" {
+  slope = Disturbance { pushes: [0.005, 0.1], drift: 0.01 }
+  cases: List<(Disturbance, Text)> = [
+    (Disturbance { ..slope, drift: 0.0 }, "drift must be above zero"),
+    (Disturbance { ..slope, drift: -0.01 }, "drift must be above zero"),
+    (Disturbance { ..slope, drift: F64.nan() }, "drift must be finite"),
+    (Disturbance { ..slope, drift: F64.infinity() }, "drift must be finite"),
+    (Disturbance { ..slope, pushes: [1.0] }, "pushes must have 2 items"),
+    (Disturbance { ..slope, pushes: [] }, "pushes must have 2 items"),
+    (Disturbance { ..slope, pushes: [1.0, F64.nan()] }, "pushes must be finite"),
+    (Disturbance { ..slope, biases: [1.0, 1.0] }, "biases must have 1 item"),
+    (Disturbance { ..slope, biases: [F64.infinity()] }, "biases must be finite"),
+  ]
+
+  (flawed, expected) = cases[each(0..cases.size)]
+  expect verdict(Problem { ..cart(), sensors: cart().sensors[..1], disturbances: [slope, flawed] })
+    == "disturbances[1].{expected}"
+}

@@ -1,0 +1,105 @@
+// README.md's cart learns its slope, and its encoders' biases.
+import lqg
+import /src/helpers { TruePlant, digits, plain_encoder, slope, sloped_cart }
+
+fn started(problem: lqg.Problem, spread: F64) -> lqg.Controller {
+  size = 2 + problem.disturbances.size
+  var controller =
+    lqg.Controller(lqg.Design(problem), List.filled(size, 0.0), List.filled(size, spread))
+
+  controller.set_target([2.0, 0.0], [0.0])
+  controller
+}
+
+test "a slope adds a row to the estimator gain, and leaves the feedback gain alone" {
+  design = lqg.Design(sloped_cart())
+  level = lqg.Design(lqg.Problem { ..sloped_cart(), disturbances: [] })
+  expect design.feedback_gain() == level.feedback_gain()
+  expect design.feedback_gain().map(row => digits(row, 4)) == ["2.7150 2.7643"]
+  expect design.estimator_gain().map(row => digits(row, 4)) == ["0.5366", "1.1804", "0.7600"]
+}
+
+test "a stalled motor that's reported, or a missing reading, isn't taken for a slope" {
+  var controller = started(sloped_cart(), 1.0), cart = TruePlant.at_zero(sloped_cart(), [-0.3])
+  for tick in 0..400 {
+    step = controller.step(if 200 <= tick < 220 { [none] } else { cart.readings() })
+    if tick >= 100 { expect digits(step.estimate[2..], 3) == "-0.300" }
+    if tick == 199 { expect digits(step.uncertainty[2..], 4) == "0.0381" }
+    if tick == 219 { expect digits(step.uncertainty[2..], 4) == "0.0588" }
+
+    is_stalled = 100 <= tick < 120
+    if is_stalled { controller.report_applied([0.0]) }
+    cart.advance(if is_stalled { [0.0] } else { step.commands })
+  }
+}
+
+fn with_three_encoders(biases: List<F64>) -> lqg.Problem {
+  gate = lqg.Gate { deviations: 5.0, patience: 0 }
+  lqg.Problem {
+    ..sloped_cart(),
+    sensors: ["a", "b", "c"].map(name => lqg.Sensor { ..plain_encoder(name), gate }),
+    disturbances: [slope(), lqg.Disturbance { biases, drift: 0.001 }],
+  }
+}
+
+test "a gate allows for its sensor's bias" {
+  problem = with_three_encoders([0.0, 1.0, 0.0])
+  var controller = started(problem, 1.0), cart = TruePlant.at_zero(problem, [-0.3, 0.5])
+  for tick in 0..400 {
+    step = controller.step(cart.readings())
+    expect step.skipped.is_empty() and step.forced.is_empty()
+    if tick == 399 { expect digits(step.estimate[1..], 3) == "0.000 -0.300 0.500" }
+    cart.advance(step.commands)
+  }
+}
+
+test "encoders are twins only if they're biased equally" {
+  missing = lqg.Skipped { sensor: 2, name: "c", reason: :missing }
+  apart = started(with_three_encoders([0.0, 1.0, 0.0]), 0.0).step([0.0, 1.0, none])
+  expect apart.forced == [lqg.Forced { sensor: 1, name: "b" }] and apart.skipped == [missing]
+
+  alike = started(with_three_encoders([1.0, 1.0, 0.0]), 0.0).step([0.0, 1.0, none])
+  expect alike.forced.is_empty()
+  expect alike.skipped == [lqg.Skipped { sensor: 1, name: "b", reason: :outlier }, missing]
+}
+
+test "a disturbance that the sensors can't tell from the rest is refused for the estimator" {
+  cases: List<List<lqg.Disturbance>> = [
+    [slope(), slope()],
+    [lqg.Disturbance { biases: [1.0], drift: 0.01 }],
+    [lqg.Disturbance { drift: 0.01 }],
+  ]
+
+  _ = lqg.Design(lqg.Problem {
+    ..sloped_cart(),
+    disturbances: cases[each(0..cases.size)],
+  }) catch e {
+    expect e is lqg.Refusal(:not_converged(:estimator) | :unstable(:estimator))
+    return
+  }
+
+  panic("it was accepted")
+}
+
+test "a starting guess covers the disturbances under the same rules, and a target doesn't" {
+  design = lqg.Design(sloped_cart())
+  cases: List<(List<F64>, List<F64>, Text)> = [
+    ([0.0, 0.0], [1.0, 1.0, 1.0], "estimate must have 3 items"),
+    ([0.0, 0.0, 0.0], [1.0, 1.0], "uncertainty must have 3 items"),
+    ([0.0, 0.0, 1.1e100], [1.0, 1.0, 1.0], "estimate must be between -1e100 and 1e100"),
+    ([0.0, 0.0, 0.0], [1.0, 1.0, -1.0], "uncertainty can't be negative"),
+  ]
+
+  (estimate, uncertainty, expected) = cases[each(0..cases.size)]
+  expect started(sloped_cart(), 1.0).set_target([2.0, 0.0, 0.0], [0.0]) fails lqg.InvalidInput {
+    what: "state",
+    flaw: :wrong_size(2),
+  }
+
+  _ = lqg.Controller(design, estimate, uncertainty) catch e {
+    expect "{e}" == expected
+    return
+  }
+
+  panic("it was accepted")
+}
