@@ -1,14 +1,11 @@
 // Finds the motions of x' = A x that the cost xᵀ Q x never notices. The best gain leaves those
 // alone, so they have to die away by themselves. Checking the closed loop doesn't show that, since
 // rounding gives them a cost near 1e-16, and that's enough to move a pole by 1e-8.
-import math
 import ./cholesky
+import ./elimination { eliminated, product, rounding }
 import ./matrix { Matrix }
 import ./riccati { Equation }
 import ./stability
-
-// A sum that's no more than this part of its terms' sizes is taken to be zero.
-const rounding = 1e-12
 
 pub fn ignores_lasting_motion(a: Matrix, q: Matrix) -> Bool {
   require a.is_square(a.height), q.is_square(a.height)
@@ -103,29 +100,4 @@ fn unseen_states(a: Matrix, q: Matrix) -> Matrix {
   }
 
   unseen
-}
-
-// Subtracts the pivot's column from each column, that column's weight times.
-fn eliminated(matrix: Matrix, pivot: Size, weights: [F64]) -> Matrix {
-  require pivot < matrix.width, weights.size == matrix.width
-
-  Matrix.filled_by(matrix.height, matrix.width, (i, j) => {
-    dot_or_zero([matrix.at(i, j), matrix.at(i, pivot)], [1.0, -weights[j]])
-  })
-}
-
-fn product(row: [F64], matrix: Matrix) -> List<F64> {
-  require row.size == matrix.height
-
-  claim result.size == matrix.width
-
-  columns = matrix.transposed()
-  List.filled_by(columns.height, j => dot_or_zero(row, columns.row(j)))
-}
-
-fn dot_or_zero(a: [F64], b: [F64]) -> F64 {
-  require a.size == b.size
-
-  sum = math.dot(a, b)
-  if sum.abs() <= rounding * math.sum_of_pairs(a, b, (x, y) => (x * y).abs()) { 0.0 } else { sum }
 }
