@@ -6,11 +6,12 @@ import ./limits { Limits }
 import ./matrix { Matrix, Rows }
 import ./neglect
 import ./problem { InvalidInput, Problem }
+import ./rests { Rests }
 import ./riccati { Equation }
 import ./sensors { Sensor }
 
 pub type Part = feedback | estimator
-pub type Refusal = not_converged(Part) | unstable(Part)
+pub type Refusal = not_converged(Part) | unstable(Part) | cannot_hold
 
 pub Refusal is Shown {
   fn text(self) -> Text {
@@ -23,6 +24,7 @@ pub Refusal is Shown {
         "the feedback failed the stability check: does every state have a cost?"
       :unstable(:estimator) =>
         "the estimator failed the stability check: does every state have noise?"
+      :cannot_hold => "these quantities can't be held: can the plant rest with each at any value?"
     }
   }
 }
@@ -44,11 +46,17 @@ pub type Design {
   internal readonly plant: Plant,
   internal readonly sensors: List<Sensor>,
   internal readonly command_limits: List<Limits>,
+  internal readonly rests: Rests,
 }
   claim @command_limits.all(limits => limits.is_usable())
   claim @feedback.gain.height == @command_limits.size and @feedback.gain.width <= @plant.a.height
   claim @plant.b.width == @command_limits.size
   claim every sensor in @sensors { sensor.measures.size == @plant.a.height }
+  claim @rests.per_setpoint.height == @feedback.gain.width + @command_limits.size
+  claim @rests.per_disturbance.has_shape(
+    @rests.per_setpoint.height,
+    @plant.a.height - @feedback.gain.width,
+  )
 
 // Fails with InvalidInput if the problem is malformed, and with Refusal if it has no safe answer.
 pub fn Design.new(problem: Problem) -> Design fails InvalidInput | Refusal {
@@ -64,13 +72,17 @@ pub fn Design.new(problem: Problem) -> Design fails InvalidInput | Refusal {
   claim if succeeds { joint.is_plant_for(result.plant, problem) }
   claim if succeeds { joint.are_sensors_for(result.sensors, problem) }
   claim if succeeds { result.state_count() == problem.model.a.size }
+  claim if succeeds { result.held_count() == problem.held.size }
   claim if succeeds { identical(result.command_limits, problem.command_limits) }
 
   problem.validate()
   (plant, sensors) = (joint.plant_of(problem), joint.sensors_of(problem))
+  feedback = solve(feedback_equation(problem), :feedback)
+  estimator = solve(estimator_equation(plant.a, sensors, joint.noise_of(problem)), :estimator)
   Design {
-    feedback: solve(feedback_equation(problem), :feedback),
-    estimator: solve(estimator_equation(plant.a, sensors, joint.noise_of(problem)), :estimator),
+    rests: find_rests(feedback, problem.held, plant),
+    feedback,
+    estimator,
     plant,
     sensors,
     command_limits: problem.command_limits,
@@ -95,6 +107,7 @@ pub fn Design.estimator_gain(self) -> Rows {
 
 internal fn Design.state_count(self) -> Size { @feedback.gain.width }
 internal fn Design.estimate_size(self) -> Size { @plant.a.height }
+internal fn Design.held_count(self) -> Size { @rests.per_setpoint.width }
 
 internal fn Design.feedback_for(self, error: [F64]) -> List<F64> {
   require error.size == @state_count()
@@ -118,6 +131,16 @@ fn solve(take equation: Equation, part: Part) -> Solution {
   }
 
   Solution { equation, cost, gain }
+}
+
+fn find_rests(feedback: Solution, held: Rows, plant: Plant) -> Rests {
+  proved require feedback.equation.a.height <= plant.a.height
+  proved require every row in held { row.size == feedback.equation.a.height }
+
+  states = feedback.equation.a.height
+  pushes = plant.a.top_block(states, states, plant.a.width)
+  rests.cheapest(feedback.equation, feedback.cost, Matrix.of_width(states, held), pushes)
+    else fail Refusal.cannot_hold
 }
 
 fn feedback_equation(problem: Problem) -> Equation {

@@ -1,7 +1,8 @@
 import math
 import random
 import ./helpers {
-  Dimension, cart, matrices_agree, random_matrix, random_problem, random_vector, two_tanks,
+  Dimension, cart, leaky_tank, sloped_cart, matrices_agree, random_matrix, random_problem,
+  random_vector, two_tanks,
 }
 import ./problem { Model }
 
@@ -131,4 +132,24 @@ test "a refusal's sentence names its part and its cause" {
   part = each(Part.all)
   expect "{Refusal.not_converged(part)}".starts_with("the {part} didn't converge")
   expect "{Refusal.unstable(part)}".starts_with("the {part} failed the stability check")
+}
+
+test "quantities that have no rest for some setpoints are refused" {
+  problems = [
+    Problem { ..sloped_cart(), held: [[0.0, 1.0]] },
+    Problem { ..sloped_cart(), held: [[0.0, 1.0], [1.0, 0.0]] },
+    Problem { ..sloped_cart(), held: [[0.0, 0.0]] },
+    Problem { ..leaky_tank(), held: [[1.0], [2.0]] },
+    Problem { ..two_tanks(), held: [[0.1, 0.3], [0.3, 0.9]] },
+  ]
+
+  expect Design.new(problems[each(0..problems.size)]) fails Refusal.cannot_hold
+  expect "{Refusal.cannot_hold}".starts_with("these quantities can't be held")
+}
+
+test "the old refusals come before the one for held quantities" {
+  var problem = Problem { ..sloped_cart(), held: [[0.0, 1.0]], sensors: [] }
+  expect Design.new(problem) fails Refusal.not_converged(:estimator)
+  problem.model.b = [[0.0], [0.0]]
+  expect Design.new(problem) fails Refusal.not_converged(:feedback)
 }

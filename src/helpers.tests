@@ -65,6 +65,21 @@ pub fn sloped_cart() -> Problem {
     effort_cost: [[1.0]],
     sensors: [plain_encoder("encoder")],
     disturbances: [slope()],
+    held: [[1.0, 0.0]],
+  }
+}
+
+// A level with a cheap pump, a dear one and a leak.
+pub fn leaky_tank() -> Problem {
+  Problem {
+    model: Model { a: [[0.9]], b: [[1.0, 1.0]] },
+    error_cost: [[1.0]],
+    effort_cost: [[1.0, 0.0], [0.0, 3.0]],
+    process_noise: [[1e-4]],
+    sensors: [Sensor { name: "level", measures: [1.0], noise: 0.01 }],
+    command_limits: List.filled(2, Limits { low: 0.0, high: 0.8 }),
+    disturbances: [Disturbance { pushes: [1.0], drift: 0.01 }],
+    held: [[1.0]],
   }
 }
 

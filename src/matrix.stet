@@ -97,6 +97,10 @@ pub fn Matrix.diagonal(values: [F64]) -> Matrix {
   Matrix.filled_by(values.size, values.size, (i, j) => if i == j { values[i] } else { 0.0 })
 }
 
+pub fn Matrix.zeros(height: Size, width: Size) -> Matrix {
+  Matrix { height, width, cells: List.filled(cell_count(height, width), 0.0) }
+}
+
 pub fn Matrix.identity(size: Size) -> Matrix { Matrix.diagonal(List.filled(size, 1.0)) }
 
 pub fn Matrix.row(self, i: Int) -> edit [F64] {
@@ -134,6 +138,20 @@ pub fn Matrix.above(self, lower: Matrix) -> Matrix {
 
   height = Size.of(@height + lower.height) else too_large()
   Matrix { height, width: @width, cells: @cells + lower.cells }
+}
+
+pub fn Matrix.beside(self, right: Matrix) -> Matrix {
+  require @height == right.height
+
+  claim result.has_shape(@height, @width + right.width)
+
+  @transposed().above(right.transposed()).transposed()
+}
+
+pub fn Matrix.top_block(self, height: Size, left: Size, right: Size) -> Matrix {
+  require height <= @height, left <= right <= @width
+
+  Matrix.filled_by(height, right - left, (i, j) => @at(i, left + j))
 }
 
 // Adds a row and a column for each value, which are zero except where they cross.

@@ -5,6 +5,8 @@ test "arithmetic matches sums done by hand" {
   wide = Matrix.of([[1.0, 2.0, 3.0], [4.0, 5.0, 6.0]])
   expect wide.transposed().rows() == [[1.0, 4.0], [2.0, 5.0], [3.0, 6.0]]
   expect wide.times(wide.transposed()).rows() == [[14.0, 32.0], [32.0, 77.0]]
+  expect wide.top_block(2, 1, 3).beside(Matrix.zeros(2, 1)).rows()
+    == [[2.0, 3.0, 0.0], [5.0, 6.0, 0.0]]
   expect wide.apply([1.0, 0.0, -2.0]) == [-5.0, -8.0]
   expect wide.scaled(3.0).minus(wide) == wide.plus(wide)
   expect Matrix.diagonal([1.0, 2.0]).seen_through(Matrix.of([[3.0], [4.0]])).rows() == [[41.0]]

@@ -63,7 +63,7 @@ fn is_evidence(a: Matrix, q: Matrix, cost: Matrix, reserve: Matrix) -> Bool {
 }
 
 // The diagonal of a cost, with 1 for each state that costs nothing.
-fn scales(cost: Matrix) -> Matrix {
+pub fn scales(cost: Matrix) -> Matrix {
   require cost.is_square(cost.height)
 
   claim result.is_square(cost.height)

@@ -54,6 +54,9 @@ pub data Problem {
   // One for each column of B.
   command_limits: List<Limits>,
   disturbances: List<Disturbance> = [],
+
+  // The quantities that setpoints are given for. Each is a row with a number for each state.
+  held: Rows = [],
 }
 
 // An estimate lists the states, and then the disturbances.
@@ -125,6 +128,8 @@ internal fn Problem.validate(self) {
   for i, disturbance in @disturbances {
     validate_disturbance("disturbances[{i}]", disturbance, states, @sensors.size)
   }
+
+  for i, row in @held { validate_vector("held[{i}]", row, states) }
 }
 
 fn validate_disturbance(what: Str, disturbance: Disturbance, states: Size, sensors: Size) {
@@ -201,6 +206,7 @@ internal spec fn Problem.is_well_formed(self) -> Bool {
     and (every disturbance in @disturbances {
       is_sound_disturbance(disturbance, states, @sensors.size)
     })
+    and (every row in @held { is_finite_vector(row, states) })
 }
 
 spec fn is_sound_disturbance(disturbance: Disturbance, states: Int, sensors: Int) -> Bool {

@@ -82,3 +82,9 @@ test "a flawed disturbance is named" {
   expect verdict(Problem { ..cart(), sensors: cart().sensors[..1], disturbances: [slope, flawed] })
     == "disturbances[1].{expected}"
 }
+
+test "a flawed held row is named" {
+  expect verdict(Problem { ..cart(), held: [[1.0]] }) == "held[0] must have 2 items"
+  expect verdict(Problem { ..cart(), held: [[1.0, 0.0], [F64.nan(), 0.0]] })
+    == "held[1] must be finite"
+}

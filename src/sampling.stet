@@ -13,13 +13,7 @@ pub fn sample(a: Matrix, b: Matrix, period: F64) -> (Matrix, Matrix)? {
   })
 
   step = try exponential(rates.scaled(period))
-  (top_block(step, states, 0, states), top_block(step, states, states, size))
-}
-
-fn top_block(matrix: Matrix, height: Size, left: Size, right: Size) -> Matrix {
-  require height <= matrix.height, left <= right <= matrix.width
-
-  Matrix.filled_by(height, right - left, (i, j) => matrix.at(i, left + j))
+  (step.top_block(states, 0, states), step.top_block(states, states, size))
 }
 
 // Once a matrix's norm is at most a half, later terms of its series are below F64's precision.

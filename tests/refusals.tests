@@ -70,6 +70,7 @@ fn refused_part(problem: lqg.Problem) -> lqg.Part? {
   _ = lqg.Design(problem) catch lqg.Refusal(reason) {
     return match reason {
       :not_converged(part) | :unstable(part) => part
+      :cannot_hold => panic("nothing is held")
     }
   }
 

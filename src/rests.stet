@@ -1,0 +1,107 @@
+// Finds the cheapest rests. A rest lists a state x and then commands u, such that the held
+// quantities H x are at their setpoints, and (A - I) x + B u cancels the pushes E d.
+import ./elimination { eliminated, product, rounding }
+import ./matrix { Matrix }
+import ./neglect
+import ./riccati { Equation }
+import ./stability
+
+// The search is refused if it misses its conditions by this part. It's usually nearer 1e-15.
+const tolerance = 1e-3
+
+// The cheapest rest is linear in the setpoints and the disturbances. Each column here is the rest
+// for one unit of one of them.
+pub data Rests { per_setpoint: Matrix, per_disturbance: Matrix }
+
+// `held` is H and `pushes` is E. `cost_to_go` only sets the units of the search. Returns none if
+// some setpoints have no rest, or rounding hides whether they do.
+pub fn cheapest(feedback: Equation, cost_to_go: Matrix, held: Matrix, pushes: Matrix) -> Rests? {
+  require cost_to_go.is_square(feedback.a.height)
+  require held.width == feedback.a.height, pushes.height == feedback.a.height
+
+  spec size = feedback.a.height + feedback.b.width
+
+  claim if result is some(found) { found.per_setpoint.has_shape(size, held.height) }
+  claim if result is some(found) { found.per_disturbance.has_shape(size, pushes.width) }
+  claim if held.height == 0 and pushes.width == 0 { result is not none }
+
+  Equation { a, b, q, r } = feedback
+  if held.height == 0 and pushes.width == 0 {
+    nothing = Matrix.zeros(a.height + b.width, 0)
+    return Rests { per_setpoint: nothing, per_disturbance: nothing }
+  }
+
+  measured = held.beside(Matrix.zeros(held.height, b.width))
+  conditions = measured.above(a.minus(Matrix.identity(a.height)).beside(b))
+  (count, unknowns) = (conditions.height, conditions.width)
+
+  // The first sides ask for one unit of each condition in turn, and the others cancel the pushes.
+  cancelled = Matrix.zeros(held.height, pushes.width).above(pushes.scaled(-1.0))
+  sides = Matrix.identity(count).beside(cancelled)
+  rests = try least_costly(conditions, sides, joined(q, r), neglect.scales(joined(cost_to_go, r)))
+  inverse = rests.top_block(unknowns, 0, count)
+  if not is_beyond_doubt(conditions, measured.above(a.beside(b)), inverse) { return none }
+
+  Rests {
+    per_setpoint: rests.top_block(unknowns, 0, held.height),
+    per_disturbance: rests.top_block(unknowns, count, rests.width),
+  }
+}
+
+// One cost for a state and commands together.
+fn joined(of_state: Matrix, of_commands: Matrix) -> Matrix {
+  require of_state.is_square(of_state.height), of_commands.is_square(of_commands.height)
+
+  claim result.is_square(of_state.height + of_commands.height)
+
+  gap = Matrix.zeros(of_state.height, of_commands.height)
+  of_state.beside(gap).above(gap.transposed().beside(of_commands))
+}
+
+// For each column s of `sides`, finds the z with the least zᵀ W z such that M z = s.
+fn least_costly(conditions: Matrix, sides: Matrix, price: Matrix, units: Matrix) -> Matrix? {
+  require sides.height == conditions.height
+  require price.is_square(conditions.width), units.is_square(conditions.width)
+
+  claim if result is some(found) { found.has_shape(conditions.width, sides.width) }
+
+  size = conditions.width
+  equations = conditions.beside(sides.scaled(-1.0))
+
+  // Each column lists a z and then how much of each side it meets. The first `size` columns meet
+  // none, so they're the directions in which z is still free. Each condition uses up one of those.
+  var solutions = Matrix.identity(equations.width)
+  for i in 0..equations.height {
+    misses = product(equations.row(i), solutions)
+
+    // The direction that's cheapest for its effect loses the fewest digits.
+    effects = List.filled_by(size, j => misses[j].abs() / units.at(j, j).sqrt())
+    pivot = try effects.find_max_by(effect => effect)
+    if misses[pivot] == 0.0 { return none }
+    solutions = eliminated(solutions, pivot, misses.map(miss => miss / misses[pivot]))
+  }
+
+  // Each direction that's left is then followed to where the cost stops falling.
+  var found = solutions.top_block(size, 0, solutions.width)
+  for j in 0..size {
+    if found.at(j, j) == 0.0 { continue }
+
+    slopes = product(price.apply(List.filled_by(size, i => found.at(i, j))), found)
+    if not (slopes[j] > 0.0) { return none }
+    found = eliminated(found, j, slopes.map(slope => slope / slopes[j]))
+  }
+
+  if found.is_finite() { found.top_block(size, size, found.width) } else { none }
+}
+
+// Rounding can make conditions that clash seem to have a huge solution. But if I - M Z shrinks
+// everything, then M Z has an inverse, and so M z = s has a solution for any s. This tests that
+// for every M that's within rounding of the `given` numbers that it was made from.
+fn is_beyond_doubt(conditions: Matrix, given: Matrix, inverse: Matrix) -> Bool {
+  require given.has_shape(conditions.height, conditions.width)
+  require inverse.has_shape(conditions.width, conditions.height)
+
+  misses = Matrix.identity(conditions.height).minus(conditions.times(inverse)).magnitudes()
+  doubt = given.magnitudes().times(inverse.magnitudes()).scaled(rounding)
+  stability.is_stable(misses.scaled(1.0 / tolerance).plus(doubt))
+}
