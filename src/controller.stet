@@ -2,9 +2,11 @@
 import math
 import ./designs { Design }
 import ./kalman { Belief }
-import ./limits { are_nearest, are_within, believable, limit_each }
+import ./limits { are_nearest, are_within, limit_each }
 import ./matrix { all_finite }
-import ./problem { InvalidInput, is_finite_vector, validate_size, validate_vector }
+import ./problem {
+  InvalidInput, is_finite_vector, validate_believable, validate_size, validate_vector,
+}
 import ./screening { follows_gates, is_forced_list, is_honest_list, screen, unlisted }
 import ./sensors { Forced, Sensor, Skipped, Streak }
 
@@ -70,11 +72,7 @@ pub fn Controller.new(take design: Design, estimate: [F64], uncertainty: [F64]) 
     every value in result.target + result.feedforward { value == 0.0 }
   }
 
-  validate_vector("estimate", estimate, design.estimate_size())
-  if not estimate.all(value => believable.has(value)) {
-    fail InvalidInput { what: "estimate", flaw: :too_large }
-  }
-
+  validate_believable("estimate", estimate, design.estimate_size())
   validate_vector("uncertainty", uncertainty, design.estimate_size())
   if uncertainty.any(spread => spread < 0.0) {
     fail InvalidInput { what: "uncertainty", flaw: :negative }
@@ -108,6 +106,28 @@ pub fn Controller.set_target(edit self, state: [F64], feedforward: [F64]) fails 
   validate_vector("feedforward", feedforward, @design.command_limits.size)
   @target = state
   @feedforward = feedforward
+}
+
+// Holds each of the problem's held quantities at its setpoint from the next step on. This sets the
+// target and feedforward to the cheapest rest for them, as it would be with no disturbance.
+pub fn Controller.set_setpoints(edit self, setpoints: [F64]) fails InvalidInput | Overflow {
+  spec is_sound = setpoints.size == (old @design).held_count()
+    and every value in setpoints { -1e100 <= value <= 1e100 }
+
+  claim (fails InvalidInput) == not is_sound
+  claim if fails { identical(self, old self) }
+  claim if succeeds {
+    rest = @design.rests.per_setpoint.apply(setpoints)
+    identical(@target, rest[..@target.size]) and identical(@feedforward, rest[@target.size..])
+  }
+
+  claim identical(self, Controller { ..old self, target: @target, feedforward: @feedforward })
+
+  validate_believable("setpoints", setpoints, @design.held_count())
+  rest = @design.rests.per_setpoint.apply(setpoints)
+  if not all_finite(rest) { fail Overflow {} }
+  @target = rest[..@design.state_count()]
+  @feedforward = rest[@design.state_count()..]
 }
 
 // Says what the plant really got, if something else limited the last step's commands further, such

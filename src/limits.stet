@@ -1,8 +1,8 @@
 // A range that includes both ends. An end that's left out is unlimited.
 pub data Limits { low: F64 = -F64.infinity(), high: F64 = F64.infinity() }
 
-// A reading or a starting estimate has to be within this. One near the end of an F64's range would
-// overflow a step, and since a step that fails changes nothing, the next one too.
+// A reading, a starting estimate or a setpoint has to be within this. One near the end of an F64's
+// range would overflow a step, and since a step that fails changes nothing, the next one too.
 pub const believable = Limits { low: -1e100, high: 1e100 }
 
 pub fn Limits.plus_or_minus(most: F64) -> Limits { Limits { low: -most, high: most } }

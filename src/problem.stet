@@ -1,6 +1,6 @@
 // What the user gives, and the mistakes that can be seen in it before any design work.
 import ./cholesky
-import ./limits { Limits }
+import ./limits { Limits, believable }
 import ./matrix { Matrix, Rows, all_finite }
 import ./sampling
 import ./sensors { Sensor }
@@ -167,6 +167,11 @@ pub fn validate_size(what: Str, size: Size, expected: Size) {
 pub fn validate_vector(what: Str, values: [F64], size: Size) {
   validate_size(what, values.size, size)
   if not all_finite(values) { fail InvalidInput { what, flaw: :not_finite } }
+}
+
+pub fn validate_believable(what: Str, values: [F64], size: Size) {
+  validate_vector(what, values, size)
+  if not values.all(value => believable.has(value)) { fail InvalidInput { what, flaw: :too_large } }
 }
 
 fn validate_matrix(what: Str, rows: Rows, height: Size, width: Size) {

@@ -4,7 +4,6 @@ import ./elimination { eliminated, product, rounding }
 import ./matrix { Matrix }
 import ./neglect
 import ./riccati { Equation }
-import ./stability
 
 // The search is refused if it misses its conditions by this part. It's usually nearer 1e-15.
 const tolerance = 1e-3
@@ -103,5 +102,21 @@ fn is_beyond_doubt(conditions: Matrix, given: Matrix, inverse: Matrix) -> Bool {
 
   misses = Matrix.identity(conditions.height).minus(conditions.times(inverse)).magnitudes()
   doubt = given.magnitudes().times(inverse.magnitudes()).scaled(rounding)
-  stability.is_stable(misses.scaled(1.0 / tolerance).plus(doubt))
+  shrinks_everything(misses.scaled(1.0 / tolerance).plus(doubt))
+}
+
+// A matrix with no negative cells does so if it shrinks each of some positive weights. The search
+// for those works in any units, where the Lyapunov test's squares could overflow.
+fn shrinks_everything(sizes: Matrix) -> Bool {
+  require sizes.is_square(sizes.height)
+
+  // A change in one weight takes at most a round for each of the others to reach them all.
+  var weights = List.filled(sizes.height, 1.0)
+  for _ in 0..=sizes.height {
+    next = sizes.apply(weights)
+    if List.filled_by(next.size, i => next[i] < weights[i]).all(is_less => is_less) { return true }
+    weights = next.map(weight => 1.0 + 2.0 * weight)
+  }
+
+  false
 }
