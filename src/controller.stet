@@ -2,7 +2,7 @@
 import math
 import ./designs { Design }
 import ./kalman { Belief }
-import ./limits { are_nearest, are_within, limit_each }
+import ./limits { are_nearest, are_within, find_outsiders, limit_each, lists_outsiders }
 import ./matrix { all_finite }
 import ./problem {
   InvalidInput, is_finite_vector, validate_believable, validate_size, validate_vector,
@@ -40,6 +40,14 @@ pub data Step {
 
   // Each reading that was used although it was outside its gate, in the sensors' order.
   forced: List<Forced>,
+
+  // What this step steered by: the target and feedforward that were set, plus the rest that cancels
+  // the estimated pushes.
+  target: List<F64>,
+  feedforward: List<F64>,
+
+  // The position of each command whose feedforward here is outside its limits, in order.
+  out_of_reach: List<Size>,
 }
 
 pub data Overflow {}
@@ -149,7 +157,15 @@ pub fn Controller.step(edit self, readings: [F64?]) -> Step fails InvalidInput |
   claim identical(@design, old @design)
   claim identical(@target, old @target) and identical(@feedforward, old @feedforward)
   claim if succeeds {
-    @follows_gain(result.requested, result.estimate[..@design.state_count()])
+    @allows_for(result.estimate, result.target, result.feedforward)
+  }
+
+  claim if succeeds {
+    follows_gain(@design, result.requested, result.estimate, result.target, result.feedforward)
+  }
+
+  claim if succeeds {
+    lists_outsiders(result.out_of_reach, result.feedforward, @design.command_limits)
   }
 
   claim if succeeds { is_finite_vector(result.estimate, @design.estimate_size()) }
@@ -191,7 +207,8 @@ pub fn Controller.step(edit self, readings: [F64?]) -> Step fails InvalidInput |
   prediction = @prediction()
   screened = screen(@design.sensors, readings, prediction, @outlier_streaks)
   belief = corrected_by(prediction, @design.sensors, screened.accepted)
-  requested = @request_at(belief.state[..@design.state_count()])
+  (target, feedforward) = @aim_at(belief.state)
+  requested = request(@design, belief.state, target, feedforward)
   if not (belief.is_finite() and all_finite(requested)) { fail Overflow {} }
 
   commands = limit_each(requested, @design.command_limits)
@@ -205,6 +222,9 @@ pub fn Controller.step(edit self, readings: [F64?]) -> Step fails InvalidInput |
     uncertainty: @belief.uncertainty(),
     skipped: screened.skipped,
     forced: screened.forced,
+    out_of_reach: find_outsiders(feedforward, @design.command_limits),
+    target,
+    feedforward,
   }
 }
 
@@ -213,28 +233,68 @@ fn Controller.prediction(self) -> Belief {
   if @applied is some(commands) { @belief.predicted(@design.plant, commands) } else { @belief }
 }
 
+// The sums are what was set, plus the rest for each disturbance times its estimate. With no
+// disturbances, they're just what was set.
+spec fn Controller.allows_for(self, estimate: [F64], target: [F64], feedforward: [F64]) -> Bool {
+  if estimate.size != @design.estimate_size() { return false }
+  if estimate.size == @target.size {
+    return identical(target, @target) and identical(feedforward, @feedforward)
+  }
+
+  rest = @design.rests.per_disturbance.apply(estimate[@target.size..])
+  target.size == @target.size
+    and feedforward.size == @feedforward.size
+    and (every i, value in @target { identical(target[i], value + rest[i]) })
+    and (every i, value in @feedforward {
+      identical(feedforward[i], value + rest[@target.size + i])
+    })
+}
+
+// The target and the feedforward for one step.
+fn Controller.aim_at(self, estimate: [F64]) -> (List<F64>, List<F64>) {
+  require estimate.size == @design.estimate_size()
+
+  claim @allows_for(estimate, result.0, result.1)
+
+  states = @target.size
+  if estimate.size == states { return (@target, @feedforward) }
+
+  rest = @design.rests.per_disturbance.apply(estimate[states..])
+  (
+    List.filled_by(states, i => @target[i] + rest[i]),
+    List.filled_by(@feedforward.size, i => @feedforward[i] + rest[states + i]),
+  )
+}
+
 // Each request is its own feedforward, less its row of K times the whole state's error.
-spec fn Controller.follows_gain(self, requested: [F64], state: [F64]) -> Bool {
-  gain = @design.feedback_gain()
-  if state.size != @target.size or requested.size != gain.size or @feedforward.size != gain.size {
+spec fn follows_gain(
+  design: Design,
+  requested: [F64],
+  estimate: [F64],
+  target: [F64],
+  feedforward: [F64],
+) -> Bool {
+  gain = design.feedback_gain()
+  if estimate.size < target.size or requested.size != gain.size or feedforward.size != gain.size {
     return false
   }
 
-  error = range_list(0, state.size).map(j => state[j] - @target[j])
+  error = range_list(0, target.size).map(j => estimate[j] - target[j])
   every i, row in gain {
-    row.size == state.size and identical(requested[i], @feedforward[i] + -math.dot(row, error))
+    row.size == target.size and identical(requested[i], feedforward[i] + -math.dot(row, error))
   }
 }
 
-fn Controller.request_at(self, state: [F64]) -> List<F64> {
-  require state.size == @target.size
+fn request(design: Design, estimate: [F64], target: [F64], feedforward: [F64]) -> List<F64> {
+  require estimate.size == design.estimate_size(), target.size == design.state_count()
+  require feedforward.size == design.command_limits.size
 
-  claim @follows_gain(result, state)
+  claim follows_gain(design, result, estimate, target, feedforward)
 
-  error = List.filled_by(state.size, i => state[i] - @target[i])
-  prove identical(error, range_list(0, state.size).map(j => state[j] - @target[j]))
-  feedback = @design.feedback_for(error)
-  List.filled_by(feedback.size, i => @feedforward[i] + feedback[i])
+  error = List.filled_by(target.size, i => estimate[i] - target[i])
+  prove identical(error, range_list(0, target.size).map(j => estimate[j] - target[j]))
+  feedback = design.feedback_for(error)
+  List.filled_by(feedback.size, i => feedforward[i] + feedback[i])
 }
 
 // The sensors' errors are independent, so taking readings in turn equals taking them all at once.

@@ -37,3 +37,28 @@ pub fn limit_each(values: [F64], limits: [Limits]) -> List<F64> {
 
   List.filled_by(values.size, i => values[i].clamp(limits[i].low, limits[i].high))
 }
+
+// The positions are in order with no repeats, and are just those of the values outside their
+// limits.
+pub spec fn lists_outsiders(positions: [Size], values: [F64], limits: [Limits]) -> Bool {
+  values.size == limits.size
+    and (every k in 1..positions.size { positions[k - 1] < positions[k] })
+    and (every position in positions { position < values.size })
+    and (every i, value in values {
+      (any position in positions { position == i })
+        == not (limits[i].low <= value <= limits[i].high)
+    })
+}
+
+pub fn find_outsiders(values: [F64], limits: [Limits]) -> List<Size> {
+  require values.size == limits.size
+
+  claim lists_outsiders(result, values, limits)
+
+  var positions = List<Size>()
+  for i, value in values {
+    if not limits[i].has(value) { positions.push(i) }
+  }
+
+  positions
+}

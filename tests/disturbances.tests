@@ -7,7 +7,7 @@ fn started(problem: lqg.Problem, spread: F64) -> lqg.Controller {
   var controller =
     lqg.Controller(lqg.Design(problem), List.filled(size, 0.0), List.filled(size, spread))
 
-  controller.set_target([2.0, 0.0], [0.0])
+  controller.set_setpoints([2.0])
   controller
 }
 
@@ -31,6 +31,8 @@ test "a stalled motor that's reported, or a missing reading, isn't taken for a s
     if is_stalled { controller.report_applied([0.0]) }
     cart.advance(if is_stalled { [0.0] } else { step.commands })
   }
+
+  expect digits(cart.state[..1], 3) == "2.000"
 }
 
 fn with_three_encoders(biases: List<F64>) -> lqg.Problem {
@@ -48,7 +50,10 @@ test "a gate allows for its sensor's bias" {
   for tick in 0..400 {
     step = controller.step(cart.readings())
     expect step.skipped.is_empty() and step.forced.is_empty()
-    if tick == 399 { expect digits(step.estimate[1..], 3) == "0.000 -0.300 0.500" }
+    if tick == 399 {
+      expect digits(step.estimate, 3) == "2.000 0.000 -0.300 0.500"
+    }
+
     cart.advance(step.commands)
   }
 }

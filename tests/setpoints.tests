@@ -8,6 +8,94 @@ fn started(problem: lqg.Problem, estimate: [F64], setpoints: [F64]) -> lqg.Contr
   controller
 }
 
+// Both sums, such as "2.000 0.000 with 0.300".
+fn sums(step: lqg.Step) -> Text {
+  "{digits(step.target, 3)} with {digits(step.feedforward, 3)}"
+}
+
+// Holds the cart at 2 for 400 steps, and returns the last one and where the cart ends.
+fn run_cart(problem: lqg.Problem, disturbance: F64) -> (lqg.Step, List<F64>) {
+  var controller = started(problem, [0.0; 3], [2.0])
+  var cart = TruePlant.at_zero(problem, [disturbance])
+  for _ in 0..399 { cart.advance(controller.step(cart.readings()).commands) }
+  last = controller.step(cart.readings())
+  cart.advance(last.commands)
+  (last, cart.state)
+}
+
+test "a cart on a slope stops at its setpoint" {
+  (last, state) = run_cart(sloped_cart(), -0.3)
+  expect digits(state, 3) == "2.000 0.000"
+  expect digits(last.estimate, 3) == "2.000 0.000 -0.300"
+  expect digits(last.uncertainty, 4) == "0.0065 0.0255 0.0381"
+  expect digits(last.commands, 3) == "0.300"
+  expect sums(last) == "2.000 0.000 with 0.300"
+}
+
+test "a slope that's too steep is out of reach, and winds nothing up" {
+  var controller = started(sloped_cart(), [0.0; 3], [2.0])
+  var cart = TruePlant.at_zero(sloped_cart(), [-0.3])
+  for tick in 0..400 {
+    step = controller.step(cart.readings())
+    expect step.out_of_reach == if 114 <= tick <= 139 { [0] } else { [] }
+    if tick == 129 {
+      expect step.commands == [1.0] and digits(step.estimate[2..], 3) == "-1.404"
+    }
+
+    cart.disturbances = [if 100 <= tick <= 129 { -1.5 } else { -0.3 }]
+    cart.advance(step.commands)
+    expect tick < 129 or cart.state[0] <= 2.03
+  }
+
+  expect digits(cart.state[..1], 3) == "2.000"
+}
+
+test "a cart in a current keeps moving through it to stay put" {
+  var problem = sloped_cart()
+  problem.sensors.push(lqg.Sensor { name: "speed", measures: [0.0, 1.0], noise: 0.01 })
+  problem.disturbances = [lqg.Disturbance { pushes: [0.1, 0.0], drift: 0.01 }]
+  (last, state) = run_cart(problem, 0.25)
+  expect digits(state, 3) == "2.000 -0.250"
+  expect sums(last) == "2.000 -0.250 with 0.000"
+}
+
+test "a tank's pumps share its leak by their costs, whatever their limits" {
+  sound = started(leaky_tank(), [8.0, 0.0], [8.0]).step([none])
+  expect sums(sound) == "8.000 with 0.600 0.200" and sound.out_of_reach.is_empty()
+
+  leaking = started(leaky_tank(), [8.0, -0.4], [8.0]).step([none])
+  expect sums(leaking) == "8.000 with 0.900 0.300" and leaking.out_of_reach == [0]
+  expect digits(leaking.commands, 3) == "0.800 0.300"
+}
+
+test "the later of a setpoint and a target wins, and no step's rest carries over" {
+  var controller = started(leaky_tank(), [8.0, -0.4], [5.0])
+  controller.set_target([8.0], [0.4, 0.4])
+  for _ in 0..2 {
+    expect sums(controller.step([none])) == "8.000 with 0.700 0.500"
+  }
+
+  controller.set_setpoints([5.0])
+  expect sums(controller.step([none])) == "5.000 with 0.675 0.225"
+}
+
+test "with nothing held, the state gives way to a leak as far as that's cheapest" {
+  var controller = started(lqg.Problem { ..leaky_tank(), held: [] }, [8.0, -0.4], [])
+  controller.set_target([8.0], [0.4, 0.4])
+  expect sums(controller.step([none])) == "7.970 with 0.698 0.499"
+  controller.set_setpoints([])
+  expect sums(controller.step([none])) == "-0.030 with 0.298 0.099"
+}
+
+test "a feedforward that's just at its limit is in reach" {
+  var controller = started(lqg.Problem { ..leaky_tank(), disturbances: [] }, [0.0], [0.0])
+  expect controller.step([none]).out_of_reach.is_empty()
+  controller.set_target([0.0], [0.8, 0.0])
+  expect controller.step([none]).out_of_reach.is_empty()
+  controller.set_target([0.0], [0.81, -0.01])
+  expect controller.step([none]).out_of_reach == [0, 1]
+}
+
 test "a setpoint gives the target and the feedforward" {
   problem = lqg.Problem { ..leaky_tank(), disturbances: [] }
   var controller = started(problem, [0.0], [8.0]), tank = TruePlant.at_zero(problem, [])

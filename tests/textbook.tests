@@ -178,6 +178,7 @@ fn PlainController.correct_and_steer(edit self, readings: [F64?]) -> lqg.Step {
   requested = @feedforward.plus(@gain.times(@target.minus(@filter.x))).rows().join([])
   limits = problem.command_limits
   commands = List.filled_by(limits.size, i => max(limits[i].low, min(limits[i].high, requested[i])))
+  feedforward = @feedforward.rows().join([])
   @applied = commands
   lqg.Step {
     commands,
@@ -186,6 +187,11 @@ fn PlainController.correct_and_steer(edit self, readings: [F64?]) -> lqg.Step {
     uncertainty: List.filled_by(@filter.x.height, i => @filter.p.at(i, i).sqrt()),
     skipped,
     forced,
+    target: @target.rows().join([]),
+    feedforward,
+    out_of_reach: List<Size>.filled_by(limits.size, i => i).filter(i => {
+      feedforward[i] < limits[i].low or feedforward[i] > limits[i].high
+    }),
   }
 }
 
@@ -263,6 +269,8 @@ test "any series of calls matches, with gates, twins, targets and reports" (
     expected = plain.correct_and_steer(readings)
     expect step.skipped == expected.skipped
     expect step.forced == expected.forced
+    expect step.out_of_reach == expected.out_of_reach
+    expect step.target == expected.target and step.feedforward == expected.feedforward
     expect vectors_agree(step.estimate, expected.estimate, 1e-7)
     expect vectors_agree(step.uncertainty, expected.uncertainty, 1e-7)
     expect vectors_agree(step.requested, expected.requested, 1e-7)
