@@ -115,6 +115,43 @@ pub fn random_problem(edit rng: random.Rng, states: Size, inputs: Size, sensors:
   }
 }
 
+// Adds a disturbance for up to each sensor, and holds a quantity for up to each command. Biases are
+// 0 or 1, so that some sensors share theirs. `distinct` counts the sensors apart from their twins.
+pub fn add_disturbances_and_held(edit problem: Problem, distinct: Size, edit rng: random.Rng) {
+  states = problem.model.a.size
+  for _ in 0..rng.between(1, min(states, distinct)) {
+    var listed = Disturbance { pushes: random_vector(edit rng, states), drift: 0.05 + rng.float() }
+    if rng.chance(0.5) {
+      listed.biases = List.filled_by(problem.sensors.size, _ => F64(rng.below(2)))
+    }
+
+    problem.disturbances.push(listed)
+  }
+
+  most = min(states, problem.command_limits.size)
+  problem.held = random_matrix(edit rng, rng.between(0, most), states).rows()
+}
+
+// The rests for one unit of each setpoint and then each push, as textbooks find them: by one linear
+// system for a rest and its Lagrange multipliers.
+pub fn rests_by_multipliers(problem: Problem, held: Matrix, pushes: Matrix) -> Matrix {
+  (a, b) = (Matrix.of(problem.model.a), Matrix.of(problem.model.b))
+  (q, r) = (Matrix.of(problem.error_cost), Matrix.of(problem.effort_cost))
+  (n, m, h, d) = (a.height, b.width, held.height, pushes.width)
+  still = a.minus(Matrix.identity(n))
+  system = q
+    .beside(Matrix.zeros(n, m))
+    .beside(still.transposed())
+    .beside(held.transposed())
+    .above(Matrix.zeros(m, n).beside(r).beside(b.transposed()).beside(Matrix.zeros(m, h)))
+    .above(still.beside(b).beside(Matrix.zeros(n, n + h)))
+    .above(held.beside(Matrix.zeros(h, m + n + h)))
+  sides = Matrix.zeros(n + m, h + d)
+    .above(Matrix.zeros(n, h).beside(pushes.scaled(-1.0)))
+    .above(Matrix.identity(h).beside(Matrix.zeros(h, d)))
+  (system.solve(sides) else panic("singular")).top_block(n + m, 0, h + d)
+}
+
 // A plant that follows its model exactly, with steady disturbances and exact readings.
 pub data TruePlant { problem: Problem, state: List<F64>, disturbances: List<F64> }
 

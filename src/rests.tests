@@ -1,5 +1,7 @@
 import random
-import ./helpers { Dimension, leaky_tank, matrices_agree, random_matrix, random_problem }
+import ./helpers {
+  Dimension, leaky_tank, matrices_agree, random_matrix, random_problem, rests_by_multipliers,
+}
 import ./problem { Model, Problem }
 
 fn feedback_of(problem: Problem) -> Equation {
@@ -17,24 +19,6 @@ fn all_rests(feedback: Equation, held: Matrix, pushes: Matrix) -> Matrix? {
   found.per_setpoint.beside(found.per_disturbance)
 }
 
-// The textbook's way, which is one linear system for a rest and its Lagrange multipliers.
-fn by_multipliers(feedback: Equation, held: Matrix, pushes: Matrix) -> Matrix {
-  Equation { a, b, q, r } = feedback
-  (n, m, h, d) = (a.height, b.width, held.height, pushes.width)
-  still = a.minus(Matrix.identity(n))
-  system = q
-    .beside(Matrix.zeros(n, m))
-    .beside(still.transposed())
-    .beside(held.transposed())
-    .above(Matrix.zeros(m, n).beside(r).beside(b.transposed()).beside(Matrix.zeros(m, h)))
-    .above(still.beside(b).beside(Matrix.zeros(n, n + h)))
-    .above(held.beside(Matrix.zeros(h, m + n + h)))
-  sides = Matrix.zeros(n + m, h + d)
-    .above(Matrix.zeros(n, h).beside(pushes.scaled(-1.0)))
-    .above(Matrix.identity(h).beside(Matrix.zeros(h, d)))
-  (system.solve(sides) else panic("singular")).top_block(n + m, 0, h + d)
-}
-
 fn random_units(edit rng: random.Rng, size: Size) -> List<F64> {
   List.filled_by(size, _ => 10.0.powi(rng.between(-9, 9)))
 }
@@ -45,11 +29,12 @@ fn converted(matrix: Matrix, to: [F64], from: [F64]) -> Matrix {
 
 test "the rests are the cheapest, in any units" (seed: u32, states: Dimension, inputs: Dimension) {
   var rng = random.new(seed)
-  var plain = feedback_of(random_problem(edit rng, states, inputs, 0))
+  var problem = random_problem(edit rng, states, inputs, 0)
   if rng.chance(0.5) {
-    plain.q = Matrix.identity(1).seen_through(random_matrix(edit rng, 1, states))
+    problem.error_cost = Matrix.identity(1).seen_through(random_matrix(edit rng, 1, states)).rows()
   }
 
+  plain = feedback_of(problem)
   held = random_matrix(edit rng, rng.between(0, min(states, inputs)), states)
   pushes = random_matrix(edit rng, states, rng.below(3))
   (x, u) = (random_units(edit rng, states), random_units(edit rng, inputs))
@@ -64,7 +49,7 @@ test "the rests are the cheapest, in any units" (seed: u32, states: Dimension, i
 
   found = all_rests(feedback, converted(held, h, x), converted(pushes, x, d)) else panic("refused")
   restored = converted(found, per_x + per_u, (h + d).map(unit => 1.0 / unit))
-  expect matrices_agree(restored, by_multipliers(plain, held, pushes), 1e-6)
+  expect matrices_agree(restored, rests_by_multipliers(problem, held, pushes), 1e-6)
 }
 
 test "a quantity that's a rounded mix of the others can't be held" (seed: u32, size: Dimension) {

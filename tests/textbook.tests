@@ -6,7 +6,10 @@
 // arithmetic shows that it's off by 3e-7 at a step where the package is off by 2e-11.
 import lqg
 import random
-import /src/helpers { Dimension, matrices_agree, random_problem, random_vector, vectors_agree }
+import /src/helpers {
+  Dimension, add_disturbances_and_held, rests_by_multipliers, matrices_agree, random_problem,
+  random_vector, vectors_agree,
+}
 import /src/matrix { Matrix }
 
 type Filter { problem: lqg.Problem, x: Matrix, p: Matrix }
@@ -99,8 +102,31 @@ test "the filter settles on the gain that was checked" (
   expect matrices_agree(Matrix.of(lqg.Design(problem).estimator_gain()), settled, 1e-6)
 }
 
+// The problem that a textbook's filter is given, in which each disturbance is one more state.
+fn widened(problem: lqg.Problem) -> lqg.Problem {
+  var wide = copy problem
+  (states, count) = (problem.model.a.size, problem.disturbances.size)
+  for k, listed in problem.disturbances {
+    pushes = listed.pushes else List.filled(states, 0.0)
+    biases = listed.biases else List.filled(problem.sensors.size, 0.0)
+    for i, push in pushes {
+      wide.model.a[i].push(push)
+      wide.process_noise[i].push(0.0)
+    }
+
+    for i, bias in biases { wide.sensors[i].measures.push(bias) }
+    own = List.filled_by(states + count, j => if j == states + k { 1.0 } else { 0.0 })
+    wide.model.a.push(own)
+    wide.model.b.push(List.filled(problem.command_limits.size, 0.0))
+    wide.process_noise.push(own.map(cell => cell * listed.drift * listed.drift))
+  }
+
+  wide
+}
+
 // The whole controller, as README.md and NOTES.md describe it.
 type PlainController {
+  problem: lqg.Problem,
   filter: Filter,
   gain: Matrix,
   target: Matrix,
@@ -158,6 +184,19 @@ fn PlainController.objection(edit self, at: Size, readings: [F64?]) -> lqg.Reaso
   if is_outvoted or run <= gate.patience { :outlier } else { none }
 }
 
+// The cheapest state and commands that stay put under these disturbances.
+fn PlainController.rest(self, setpoints: [F64], disturbances: [F64]) -> (Matrix, Matrix) {
+  states = @problem.model.a.size
+  var pushes = List.filled(states, 0.0)
+  for k, listed in @problem.disturbances {
+    for i, push in listed.pushes else [] { pushes[i] += push * disturbances[k] }
+  }
+
+  rests = rests_by_multipliers(@problem, Matrix.of_width(states, @problem.held), column(pushes))
+  rest = rests.apply(setpoints + [1.0])
+  (column(rest[..states]), column(rest[states..]))
+}
+
 fn PlainController.correct_and_steer(edit self, readings: [F64?]) -> lqg.Step {
   problem = copy @filter.problem
   var skipped = List<lqg.Skipped>(), forced = List<lqg.Forced>()
@@ -175,22 +214,25 @@ fn PlainController.correct_and_steer(edit self, readings: [F64?]) -> lqg.Step {
   }
 
   _ = @filter.correct(working, values)
-  requested = @feedforward.plus(@gain.times(@target.minus(@filter.x))).rows().join([])
+  (estimate, states) = (@filter.x.rows().join([]), @target.height)
+  (shift, effort) = @rest(List.filled(problem.held.size, 0.0), estimate[states..])
+  (target, feedforward) = (@target.plus(shift), @feedforward.plus(effort))
+  requested =
+    feedforward.plus(@gain.times(target.minus(column(estimate[..states])))).rows().join([])
   limits = problem.command_limits
   commands = List.filled_by(limits.size, i => max(limits[i].low, min(limits[i].high, requested[i])))
-  feedforward = @feedforward.rows().join([])
   @applied = commands
   lqg.Step {
     commands,
     requested,
-    estimate: @filter.x.rows().join([]),
+    estimate,
     uncertainty: List.filled_by(@filter.x.height, i => @filter.p.at(i, i).sqrt()),
     skipped,
     forced,
-    target: @target.rows().join([]),
-    feedforward,
+    target: target.rows().join([]),
+    feedforward: feedforward.rows().join([]),
     out_of_reach: List<Size>.filled_by(limits.size, i => i).filter(i => {
-      feedforward[i] < limits[i].low or feedforward[i] > limits[i].high
+      feedforward.at(i, 0) < limits[i].low or feedforward.at(i, 0) > limits[i].high
     }),
   }
 }
@@ -238,12 +280,33 @@ test "any series of calls matches, with gates, twins, targets and reports" (
   var problem = random_problem(edit rng, states, inputs, sensors)
   add_twins(edit problem.sensors, twins, edit rng)
   add_ranges_and_gates(edit problem.sensors, edit rng)
+  expect_calls_to_match(problem, edit rng)
+}
+
+test "so does any with disturbances and setpoints" (
+  seed: u32,
+  states: Dimension,
+  inputs: Dimension,
+  sensors: Dimension,
+  twins: TwinCount,
+) {
+  var rng = random.new(seed)
+  var problem = random_problem(edit rng, states, inputs, sensors)
+  add_twins(edit problem.sensors, twins, edit rng)
+  add_ranges_and_gates(edit problem.sensors, edit rng)
+  add_disturbances_and_held(edit problem, sensors, edit rng)
+  expect_calls_to_match(problem, edit rng)
+}
+
+fn expect_calls_to_match(problem: lqg.Problem, edit rng: random.Rng) {
+  (states, inputs, wide) = (problem.model.a.size, problem.command_limits.size, widened(problem))
   design = lqg.Design(problem)
-  start = random_vector(edit rng, states)
-  spreads = List.filled_by(states, _ => 2.0 * rng.float())
+  start = random_vector(edit rng, wide.model.a.size)
+  spreads = List.filled_by(start.size, _ => 2.0 * rng.float())
   var controller = lqg.Controller(design, start, spreads)
   var plain = PlainController {
-    filter: Filter { problem, x: column(start), p: Matrix.diagonal(spreads.map(s => s * s)) },
+    problem,
+    filter: Filter { problem: wide, x: column(start), p: Matrix.diagonal(spreads.map(s => s * s)) },
     gain: Matrix.of(design.feedback_gain()),
     target: column(List.filled(states, 0.0)),
     feedforward: column(List.filled(inputs, 0.0)),
@@ -257,6 +320,14 @@ test "any series of calls matches, with gates, twins, targets and reports" (
       plain.feedforward = column(feedforward)
     }
 
+    if not problem.held.is_empty() and rng.chance(0.3) {
+      setpoints = random_vector(edit rng, problem.held.size)
+      controller.set_setpoints(setpoints)
+      (target, feedforward) = plain.rest(setpoints, List.filled(problem.disturbances.size, 0.0))
+      plain.target = target
+      plain.feedforward = feedforward
+    }
+
     while rng.chance(0.2) {
       applied = random_vector(edit rng, inputs)
       controller.report_applied(applied)
@@ -264,13 +335,15 @@ test "any series of calls matches, with gates, twins, targets and reports" (
     }
 
     if plain.applied is some(applied) { plain.filter.predict(applied) }
-    readings = problem.sensors.map(sensor => plain.filter.random_reading(sensor, edit rng))
+    readings = wide.sensors.map(sensor => plain.filter.random_reading(sensor, edit rng))
     step = controller.step(readings)
     expected = plain.correct_and_steer(readings)
     expect step.skipped == expected.skipped
     expect step.forced == expected.forced
     expect step.out_of_reach == expected.out_of_reach
-    expect step.target == expected.target and step.feedforward == expected.feedforward
+    tolerance = if problem.disturbances.is_empty() { 0.0 } else { 1e-7 }
+    expect vectors_agree(step.target, expected.target, tolerance)
+    expect vectors_agree(step.feedforward, expected.feedforward, tolerance)
     expect vectors_agree(step.estimate, expected.estimate, 1e-7)
     expect vectors_agree(step.uncertainty, expected.uncertainty, 1e-7)
     expect vectors_agree(step.requested, expected.requested, 1e-7)
