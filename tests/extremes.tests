@@ -1,7 +1,9 @@
 // Any F64 can reach the package from a caller or a sensor, and none may crash it.
 import lqg
 import random
-import /src/helpers { Dimension, cart, random_problem, two_tanks }
+import /src/helpers {
+  Dimension, add_disturbances_and_held, cart, sloped_cart, random_problem, two_tanks,
+}
 
 const extremes: List<F64> = [
   0.0,
@@ -62,6 +64,44 @@ test "extreme numbers give a refusal, or finite estimates and commands within th
   expect steps > 2_000
 }
 
+test "so do extreme disturbances, held rows and setpoints, with finite sums" {
+  var rng = random.new(1), steps = 0
+  for _ in 0..1_000 {
+    var problem = extreme_cart(edit rng), effects: List<F64> = [0.005, 0.1, 0.0, 0.0, 0.01]
+    disturb(edit effects, edit rng)
+    problem.disturbances = [
+      lqg.Disturbance { pushes: copy effects[..2], biases: copy effects[2..4], drift: effects[4] },
+    ]
+    problem.held = [[if rng.chance(0.5) { 1.0 } else { extreme(edit rng) }, 0.0]]
+    design = lqg.Design(problem) catch _ { continue }
+    var controller = lqg.Controller(design, [0.0; 3], [1.0; 3])
+    for _ in 0..10 {
+      controller.set_setpoints([extreme(edit rng)]) catch _ {}
+      step = controller.step([extreme(edit rng), extreme(edit rng)]) catch lqg.Overflow(_) {
+        continue
+      }
+
+      expect -1.0 <= step.commands[0] <= 1.0
+      expect (step.estimate + step.target + step.feedforward).all(value => value.is_finite())
+      steps += 1
+    }
+  }
+
+  expect steps > 500
+}
+
+test "a cart on a slope gets over a wild reading" {
+  var controller = lqg.Controller(lqg.Design(sloped_cart()), [0.0; 3], [1.0; 3])
+  for _ in 0..50 { _ = controller.step([0.0]) }
+  _ = controller.step([each(1e6, 1e30, 1e100)])
+  for _ in 0..2_000 {
+    _ = controller.step([0.0])
+    controller.report_applied([0.3])
+  }
+
+  expect controller.step([0.0]).estimate[2].is_near(-0.3, 1e-6)
+}
+
 test "the estimate recovers from a wild reading that no range or gate stopped" {
   var controller = lqg.Controller(lqg.Design(cart()), [0.0, 0.0], [1.0, 1.0])
   _ = controller.step([each(1e6, 1e12, 1e30, 1e100, 1e300), 0.0])
@@ -114,7 +154,19 @@ test "no readings, and no starting estimate that's accepted, fail an ordinary pl
   sensors: Dimension,
 ) {
   var rng = random.new(seed)
+  expect_no_step_to_fail(random_problem(edit rng, states, 1, sensors), edit rng)
+}
+
+test "nor do they with disturbances" (seed: u32, states: Dimension, sensors: Dimension) {
+  var rng = random.new(seed)
   var problem = random_problem(edit rng, states, 1, sensors)
+  add_disturbances_and_held(edit problem, sensors, edit rng)
+  expect_no_step_to_fail(problem, edit rng)
+}
+
+fn expect_no_step_to_fail(take given: lqg.Problem, edit rng: random.Rng) {
+  var problem = given
+  size = problem.model.a.size + problem.disturbances.size
   for edit sensor in problem.sensors {
     if rng.chance(0.3) {
       sensor.gate = lqg.Gate { deviations: 5.0, patience: rng.below(3) }
@@ -123,14 +175,14 @@ test "no readings, and no starting estimate that's accepted, fail an ordinary pl
 
   design = lqg.Design(problem)
   for _ in 0..5 {
-    start = List.filled_by(states, _ => if rng.chance(0.3) { any_size(edit rng) } else { 0.0 })
-    var controller = lqg.Controller(design, start, List.filled(states, 1.0)) catch e {
+    start = List.filled_by(size, _ => if rng.chance(0.3) { any_size(edit rng) } else { 0.0 })
+    var controller = lqg.Controller(design, start, List.filled(size, 1.0)) catch e {
       expect e.what == "estimate" and not start.all(value => value.abs() <= 1e100)
       continue
     }
 
     // A sensor sticks at each reading for about five steps.
-    var readings = List<F64?>.filled(sensors, none)
+    var readings = List<F64?>.filled(problem.sensors.size, none)
     for _ in 0..30 {
       for edit reading in readings {
         if rng.chance(0.2) {

@@ -73,11 +73,18 @@ test "a part that's still measured isn't disturbed by another that runs away" {
 
 // A plant that follows its model exactly, with a sensor for each state. A backup controller cancels
 // its motion and reports doing so, which leaves it near zero however far the estimate runs away.
-type BackedUp { a: Matrix, state: List<F64>, controller: lqg.Controller }
+type BackedUp {
+  a: Matrix,
+  state: List<F64>,
+  controller: lqg.Controller,
+  pushes: Matrix,
+  loads: List<F64>,
+}
 
 const disturbance = 0.01
 
-fn BackedUp.new(a: Rows) -> BackedUp {
+// `pushes` has a row for each of the drifting loads that it's under.
+fn BackedUp.new(a: Rows, pushes: Rows = []) -> BackedUp {
   identity = Matrix.identity(a.size)
   design = lqg.Design(lqg.Problem {
     ..stalled(a),
@@ -85,10 +92,17 @@ fn BackedUp.new(a: Rows) -> BackedUp {
     sensors: List.filled_by(a.size, i => {
       lqg.Sensor { name: "{i}", measures: identity.row(i), noise: disturbance }
     }),
+    disturbances: pushes.map(row => lqg.Disturbance { pushes: row, drift: disturbance }),
   })
 
-  zeros = List.filled(a.size, 0.0)
-  BackedUp { a: Matrix.of(a), state: zeros, controller: lqg.Controller(design, zeros, zeros) }
+  zeros = List.filled(a.size + pushes.size, 0.0)
+  BackedUp {
+    a: Matrix.of(a),
+    state: zeros[..a.size],
+    controller: lqg.Controller(design, zeros, zeros),
+    pushes: Matrix.of_width(a.size, pushes).transposed(),
+    loads: zeros[a.size..],
+  }
 }
 
 // Returns the estimate's worst error, in its own standard deviations. Chance won't take that to 8.
@@ -100,13 +114,15 @@ fn BackedUp.run(edit self, steps: Int, is_working: [Bool], edit rng: random.Rng)
     })
 
     step = @controller.step(readings)
-    for i, truth in @state {
+    for i, truth in @state + @loads {
       error = (step.estimate[i] - truth).abs()
       if error > 0.0 { worst = max(worst, error / step.uncertainty[i]) }
     }
 
     @controller.report_applied(@a.apply(@state).map(motion => -motion))
     @state = random_vector(edit rng, @state.size).map(push => disturbance * push)
+    for i, push in @pushes.apply(@loads) { @state[i] += push }
+    for edit load in @loads { load += disturbance * rng.normal() }
   }
 
   worst
@@ -120,7 +136,7 @@ test "an estimate isn't sure and wrong when some sensors come back from a long o
 }
 
 // The worst error of a random plant's estimate, over a series of outages and partial returns.
-fn worst_error_in_outages(seed: u32) -> F64 {
+fn worst_error_in_outages(seed: u32, loads: Size = 0) -> F64 {
   var rng = random.new(seed)
 
   // Round numbers and zeros give sensors that miss a motion, and sums that cancel. Like a cart's
@@ -139,7 +155,7 @@ fn worst_error_in_outages(seed: u32) -> F64 {
     }
   }
 
-  var plant = BackedUp.new(a.rows()), worst = 0.0
+  var plant = BackedUp.new(a.rows(), random_matrix(edit rng, loads, size).rows()), worst = 0.0
   for _ in 0..5 {
     blind = plant.run(rng.below(300), List.filled(size, false), edit rng)
     back = plant.run(rng.below(30), List.filled_by(size, _ => rng.chance(0.6)), edit rng)
@@ -151,6 +167,10 @@ fn worst_error_in_outages(seed: u32) -> F64 {
 
 test "the uncertainty covers the error through any series of outages" (seed: u32) {
   expect worst_error_in_outages(seed) < 8.0
+}
+
+test "so does that of each disturbance" (seed: u32, has_two: Bool) {
+  expect worst_error_in_outages(seed, if has_two { 2 } else { 1 }) < 8.0
 }
 
 test "the uncertainty covers the error when only some parts are held at unknown" {
