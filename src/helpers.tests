@@ -149,7 +149,12 @@ pub fn rests_by_multipliers(problem: Problem, held: Matrix, pushes: Matrix) -> M
   sides = Matrix.zeros(n + m, h + d)
     .above(Matrix.zeros(n, h).beside(pushes.scaled(-1.0)))
     .above(Matrix.identity(h).beside(Matrix.zeros(h, d)))
-  (system.solve(sides) else panic("singular")).top_block(n + m, 0, h + d)
+
+  // Large multipliers swamp a rest's last digits, and solving again for what's missed restores
+  // them.
+  rough = system.solve(sides) else panic("singular")
+  correction = system.solve(sides.minus(system.times(rough))) else panic("singular")
+  rough.plus(correction).top_block(n + m, 0, h + d)
 }
 
 // A plant that follows its model exactly, with steady disturbances and exact readings.

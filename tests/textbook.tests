@@ -290,6 +290,20 @@ test "so does any with disturbances and setpoints" (
   sensors: Dimension,
   twins: TwinCount,
 ) {
+  expect_disturbed_calls_to_match(seed, states, inputs, sensors, twins)
+}
+
+test "so does one whose rests need huge commands" {
+  expect_disturbed_calls_to_match(515, 4, 4, 3, 5)
+}
+
+fn expect_disturbed_calls_to_match(
+  seed: u32,
+  states: Dimension,
+  inputs: Dimension,
+  sensors: Dimension,
+  twins: TwinCount,
+) {
   var rng = random.new(seed)
   var problem = random_problem(edit rng, states, inputs, sensors)
   add_twins(edit problem.sensors, twins, edit rng)
