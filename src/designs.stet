@@ -61,6 +61,7 @@ pub type Design {
 // Fails with InvalidInput if the problem is malformed, and with Refusal if it has no safe answer.
 pub fn Design.new(problem: Problem) -> Design fails InvalidInput | Refusal {
   claim (fails InvalidInput) == not problem.is_well_formed()
+  claim if fails Refusal.cannot_hold { problem.held.size + problem.disturbances.size > 0 }
 
   // The equations that were solved and checked, and the model that predicts, are the user's own.
   claim if succeeds { is_feedback_for(result.feedback.equation, problem) }
@@ -71,6 +72,10 @@ pub fn Design.new(problem: Problem) -> Design fails InvalidInput | Refusal {
   claim if succeeds { joint.is_noise_for(result.estimator.equation.q, problem) }
   claim if succeeds { joint.is_plant_for(result.plant, problem) }
   claim if succeeds { joint.are_sensors_for(result.sensors, problem) }
+  claim if succeeds {
+    are_rests_for(result.rests, result.feedback, problem.held, result.plant)
+  }
+
   claim if succeeds { result.state_count() == problem.model.a.size }
   claim if succeeds { result.held_count() == problem.held.size }
   claim if succeeds { identical(result.command_limits, problem.command_limits) }
@@ -137,6 +142,14 @@ fn find_rests(feedback: Solution, held: Rows, plant: Plant) -> Rests {
   proved require feedback.equation.a.height <= plant.a.height
   proved require every row in held { row.size == feedback.equation.a.height }
 
+  spec size = feedback.equation.a.height + feedback.equation.b.width
+  spec disturbances = plant.a.height - feedback.equation.a.height
+
+  claim if succeeds { result.per_setpoint.has_shape(size, held.size) }
+  claim if succeeds { result.per_disturbance.has_shape(size, disturbances) }
+  claim if succeeds { are_rests_for(result, feedback, held, plant) }
+  claim if held.is_empty() and disturbances == 0 { succeeds }
+
   states = feedback.equation.a.height
   pushes = plant.a.top_block(states, states, plant.a.width)
   rests.cheapest(feedback.equation, feedback.cost, Matrix.of_width(states, held), pushes)
@@ -187,4 +200,16 @@ spec fn is_estimator_for(equation: Equation, motion: Matrix, sensors: [Sensor]) 
         identical(equation.r.cell(i, j), if i == j { sensor.noise * sensor.noise } else { 0.0 })
       }
     }
+}
+
+// The search was given this feedback's model and costs, these held rows and this plant's pushes.
+spec fn are_rests_for(found: Rests, feedback: Solution, held: Rows, plant: Plant) -> Bool {
+  states = feedback.equation.a.height
+  if states > plant.a.height or any row in held { row.size != states } { return false }
+
+  pushes = plant.a.top_block(states, states, plant.a.width)
+  identical(
+    rests.cheapest(feedback.equation, feedback.cost, Matrix.of_width(states, held), pushes),
+    some(found),
+  )
 }

@@ -12,19 +12,23 @@ pub fn plant_of(problem: Problem) -> Plant {
   claim is_plant_for(result, problem)
 
   (states, size) = (problem.model.a.size, problem.estimate_size())
+  a = Matrix.of_width(states, problem.model.a)
+  b = Matrix.of_width(problem.command_limits.size, problem.model.b)
   root = cholesky.square_root(Matrix.of(problem.process_noise)) else never
+  pushes =
+    Matrix.of_width(states, problem.disturbances.map(listed => or_zeros(listed.pushes, states)))
   Plant {
     a: Matrix.filled_by(size, size, (i, j) => {
       if i >= states {
         if i == j { 1.0 } else { 0.0 }
       } else if j >= states {
-        problem.disturbances[j - states].push_on(i)
+        pushes.at(j - states, i)
       } else {
-        problem.model.a[i][j]
+        a.at(i, j)
       }
     }),
-    b: Matrix.filled_by(size, problem.command_limits.size, (i, j) => {
-      if i < states { problem.model.b[i][j] } else { 0.0 }
+    b: Matrix.filled_by(size, b.width, (i, j) => {
+      if i < b.height { b.at(i, j) } else { 0.0 }
     }),
     noise_root: root.transposed().with_diagonal(problem.disturbances.map(listed => listed.drift)),
   }
@@ -34,7 +38,7 @@ pub fn plant_of(problem: Problem) -> Plant {
 pub fn noise_of(problem: Problem) -> Matrix {
   proved require problem.is_well_formed()
 
-  claim is_noise_for(result, problem)
+  claim is_noise_for(result, problem) and result.is_square(problem.estimate_size())
 
   variances = problem.disturbances.map(listed => listed.drift * listed.drift)
   Matrix.of(problem.process_noise).with_diagonal(variances)
@@ -47,13 +51,16 @@ pub fn sensors_of(problem: Problem) -> List<Sensor> {
 
   claim are_sensors_for(result, problem)
 
-  List.filled_by(problem.sensors.size, i => {
+  count = problem.sensors.size
+  biases = problem.disturbances.map(listed => or_zeros(listed.biases, count))
+  List.filled_by(count, i => {
     sensor = problem.sensors[i]
-    Sensor {
-      ..sensor,
-      measures: sensor.measures + problem.disturbances.map(listed => listed.bias_of(i)),
-    }
+    Sensor { ..sensor, measures: sensor.measures + biases.map(row => row[i]) }
   })
+}
+
+fn or_zeros(values: List<F64>?, size: Size) -> List<F64> {
+  if values is some(given) { given } else { List.filled(size, 0.0) }
 }
 
 pub spec fn is_plant_for(plant: Plant, problem: Problem) -> Bool {

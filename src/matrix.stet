@@ -151,6 +151,11 @@ pub fn Matrix.beside(self, right: Matrix) -> Matrix {
 pub fn Matrix.top_block(self, height: Size, left: Size, right: Size) -> Matrix {
   require height <= @height, left <= right <= @width
 
+  claim result.has_shape(height, right - left)
+  claim every i in 0..height {
+    every j in 0..right - left { identical(result.cell(i, j), @cell(i, left + j)) }
+  }
+
   Matrix.filled_by(height, right - left, (i, j) => @at(i, left + j))
 }
 

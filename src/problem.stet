@@ -28,18 +28,6 @@ pub data Disturbance {
   drift: F64,
 }
 
-internal fn Disturbance.push_on(self, state: Size) -> F64 {
-  proved require if @pushes is some(given) { state < given.size }
-
-  if @pushes is some(given) { given[state] } else { 0.0 }
-}
-
-internal fn Disturbance.bias_of(self, sensor: Size) -> F64 {
-  proved require if @biases is some(given) { sensor < given.size }
-
-  if @biases is some(given) { given[sensor] } else { 0.0 }
-}
-
 pub data Problem {
   model: Model,
 
@@ -126,6 +114,10 @@ internal fn Problem.validate(self) {
   }
 
   for i, disturbance in @disturbances {
+    invariant every k in 0..i {
+      is_sound_disturbance(@disturbances[k], states, @sensors.size)
+    }
+
     validate_disturbance("disturbances[{i}]", disturbance, states, @sensors.size)
   }
 

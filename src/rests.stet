@@ -23,6 +23,7 @@ pub fn cheapest(feedback: Equation, cost_to_go: Matrix, held: Matrix, pushes: Ma
   claim if result is some(found) { found.per_setpoint.has_shape(size, held.height) }
   claim if result is some(found) { found.per_disturbance.has_shape(size, pushes.width) }
   claim if held.height == 0 and pushes.width == 0 { result is not none }
+  claim if result is not none and held.height + pushes.width > 0 { is_beyond_doubt returned true }
 
   Equation { a, b, q, r } = feedback
   if held.height == 0 and pushes.width == 0 {
@@ -83,6 +84,8 @@ fn least_costly(conditions: Matrix, sides: Matrix, price: Matrix, units: Matrix)
   // Each direction that's left is then followed to where the cost stops falling.
   var found = solutions.top_block(size, 0, solutions.width)
   for j in 0..size {
+    invariant found.has_shape(size, equations.width)
+
     if found.at(j, j) == 0.0 { continue }
 
     slopes = product(price.apply(List.filled_by(size, i => found.at(i, j))), found)
