@@ -84,6 +84,7 @@ fn least_costly(conditions: Matrix, sides: Matrix, price: Matrix, units: Matrix)
   // Each direction that's left is then followed to where the cost stops falling.
   var found = solutions.top_block(size, 0, solutions.width)
   for j in 0..size {
+    // The prover only finds this by a long search.
     invariant found.has_shape(size, equations.width)
 
     if found.at(j, j) == 0.0 { continue }
