@@ -1,5 +1,5 @@
 # lqg
-Designs and runs a linear-quadratic controller for several coupled variables, as in balancing a robot or holding a platform level. You give a linear model, costs for error and effort, and each sensor's noise. The package iterates the Riccati equation for the best gains, and a Kalman estimator works out the states that you don't measure, and carries on when sensors drop out.
+Designs and runs a linear-quadratic controller for several coupled variables, as in balancing a robot or holding a platform level. You give a linear model, costs for error and effort, and each sensor's noise. The package iterates the Riccati equation for the best gains, and a Kalman estimator works out the states that you don't measure, and carries on when sensors drop out. Say what to hold and what may disturb it, and it holds a setpoint against slopes, loads and biased sensors.
 
 Add it to a Stet project with `stet add PATH/TO/THIS/FOLDER control/lqg`.
 
@@ -52,6 +52,53 @@ step 20: encoder outlier
 stopped at 2.00
 ```
 
+### On a slope
+On a slope that takes 30% of its motor, that cart stops at 1.74. This one lists the slope as a disturbance, and says that its position is what's held.
+
+```stet
+import control/lqg
+
+fn main() {
+  // In continuous time, the command and the slope each add to the cart's acceleration.
+  rates: List<List<F64>> = [[0.0, 1.0], [0.0, 0.0]]
+  model = lqg.Model.from_continuous(rates, [[0.0], [1.0]], 0.1)
+
+  // To get a disturbance's pushes, sample it as if it were the only command.
+  pushes = lqg.Model.from_continuous(rates, [[0.0], [1.0]], 0.1).b.map(row => row[0])
+
+  design = lqg.Design(lqg.Problem {
+    model,
+    error_cost: lqg.diagonal([10.0, 3.0]),
+    effort_cost: [[1.0]],
+    process_noise: lqg.diagonal([1e-6, 1e-4]),
+    sensors: [lqg.Sensor { name: "encoder", measures: [1.0, 0.0], noise: 0.01 }],
+    command_limits: [lqg.Limits.plus_or_minus(1.0)],
+    disturbances: [lqg.Disturbance { pushes, drift: 0.01 }],
+    held: [[1.0, 0.0]],
+  })
+
+  // An estimate lists the position, the speed and then the slope.
+  var controller = lqg.Controller(design, [0.0, 0.0, 0.0], [1.0, 1.0, 1.0])
+  controller.set_setpoints([2.0])
+
+  var position = 0.0, speed = 0.0, slope = 0.0
+  for tick in 0..400 {
+    step = controller.step([position])
+    if not step.out_of_reach.is_empty() { Console.print("step {tick}: too steep") }
+    slope = step.estimate[2]
+
+    acceleration = step.commands[0] - 0.3
+    position += 0.1 * speed + 0.005 * acceleration
+    speed += 0.1 * acceleration
+  }
+
+  Console.print("stopped at {position.to_fixed(3)}, on a slope of {slope.to_fixed(3)}")
+}
+```
+```
+stopped at 2.000, on a slope of -0.300
+```
+
 demo/ balances a pole on a cart while three sensors fail in turn. Build it with `stet build demo/main.stet -o tmp/demo`, and run `tmp/demo`.
 
 ## The problem
@@ -61,15 +108,17 @@ Matrices are lists of rows. Any number of states, commands and sensors will do.
 |-|-|
 | `model` | One step takes the state x to `A x + B u`. If you have `dx/dt = A x + B u`, use `lqg.Model.from_continuous(a, b, period)`. |
 | `error_cost`, `effort_cost` | Q and R. A good start is a diagonal of 1 / (the largest value that you'd accept)². |
-| `process_noise` | The **covariance** of what disturbs the state in one step. More makes the estimator trust the model less. |
+| `process_noise` | The **covariance** of the random noise that's added to the state in one step. More makes the estimator trust the model less. |
 | `sensors` | Each has a `name`, its row of C as `measures`, and the **standard deviation** of its error as `noise`. Sensors' errors are taken to be independent. |
 | `command_limits` | A `Limits { low, high }` for each command. An end that's left out is unlimited. |
+| `disturbances` | Optional. Unknown numbers that stay steady apart from random drift, such as a slope or a sensor's bias. |
+| `held` | Optional. The quantities that you give setpoints for. Each is a row with a number for each state, as a sensor's `measures` is. |
 
 A reading is skipped if it's `:missing`, `:not_finite`, `:out_of_range` or an `:outlier`, and nothing else rejects one. The last two come from the sensor's optional `range` and `gate`. Without them any number within ±1e100 is believed, and a finite one beyond that is always out of range. A gate rejects a reading that's more than `deviations` standard deviations from the prediction. After `patience` of those in a row it gives way until a reading fits again, since after a hard shove it's the estimate that's wrong.
 
 ### Twins
 A gate doesn't give way to a reading that its twins outvote, so a second or third sensor can keep a stuck one out.
-- Sensors are twins if their `measures` are equal, number for number.
+- Sensors are twins if their `measures` are equal, number for number, and every disturbance biases them equally.
 - When a reading is outside its gate, each twin whose reading in that step is finite and in range votes, gated or not, and listed as an outlier or not. It votes for the reading if the two differ by at most that gate's `deviations` times √(noise₁² + noise₂²), and otherwise against. The reading also counts as one vote for itself.
 - The reading is outvoted unless it has more votes for than against. It's then listed as an `:outlier`, however long its run, and counts toward that run. Otherwise `patience` decides.
 - In a step where no twin can vote, the sensor's last vote stands. A sensor that has had none isn't outvoted.
@@ -81,52 +130,78 @@ The vote has limits.
 - Twins need the same units. An encoder in millimeters isn't the twin of one in meters, so convert its readings first.
 - An outage widens the gates, and a stuck sensor is believed once it's inside its own. With its only twin missing, an encoder that was 7 m off got back into the example's cart after 18 s.
 
+### Disturbances
+| Field | What it is |
+|-|-|
+| `pushes` | What one unit of it adds to each state in a step. They're zeros if left out. |
+| `biases` | What one unit adds to each sensor's reading. They're zeros if left out. |
+| `drift` | The **standard deviation** of its change in a step, independent of all other noise. It must be above zero. More makes the estimate follow a change sooner, and jitter more. |
+
+If your model is `dx/dt = A x + B u + E d`, call `lqg.Model.from_continuous(a, e, period)`, with E in place of B. Each column of the result's `b` is one disturbance's `pushes`. Biases need no sampling.
+
+Disturbances are estimated along with the state. Every estimate and uncertainty, and the rows of `estimator_gain()`, list the states and then the disturbances. Targets and `feedback_gain()` cover just the states. Gates judge readings against a prediction that includes the biases. If the sensors can't tell a disturbance from the states or the other disturbances, as with a bias on a cart's only encoder, the design is refused for the estimator.
+
+### Setpoints
+A *rest* is a state and commands at which the model stays put, with each held quantity at a given value. If there are several, the package takes the cheapest, with the least xᵀQx + uᵀRu. If some values would have no rest, as with a cart's speed or with more quantities than commands, the design is refused as `:cannot_hold`.
+
+`set_setpoints` sets the target and feedforward to the rest with no disturbance. Each step then finds the rest under the estimated pushes with every held quantity at zero, adds it to those two for that step alone, and steers by the sums. It does so after `set_target` too, and if nothing is held.
+- Pushes that you didn't list can leave an offset, and so can an error in the model. There's no other integral action.
+- Command limits play no part in the choice, so the cheapest rest may be out of reach when another isn't. Two pumps that are limited to 0.8 may be asked for 0.9 and 0.3, though 0.8 and 0.4 would do. To move the load, raise the first one's cost.
+- `out_of_reach` follows the estimate, so it lags a change of load, and noise can make it flicker for a command that rests near its limit.
+- With nothing held, the state gives way to a push as far as that's cheapest.
+
 ## The calls
 | Call | What it does |
 |-|-|
-| `Design(problem)` | Finds the gains, which `feedback_gain()` and `estimator_gain()` show. It fails with a `Refusal` that's `:not_converged` or `:unstable`, for the `:feedback` or the `:estimator`. |
+| `Design(problem)` | Finds the gains, which `feedback_gain()` and `estimator_gain()` show. It fails with a `Refusal` that's `:not_converged` or `:unstable`, for the `:feedback` or the `:estimator`, or failing those `:cannot_hold`. |
 | `Controller(design, estimate, uncertainty)` | Starts a controller, with a target of zero. An estimate with a part beyond ±1e100 is malformed. |
-| `step(readings)` | Takes a reading or `none` for each sensor, once in every period. Returns the `commands`, what was `requested` before limiting, the `estimate`, its `uncertainty`, the `skipped` readings by sensor and reason, and by sensor the `forced` ones, which were used although they were outside their gates. It fails with `Overflow` if a number outgrows an F64. |
-| `set_target(state, feedforward)` | Steers toward a state. `feedforward` is the commands that hold the plant there, which is often zeros. |
+| `step(readings)` | Takes a reading or `none` for each sensor, once in every period. Returns the `commands`, what was `requested` before limiting, the `estimate`, its `uncertainty`, the `skipped` readings by sensor and reason, and by sensor the `forced` ones, which were used although they were outside their gates. It also returns the sums that it steered by, as `target` and `feedforward`, and in `out_of_reach` the positions of the commands whose summed feedforward is outside their limits, which shows a load that's too heavy. It fails with `Overflow` if a number outgrows an F64. |
+| `set_setpoints(setpoints)` | Takes a value within ±1e100 for each held quantity, and steers toward their rest. Of this and `set_target`, the later call wins. It fails with `Overflow` if that rest outgrows an F64. |
+| `set_target(state, feedforward)` | Steers toward a state. `feedforward` is the commands that hold the plant there with no disturbance, which is often zeros. |
 | `report_applied(commands)` | Says what the plant really got, if your hardware limited the last commands further. |
 
 A malformed argument fails with an `InvalidInput` that names it. Every failure prints as a sentence.
 
 ## What to expect
 - Stability is checked for the linear model, with every sensor working and no command at its limit. A real plant can still fall if its motors are too weak or it's blind for too long, so watch `uncertainty`. To see whether you can do without a sensor for good, try a design that leaves it out.
-- The checks err toward refusal. They may refuse a plant that can only barely be steered or observed, or whose cost or noise barely reaches a slow motion, where rounding hides whether it's stable.
+- The checks err toward refusal. They may refuse a plant that can only barely be steered or observed, or whose cost or noise barely reaches a slow motion, where rounding hides whether it's stable. They also refuse quantities that could no longer be held if your numbers changed by about one part in 10^12.
 - A growing motion needs a cost and process noise. So `x' = 1.1 x` with no process noise is refused, though a stable gain exists for it.
 - A stable design is accepted even if rounding blurs its gains, as it does when commands or sensors duplicate each other and are nearly free or perfect. Twin encoders with a noise of 1e-10 get an `estimator_gain()` that's 2% off, and at 1e-12 are refused as not converged.
 - The package holds each command to its own range. Any other limit, such as a slew rate, is yours to apply and to pass to `report_applied`.
 - Prefer physical states, such as position and speed, with `from_continuous`. A model whose states are its last few samples may be refused as not converged if it's sampled fast, as a third-order motor at 1 kHz was.
 - An outage that lets an unstable plant's uncertainty grow about 10^16 times wipes out what was known of the other states. For the demo's robot that takes about 9 seconds. A state that the returning sensors don't reveal then stays unknown, so start a new `Controller` with a fresh guess.
 - A target isn't limited to ±1e100, so one near 1e308 can fail each step with `Overflow` until you set another.
-- There's no integral action. To estimate a steady push or a sensor's bias, add it as a state that decays very slowly.
 - A step took about 5 µs for 4 states and 3 sensors, 30 µs for 12 and 6, 0.6 ms for 50 and 20, and 16 ms for 200 and 50. Steps allocate memory. A reading that's outside its gate is compared with every sensor, so a step with 1,000 twins that were all outside theirs took 18 ms.
 - A design took 30 ms for 50 states and 0.6 s for 200. With a cost or noise that's only semidefinite it took up to 5 times as long, and a refusal up to 20 times.
+- A disturbance costs about as much time as a state. With 50 disturbances and 50 held quantities, those 200 states took twice as long to step, and 4 times as long to design.
 
 ## How sure it is
 **Proved,** for calls that return:
-- No design skips the checks that are listed below. They're given exactly your A, B, costs, process noise and sensors. The gains that they check are the ones that `feedback_gain()` and `estimator_gain()` show, and each prediction is given your A and B.
-- Each request is its own feedforward, less its row of that feedback gain times the estimate's difference from the target.
+- No design skips the checks that are listed below. They're given exactly your A, B, costs, process noise, sensors and disturbances, and the search for rests gets your model, costs, pushes and held rows. The gains that they check are the ones that `feedback_gain()` and `estimator_gain()` show, and each prediction is given your A, B, pushes and drifts, in a model where no command moves a disturbance.
+- Each request is its own summed feedforward, less its row of that feedback gain times the estimated state's difference from the summed target.
+- Those sums are the target and feedforward that were last set, plus the design's rest for each disturbance times that step's estimate of it. Setpoints are turned into a target and feedforward by the design's rests too. That those really are rests, and the cheapest, is only tested.
+- With no disturbances, the sums are exactly what was set. If nothing is held either, a design is never refused as `:cannot_hold`.
+- `out_of_reach` lists just the commands whose summed feedforward is outside their limits, once each and in order.
 - Every command is finite and within its limits. It's the one that was requested, or else the limit that the request passed.
 - Every reading that's missing, not finite, out of range or beyond ±1e100 is listed in `skipped`, once, with its sensor's name and a true reason. Any other is listed exactly when it's outside its own sensor's gate, around this step's prediction, and either it's outvoted or that gate still has patience. A reading's distance from the prediction, and two twins' joint noise, are arithmetic, which is only tested.
 - Votes are counted, kept and cleared by the rules under Twins, and the sensors' order changes no vote. A reading that's outside its gate is never used if some twins vote and all are against it.
 - A reading is in `forced` exactly when it was outside its gate and isn't in `skipped`. It's there once, with its sensor's name, in the sensors' order.
-- A skipped reading never corrects the estimate, and every other does so once, with its own sensor's row and noise. If all are skipped, the estimate is just the prediction.
+- A skipped reading never corrects the estimate, and every other does so once, with its own sensor's row, biases and noise. If all are skipped, the estimate is just the prediction.
 - Each prediction is given the limited commands that the last step returned, or those that you reported.
 - `Design` and the controller's calls fail with `InvalidInput` exactly when an argument is malformed. Telling whether a matrix is positive definite or semidefinite is only tested, and so is the failure's wording.
 - A call that fails leaves the controller as it was, with its runs and votes.
 
 It's also proved that no index or matrix shape in the package is ever wrong. Its one `panic` is for a matrix that's too large for memory.
 
-**Checked on every design:** that both Riccati iterations converged, that both loops pass a Lyapunov stability test that allows for rounding, and that no steady or swinging motion is left without a cost or without process noise. That these checks are right is only tested. A growing motion with no cost or noise is refused too, unless it mixes so many states that rounding hides it. Such a design still has to pass the stability test.
+**Checked on every design:** that both Riccati iterations converged, that both loops pass a Lyapunov stability test that allows for rounding, and that no steady or swinging motion is left without a cost or without process noise. If anything is held or disturbed, it's also checked that every setpoint has a rest, by more than rounding could explain. That these checks are right is only tested. A growing motion with no cost or noise is refused too, unless it mixes so many states that rounding hides it. Such a design still has to pass the stability test.
 
-**Only tested:** the arithmetic of gains, predictions, corrections and sampling, and so that they're the best ones; that the running estimator settles on the gain that was checked; that a good design isn't refused; and that a step only overflows on extreme numbers.
+**Only tested:** the arithmetic of gains, predictions, corrections, rests and sampling, and so that they're the best ones; that held quantities settle on their setpoints; that the running estimator settles on the gain that was checked; that a good design isn't refused; and that a step only overflows on extreme numbers.
 - Gains are compared with closed forms, the plain recurrence and the cost of nearby gains.
-- The whole controller is compared with a plain one on a textbook Kalman filter, under random dropouts, outliers, twins, targets and reports.
+- The whole controller is compared with a plain one on a textbook Kalman filter, under random dropouts, outliers, twins, targets, reports, disturbances and setpoints.
+- Rests are compared with a textbook's, in units from 1e-9 to 1e9.
+- On random plants with steady disturbances and no limits, each held quantity has to settle on its setpoint. With limits, reports and bad readings, a right estimate of the disturbances has to stay right.
 - On the example's cart, an encoder that sticks far from its twins has to give the same estimates and commands as one that's unplugged.
 - On random plants of ordinary size, no readings and no accepted starting estimate may fail a step.
 - Plants that are built to have no safe answer have to be refused.
 - Through random outages of unstable plants, each estimate has to stay within 8 times its uncertainty of the true state.
-- Other tests cover recovery from long outages, extreme numbers, the nonlinear robot and the example above.
+- Other tests cover recovery from long outages, extreme numbers, the nonlinear robot and the examples above.

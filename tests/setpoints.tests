@@ -1,6 +1,6 @@
 // A cart and a tank are held at their setpoints.
 import lqg
-import /src/helpers { TruePlant, digits, leaky_tank, sloped_cart }
+import /src/helpers { TruePlant, digits, leaky_tank, sloped_cart, two_tanks }
 
 fn started(problem: lqg.Problem, estimate: [F64], setpoints: [F64]) -> lqg.Controller {
   var controller = lqg.Controller(lqg.Design(problem), estimate, List.filled(estimate.size, 1.0))
@@ -30,6 +30,28 @@ test "a cart on a slope stops at its setpoint" {
   expect digits(last.uncertainty, 4) == "0.0065 0.0255 0.0381"
   expect digits(last.commands, 3) == "0.300"
   expect sums(last) == "2.000 0.000 with 0.300"
+}
+
+test "a slope that isn't listed leaves an offset" {
+  var controller = started(lqg.Problem { ..sloped_cart(), disturbances: [] }, [0.0; 2], [2.0])
+  var cart = TruePlant.at_zero(sloped_cart(), [-0.3])
+  for _ in 0..400 { cart.advance(controller.step(cart.readings()).commands) }
+  expect digits(cart.state[..1], 2) == "1.74"
+}
+
+test "a pump that a rest doesn't need isn't rounded past its limit of zero" {
+  // The leak takes from the two tanks in just the shares that the first pump fills them.
+  share = each(0.1, 0.3, 0.7, 0.9)
+  problem = lqg.Problem {
+    ..two_tanks(),
+    model: lqg.Model { a: [[0.9, 0.0], [0.0, 1.0]], b: [[0.3, 0.1], [0.3 * share, 0.7]] },
+    command_limits: List.filled(2, lqg.Limits { low: 0.0 }),
+    disturbances: [lqg.Disturbance { pushes: [0.7, 0.7 * share], drift: 0.01 }],
+    held: [[1.0, 0.0], [0.0, 1.0]],
+  }
+
+  step = started(problem, [0.0, 0.0, -1.0], [0.0, 5.0]).step([none, none])
+  expect step.feedforward[1] == 0.0 and step.out_of_reach.is_empty()
 }
 
 test "a slope that's too steep is out of reach, and winds nothing up" {
