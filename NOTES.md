@@ -30,4 +30,4 @@
 - Pushes or biases that are given need a number for each state or sensor. An empty list isn't the same as leaving them out.
 - With nothing held, the only setpoints are the empty list, which sets the target and feedforward to zero.
 - A command's limits include their ends for `out_of_reach` too, and it's filled in even if there are no disturbances.
-- Setpoints whose rest is too large for an F64 fail with `Overflow`. That takes a held row with numbers below about 1e-200.
+- Setpoints whose rest is too large for an F64 fail with `Overflow`. That takes extreme units, such as a held row of 1e-250.
