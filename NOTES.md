@@ -13,6 +13,7 @@
 10. Under steady disturbances that I listed, with a true model, exact readings and no command at its limit, each held quantity settles on its setpoint.
 11. A limited or reported command, or a skipped reading, is never mistaken for a disturbance.
 12. If I list no disturbances and hold nothing, those features change none of my gains, refusals, commands or estimates.
+13. With only the package's folder, I can add it to a new project as README.md says, with no error, and run README.md's examples exactly as they're shown.
 
 ## Other rules
 - The first step corrects the starting guess without predicting, unless `report_applied` came before it.
