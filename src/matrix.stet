@@ -1,5 +1,8 @@
 // Dense matrices of floats. Shapes that don't match are a bug here, since a user's matrices are
 // checked where they come in.
+//
+// A result's shape is claimed apart from its cells. Callers' indexes are proved from the shape, and
+// `stet add` may not find it inside a claim about every cell.
 import math
 
 // A matrix as users write it, one list for each row.
@@ -76,6 +79,7 @@ fn too_large() -> never { panic("a matrix fits in memory") }
 pub fn Matrix.of(rows: [List<F64>]) -> Matrix {
   proved require rows.all(row => row.size == rows[0].size)
 
+  claim result.has_shape(rows.size, rows.first()?.size else 0)
   claim result.has_rows(rows)
 
   Matrix.of_width(rows.first()?.size else 0, rows)
@@ -85,7 +89,8 @@ pub fn Matrix.of(rows: [List<F64>]) -> Matrix {
 pub fn Matrix.of_width(width: Size, rows: [List<F64>]) -> Matrix {
   proved require rows.all(row => row.size == width)
 
-  claim result.has_rows(rows) and result.width == width
+  claim result.has_shape(rows.size, width)
+  claim result.has_rows(rows)
 
   var cells = List<F64>()
   for row in rows { cells.extend(row) }
@@ -116,6 +121,7 @@ pub fn Matrix.at(self, i: Int, j: Int) -> F64 {
 }
 
 pub fn Matrix.rows(self) -> Rows {
+  claim result.size == @height and result.all(row => row.size == @width)
   claim @has_rows(result)
 
   List.filled_by(@height, i => copy @row(i))
@@ -161,6 +167,7 @@ pub fn Matrix.top_block(self, height: Size, left: Size, right: Size) -> Matrix {
 
 // Adds a row and a column for each value, which are zero except where they cross.
 pub fn Matrix.with_diagonal(self, values: [F64]) -> Matrix {
+  claim result.has_shape(@height + values.size, @width + values.size)
   claim result.is_with_diagonal(self, values)
 
   height = Size.of(@height + values.size) else too_large()
