@@ -105,7 +105,13 @@ internal fn Problem.validate(self) {
   }
 
   validate_size("command_limits", @command_limits.size, inputs)
-  for i, limits in @command_limits { validate_limits("command_limits[{i}]", limits) }
+  for i, limits in @command_limits {
+    // Without this the proof needs a long search, which each user's `stet add` would repeat.
+    invariant every k in 0..i { @command_limits[k].is_usable() }
+
+    validate_limits("command_limits[{i}]", limits)
+  }
+
   for i, sensor in @sensors {
     validate_sensor(sensor, states)
     if @sensors[..i].any(earlier => earlier.name == sensor.name) {
