@@ -1,7 +1,7 @@
 # lqg
 Designs and runs a linear-quadratic controller for several coupled variables, as in balancing a robot or holding a platform level. You give a linear model, costs for error and effort, and each sensor's noise. The package iterates the Riccati equation for the best gains, and a Kalman estimator works out the states that you don't measure, and carries on when sensors drop out. Say what to hold and what may disturb it, and it holds a setpoint against slopes, loads and biased sensors.
 
-Add it to a Stet project with `stet add PATH/TO/THIS/FOLDER control/lqg`.
+Add it to a Stet project with `stet add PATH/TO/THIS/FOLDER control/lqg`. That proves the package's indexes and shapes on your machine, which took about 80 s on four cores.
 
 ## Example
 This moves a cart to the 2 m mark. Only its position is measured, and two readings go wrong.
@@ -205,4 +205,5 @@ It's also proved that no index or matrix shape in the package is ever wrong. Its
 - On random plants of ordinary size, no readings and no accepted starting estimate may fail a step.
 - Plants that are built to have no safe answer have to be refused.
 - Through random outages of unstable plants, each estimate has to stay within 8 times its uncertainty of the true state.
-- Other tests cover recovery from long outages, extreme numbers, the nonlinear robot and the examples above.
+- Other tests cover recovery from long outages, extreme numbers and the nonlinear robot.
+- test/readme.sh adds the package to a new project with the command above, and runs each example there as it's shown. slow/shipping.sh, which is run by hand, releases such a project and upgrades one from an older version.
