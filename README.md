@@ -149,6 +149,7 @@ A *rest* is a state and commands at which the model stays put, with each held qu
 - Command limits play no part in the choice, so the cheapest rest may be out of reach when another isn't. Two pumps that are limited to 0.8 may be asked for 0.9 and 0.3, though 0.8 and 0.4 would do. To move the load, raise the first one's cost.
 - `out_of_reach` follows the estimate, so it lags a change of load, and noise can make it flicker for a command that rests near its limit.
 - With nothing held, the state gives way to a push as far as that's cheapest.
+- Rounding may blur which rest is the cheapest when effort is nearly free. With an `error_cost` that was only semidefinite and effort about 10^12 times cheaper, rests were up to 0.1% from the cheapest, in a check against exact fractions.
 - A tiny number in the model is taken at its word, since it may just be in small units. If a motion dies away almost wholly within one period, sampling can leave 1e-17 where there should be a zero. A spring that was sampled every 20 time constants was then allowed to hold its speed, with a feedforward of 1e16, which `out_of_reach` shows if the command has limits.
 
 ## The calls
