@@ -1,5 +1,8 @@
 # Notes
 
+## Open questions about the spec
+- **Which limit gives way when a command can't keep both?** The last command can be outside the command's limits: it starts as zero, which a valve that runs from 2 to 5 doesn't allow, and a report is believed wherever it is. If it's further outside than the slew limit, no command is within both. Here rule 4 wins, so the step returns the nearest end of the limits, and that one change is larger than the slew limit. The alternative is to ramp in through commands that the actuator doesn't allow.
+
 ## Rules that must always hold
 1. I never get a controller whose Riccati iteration didn't converge, or whose feedback or estimator failed the stability check.
 2. A reading that's missing or rejected never corrects my estimate, and every other reading does.
@@ -10,10 +13,12 @@
 7. A call that fails leaves my controller as it was, with its runs and votes.
 8. A reading is in `forced` exactly when it was outside its gate and was used. None is in both `forced` and `skipped`.
 9. An outvoted reading never corrects my estimate, and the order of my sensors never changes a vote.
-10. Under steady disturbances that I listed, with a true model, exact readings and no command at its limit, each held quantity settles on its setpoint.
+10. Under steady disturbances that I listed, with a true model, exact readings and no command at its limit or slowed by its slew limit, each held quantity settles on its setpoint.
 11. A limited or reported command, or a skipped reading, is never mistaken for a disturbance.
 12. If I list no disturbances and hold nothing, those features change none of my gains, refusals, commands or estimates.
 13. With only the package's folder, I can add it to a new project as README.md says, with no error, and run README.md's examples exactly as they're shown.
+14. A command never differs from the last command by more than its slew limit, apart from rounding. The one exception is where that would break rule 4, and the command is then the end of its limits that's nearest to the last command.
+15. With slew limits left out or all infinite, every answer is exactly what it would be without that feature.
 
 ## Other rules
 - The first step corrects the starting guess without predicting, unless `report_applied` came before it.
@@ -32,3 +37,5 @@
 - With nothing held, the only setpoints are the empty list, which sets the target and feedforward to zero.
 - A command's limits include their ends for `out_of_reach` too, and it's filled in even if there are no disturbances.
 - Setpoints whose rest is too large for an F64 fail with `Overflow`. That takes extreme units, such as a held row of 1e-250.
+- A slew limit that's zero, negative or NaN fails as `:not_positive`, with its position, as in `slew_limits[0]`.
+- A slew limit under about one part in 10^16 of the last command is lost in rounding, so that command doesn't move.
