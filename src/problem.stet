@@ -41,6 +41,10 @@ pub data Problem {
 
   // One for each column of B.
   command_limits: List<Limits>,
+
+  // The most that each command may change in one step, up or down. Infinity means no limit, and no
+  // command has one if this is left out.
+  slew_limits: List<F64>? = none,
   disturbances: List<Disturbance> = [],
 
   // The quantities that setpoints are given for. Each is a row with a number for each state.
@@ -112,6 +116,7 @@ internal fn Problem.validate(self) {
     validate_limits("command_limits[{i}]", limits)
   }
 
+  if @slew_limits is some(slews) { validate_slew_limits(slews, inputs) }
   for i, sensor in @sensors {
     validate_sensor(sensor, states)
     if @sensors[..i].any(earlier => earlier.name == sensor.name) {
@@ -128,6 +133,15 @@ internal fn Problem.validate(self) {
   }
 
   for i, row in @held { validate_vector("held[{i}]", row, states) }
+}
+
+fn validate_slew_limits(slews: [F64], inputs: Size) {
+  claim succeeds == are_sound_slew_limits(slews, inputs)
+
+  validate_size("slew_limits", slews.size, inputs)
+  if slews.find_where(slew => slew.is_nan() or slew <= 0.0) is some(i) {
+    fail InvalidInput { what: "slew_limits[{i}]", flaw: :not_positive }
+  }
 }
 
 fn validate_disturbance(what: Str, disturbance: Disturbance, states: Size, sensors: Size) {
@@ -202,6 +216,7 @@ internal spec fn Problem.is_well_formed(self) -> Bool {
     and cholesky.square_root(Matrix.of(@process_noise)) is not none
     and cholesky.is_positive_definite(Matrix.of(@effort_cost))
     and (every limits in @command_limits { limits.is_usable() })
+    and (if @slew_limits is some(slews) { are_sound_slew_limits(slews, inputs) } else { true })
     and (every sensor in @sensors { is_sound_sensor(sensor, states) })
     and (every i, sensor in @sensors {
       every k in 0..i { @sensors[k].name != sensor.name }
@@ -210,6 +225,10 @@ internal spec fn Problem.is_well_formed(self) -> Bool {
       is_sound_disturbance(disturbance, states, @sensors.size)
     })
     and (every row in @held { is_finite_vector(row, states) })
+}
+
+spec fn are_sound_slew_limits(slews: [F64], inputs: Int) -> Bool {
+  slews.size == inputs and every slew in slews { slew > 0.0 }
 }
 
 spec fn is_sound_disturbance(disturbance: Disturbance, states: Int, sensors: Int) -> Bool {

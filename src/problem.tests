@@ -1,4 +1,4 @@
-import ./helpers { cart }
+import ./helpers { cart, two_tanks }
 import ./sensors { Gate }
 
 fn verdict(problem: Problem) -> Text {
@@ -47,6 +47,18 @@ test "each command needs limits that some number meets" {
 
   expect verdict(Problem { ..cart(), command_limits: [unusable] })
     == "command_limits[0] must include a finite number"
+}
+
+test "slew limits that are given need a number above zero for each command" {
+  usable = each(5e-324, 0.25, F64.infinity())
+  expect verdict(Problem { ..cart(), slew_limits: [usable] }) == "valid"
+  expect verdict(Problem { ..cart(), slew_limits: [] }) == "slew_limits must have 1 item"
+  expect verdict(Problem { ..cart(), slew_limits: [0.25, 0.25] }) == "slew_limits must have 1 item"
+  unusable = each(0.0, -0.25, F64.nan(), -F64.infinity())
+  expect verdict(Problem { ..cart(), slew_limits: [unusable] })
+    == "slew_limits[0] must be above zero"
+  expect verdict(Problem { ..two_tanks(), slew_limits: [usable, unusable] })
+    == "slew_limits[1] must be above zero"
 }
 
 test "a flawed sensor is named" {
