@@ -2,7 +2,7 @@
 import math
 import ./designs { Design }
 import ./kalman { Belief }
-import ./limits { are_nearest, are_within, find_outsiders, limit_each, lists_outsiders }
+import ./limits { are_nearest, are_within, find_outsiders, limit_each, lists_outsiders, slow_each }
 import ./matrix { all_finite }
 import ./problem {
   InvalidInput, is_finite_vector, validate_believable, validate_size, validate_vector,
@@ -139,7 +139,8 @@ pub fn Controller.set_setpoints(edit self, setpoints: [F64]) fails InvalidInput 
 }
 
 // Says what the plant really got, if something else limited the last step's commands further, such
-// as a current limit or an emergency stop. The next step predicts from these instead.
+// as a current limit or an emergency stop. The next step predicts from these instead, and
+// measures its slew limits from them.
 pub fn Controller.report_applied(edit self, commands: [F64]) fails InvalidInput {
   claim succeeds == is_finite_vector(commands, @design.command_limits.size)
   claim if fails { identical(self, old self) }
@@ -170,7 +171,7 @@ pub fn Controller.step(edit self, readings: [F64?]) -> Step fails InvalidInput |
 
   claim if succeeds { is_finite_vector(result.estimate, @design.estimate_size()) }
   claim if succeeds { are_within(result.commands, @design.command_limits) }
-  claim if succeeds {
+  claim if succeeds and @design.slew_limits.all(slew => slew == F64.infinity()) {
     are_nearest(result.commands, result.requested, @design.command_limits)
   }
 
@@ -211,7 +212,9 @@ pub fn Controller.step(edit self, readings: [F64?]) -> Step fails InvalidInput |
   requested = request(@design, belief.state, target, feedforward)
   if not (belief.is_finite() and all_finite(requested)) { fail Overflow {} }
 
-  commands = limit_each(requested, @design.command_limits)
+  // The range is applied last, so that it holds even if the last command was far outside it.
+  slowed = slow_each(requested, @last_commands(), @design.slew_limits)
+  commands = limit_each(slowed, @design.command_limits)
   @belief = belief
   @applied = commands
   @outlier_streaks = screened.streaks
@@ -231,6 +234,11 @@ pub fn Controller.step(edit self, readings: [F64?]) -> Step fails InvalidInput |
 // What's believed about the coming step, before its readings.
 fn Controller.prediction(self) -> Belief {
   if @applied is some(commands) { @belief.predicted(@design.plant, commands) } else { @belief }
+}
+
+// What slew limits are measured from.
+fn Controller.last_commands(self) -> List<F64> {
+  @applied else List.filled(@design.command_limits.size, 0.0)
 }
 
 // The sums are what was set, plus the rest for each disturbance times its estimate. With no

@@ -46,9 +46,13 @@ pub type Design {
   internal readonly plant: Plant,
   internal readonly sensors: List<Sensor>,
   internal readonly command_limits: List<Limits>,
+
+  // These are all infinite if the problem left them out.
+  internal readonly slew_limits: List<F64>,
   internal readonly rests: Rests,
 }
   claim @command_limits.all(limits => limits.is_usable())
+  claim @slew_limits.size == @command_limits.size
   claim @feedback.gain.height == @command_limits.size and @feedback.gain.width <= @plant.a.height
   claim @plant.b.width == @command_limits.size
   claim every sensor in @sensors { sensor.measures.size == @plant.a.height }
@@ -91,6 +95,7 @@ pub fn Design.new(problem: Problem) -> Design fails InvalidInput | Refusal {
     plant,
     sensors,
     command_limits: problem.command_limits,
+    slew_limits: problem.slew_limits else List.filled(problem.command_limits.size, F64.infinity()),
   }
 }
 

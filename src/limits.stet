@@ -38,6 +38,13 @@ pub fn limit_each(values: [F64], limits: [Limits]) -> List<F64> {
   List.filled_by(values.size, i => values[i].clamp(limits[i].low, limits[i].high))
 }
 
+// Moves each of the last values toward the wanted one, by no more than its slew limit.
+pub fn slow_each(wanted: [F64], last: [F64], slews: [F64]) -> List<F64> {
+  require wanted.size == slews.size, last.size == slews.size
+
+  List.filled_by(wanted.size, i => wanted[i].clamp(last[i] - slews[i], last[i] + slews[i]))
+}
+
 // The positions are in order with no repeats, and are just those of the values outside their
 // limits.
 pub spec fn lists_outsiders(positions: [Size], values: [F64], limits: [Limits]) -> Bool {

@@ -1,0 +1,132 @@
+// README.md's cart and a tank, with limits on how fast their commands may change.
+import lqg
+import /src/helpers { TruePlant, digits, leaky_tank, sloped_cart }
+
+// README.md's first example.
+fn level_cart(slew_limits: List<F64>?) -> lqg.Problem {
+  var problem = lqg.Problem { ..sloped_cart(), disturbances: [], held: [], slew_limits }
+  problem.sensors[0].range = lqg.Limits.plus_or_minus(10.0)
+  problem.sensors[0].gate = lqg.Gate { deviations: 5.0, patience: 3 }
+  problem
+}
+
+// A cart that follows its model exactly, and is read exactly.
+type Drive { controller: lqg.Controller, cart: TruePlant }
+
+fn Drive.new(problem: lqg.Problem, target: F64 = 2.0) -> Drive {
+  var controller = lqg.Controller(lqg.Design(problem), [0.0, 0.0], [1.0, 1.0])
+  controller.set_target([target, 0.0], [0.0])
+  Drive { controller, cart: TruePlant.at_zero(problem, []) }
+}
+
+fn Drive.step(edit self) -> lqg.Step {
+  step = @controller.step(@cart.readings())
+  @cart.advance(step.commands)
+  step
+}
+
+fn Drive.next_commands(edit self, count: Size) -> List<F64> {
+  var commands = List<F64>()
+  for _ in 0..count { commands.push(@step().commands[0]) }
+  commands
+}
+
+test "the cart's command ramps up from zero, and what it requests isn't slowed" {
+  expect Drive(level_cart([0.25])).next_commands(5) == [0.25, 0.5, 0.75, 1.0, 1.0]
+  expect digits(Drive(level_cart([0.25])).step().requested, 3) == "5.430"
+}
+
+test "a command is slowed on its way down too" {
+  expect Drive(level_cart([0.25])).next_commands(21)[12..]
+    == [1.0, 0.75, 0.5, 0.25, 0.0, -0.25, -0.5, -0.75, -1.0]
+  expect Drive(level_cart([0.25]), -2.0).next_commands(4) == [-0.25, -0.5, -0.75, -1.0]
+}
+
+test "a command ramps up again from a stall that's reported" {
+  var drive = Drive(level_cart([0.25]))
+  _ = drive.next_commands(4)
+  expect drive.controller.step(drive.cart.readings()).commands == [1.0]
+  drive.cart.advance([0.0])
+  drive.controller.report_applied([0.0])
+  expect drive.next_commands(4) == [0.25, 0.5, 0.75, 1.0]
+}
+
+test "a report before the first step is where the ramp starts" {
+  var drive = Drive(level_cart([0.25]))
+  drive.controller.report_applied([-0.5])
+  expect drive.next_commands(3) == [-0.25, 0.0, 0.25]
+}
+
+test "a call that fails doesn't move the last command" {
+  var drive = Drive(level_cart([0.25]))
+  expect drive.next_commands(1) == [0.25]
+  expect drive.controller.report_applied([F64.nan()]) fails lqg.InvalidInput { .. }
+  drive.controller.set_target([F64.max_value(), 0.0], [0.0])
+  expect drive.controller.step([none]) fails lqg.Overflow {}
+  drive.controller.set_target([2.0, 0.0], [0.0])
+  expect drive.next_commands(1) == [0.5]
+}
+
+test "limits that leave out zero are kept from the first step, and then the ramp starts" {
+  side = each(1.0, -1.0)
+  limits = lqg.Limits { low: min(2.0 * side, 5.0 * side), high: max(2.0 * side, 5.0 * side) }
+  problem = lqg.Problem { ..level_cart([0.25]), command_limits: [limits] }
+  expect Drive(problem, 9.0 * side).next_commands(3) == [2.0 * side, 2.25 * side, 2.5 * side]
+}
+
+test "after a report outside the limits, the slew limit gives way only as far as it has to" {
+  // The cart wants -1 throughout.
+  (reported, expected) = each((1.125, 0.875), (1.25, 1.0), (1.5, 1.0), (-1.125, -1.0), (-3.0, -1.0))
+  var drive = Drive(level_cart([0.25]), -2.0)
+  drive.controller.report_applied([reported])
+  expect drive.next_commands(1) == [expected]
+}
+
+fn first_tank_step(slew_limits: List<F64>, leak: F64) -> lqg.Step {
+  design = lqg.Design(lqg.Problem { ..leaky_tank(), slew_limits })
+  var controller = lqg.Controller(design, [8.0, leak], [1.0, 1.0])
+  controller.set_setpoints([8.0])
+  controller.step([none])
+}
+
+test "each pump is slowed by itself, and that puts none out of reach" {
+  small = first_tank_step([0.1, F64.infinity()], -0.2)
+  expect digits(small.requested, 9) == "0.750000000 0.250000000"
+  expect small.commands == [0.1, small.requested[1]] and small.out_of_reach.is_empty()
+
+  large = first_tank_step([0.1, 0.5], -0.4)
+  expect digits(large.requested, 9) == "0.900000000 0.300000000"
+  expect large.commands == [0.1, large.requested[1]] and large.out_of_reach == [0]
+}
+
+test "a slew limit that's never passed changes no gain and no step" {
+  var limited = Drive(level_cart([each(2.0, F64.infinity())])), free = Drive(level_cart(none))
+  expect limited.controller.design.feedback_gain() == free.controller.design.feedback_gain()
+  expect limited.controller.design.estimator_gain() == free.controller.design.estimator_gain()
+  for tick in 0..200 {
+    // This swings the command from one limit to the other in a step.
+    if tick == 5 {
+      limited.controller.set_target([-2.0, 0.0], [0.0])
+      free.controller.set_target([-2.0, 0.0], [0.0])
+    }
+
+    step = limited.step()
+    expect step == free.step()
+    if tick is 4 | 5 {
+      expect step.commands == [if tick == 4 { 1.0 } else { -1.0 }]
+    }
+  }
+}
+
+test "a slew limit that's too tight leaves the cart swinging after 100 s" {
+  (slew, has_settled) = each((0.25, true), (0.1, false))
+  var drive = Drive(level_cart([slew]))
+  _ = drive.next_commands(1_000)
+  var furthest = 0.0
+  for _ in 0..200 {
+    _ = drive.step()
+    furthest = max(furthest, (drive.cart.state[0] - 2.0).abs())
+  }
+
+  expect if has_settled { furthest < 1e-6 } else { furthest > 0.5 }
+}
