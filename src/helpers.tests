@@ -115,6 +115,11 @@ pub fn random_problem(edit rng: random.Rng, states: Size, inputs: Size, sensors:
   }
 }
 
+// About one command in five gets no limit.
+pub fn random_slew_limits(edit rng: random.Rng, inputs: Size) -> List<F64> {
+  List.filled_by(inputs, _ => if rng.chance(0.2) { F64.infinity() } else { 0.01 + rng.float() })
+}
+
 // Adds a disturbance for up to each sensor, and holds a quantity for up to each command. Biases are
 // 0 or 1, so that some sensors share theirs. `distinct` counts the sensors apart from their twins.
 pub fn add_disturbances_and_held(edit problem: Problem, distinct: Size, edit rng: random.Rng) {

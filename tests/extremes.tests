@@ -148,6 +148,37 @@ fn any_size(edit rng: random.Rng) -> F64 {
   10.0.pow(F64(power)) * if rng.chance(0.5) { 1.0 } else { -1.0 }
 }
 
+test "with limits and reports of any size, a command keeps its limits and never jumps needlessly" {
+  var rng = random.new(1), steps = 0
+  for _ in 0..1_000 {
+    (low, high, slew) = (any_size(edit rng), any_size(edit rng), any_size(edit rng).abs())
+    limits = lqg.Limits { low: min(low, high), high: max(low, high) }
+    problem = lqg.Problem { ..cart(), command_limits: [limits], slew_limits: [slew] }
+    design = lqg.Design(problem) catch lqg.InvalidInput(_) { continue }
+    var controller = lqg.Controller(design, [0.0, 0.0], [1.0, 1.0]), last = 0.0
+    for _ in 0..10 {
+      (feedforward, reported) = (any_size(edit rng), any_size(edit rng))
+      if feedforward.is_finite() { controller.set_target([0.0, 0.0], [feedforward]) }
+      if reported.is_finite() and rng.chance(0.3) {
+        controller.report_applied([reported])
+        last = reported
+      }
+
+      command = controller.step([none, none]).commands[0]
+      expect command.is_finite() and limits.has(command)
+      rounding = F64.epsilon() * max(command.abs(), last.abs())
+      if (command - last).abs() > slew + rounding {
+        expect not limits.has(last) and command == last.clamp(limits.low, limits.high)
+      }
+
+      last = command
+      steps += 1
+    }
+  }
+
+  expect steps > 5_000
+}
+
 test "no readings, and no starting estimate that's accepted, fail an ordinary plant's step" (
   seed: u32,
   states: Dimension,

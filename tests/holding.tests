@@ -3,8 +3,8 @@
 import lqg
 import random
 import /src/helpers {
-  Dimension, TruePlant, add_disturbances_and_held, random_matrix, random_problem, random_vector,
-  vectors_agree,
+  Dimension, TruePlant, add_disturbances_and_held, random_matrix, random_problem,
+  random_slew_limits, random_vector, vectors_agree,
 }
 import /src/matrix { Matrix }
 
@@ -62,7 +62,19 @@ test "limits, reports and bad readings never move a right estimate of the distur
   sensors: Dimension,
 ) {
   var rng = random.new(seed)
+  expect_estimate_to_stay_right(random_plant(edit rng, states, inputs, sensors), edit rng)
+}
+
+test "nor do slew limits" (seed: u32, states: Dimension, inputs: Dimension, sensors: Dimension) {
+  var rng = random.new(seed)
   var plant = random_plant(edit rng, states, inputs, sensors)
+  plant.problem.slew_limits = random_slew_limits(edit rng, inputs)
+  expect_estimate_to_stay_right(plant, edit rng)
+}
+
+fn expect_estimate_to_stay_right(take given: TruePlant, edit rng: random.Rng) {
+  var plant = given
+  (states, inputs) = (plant.state.size, plant.problem.command_limits.size)
   for edit sensor in plant.problem.sensors {
     sensor.gate = lqg.Gate { deviations: 5.0, patience: 100 }
   }

@@ -8,7 +8,7 @@ import lqg
 import random
 import /src/helpers {
   Dimension, add_disturbances_and_held, rests_by_multipliers, matrices_agree, random_problem,
-  random_vector, vectors_agree,
+  random_slew_limits, random_vector, vectors_agree,
 }
 import /src/matrix { Matrix }
 
@@ -197,6 +197,17 @@ fn PlainController.rest(self, setpoints: [F64], disturbances: [F64]) -> (Matrix,
   (column(rest[..states]), column(rest[states..]))
 }
 
+fn PlainController.command(self, at: Size, requested: F64) -> F64 {
+  lqg.Limits { low, high } = @problem.command_limits[at]
+  wanted = max(low, min(high, requested))
+  slews = @problem.slew_limits else return wanted
+  last = if @applied is some(applied) { applied[at] } else { 0.0 }
+  if (wanted - last).abs() <= slews[at] { return wanted }
+
+  moved = last + (wanted - last).sign() * slews[at]
+  if moved < low { low } else if moved > high { high } else { moved }
+}
+
 fn PlainController.correct_and_steer(edit self, readings: [F64?]) -> lqg.Step {
   problem = copy @filter.problem
   var skipped = List<lqg.Skipped>(), forced = List<lqg.Forced>()
@@ -220,7 +231,7 @@ fn PlainController.correct_and_steer(edit self, readings: [F64?]) -> lqg.Step {
   requested =
     feedforward.plus(@gain.times(target.minus(column(estimate[..states])))).rows().join([])
   limits = problem.command_limits
-  commands = List.filled_by(limits.size, i => max(limits[i].low, min(limits[i].high, requested[i])))
+  commands = List.filled_by(limits.size, i => @command(i, requested[i]))
   @applied = commands
   lqg.Step {
     commands,
@@ -295,6 +306,25 @@ test "so does any with disturbances and setpoints" (
 
 test "so does one whose rests need huge commands" {
   expect_disturbed_calls_to_match(515, 4, 4, 3, 5)
+}
+
+test "so does any with slew limits, whether or not a command's limits include zero" (
+  seed: u32,
+  states: Dimension,
+  inputs: Dimension,
+  sensors: Dimension,
+) {
+  var rng = random.new(seed)
+  var problem = random_problem(edit rng, states, inputs, sensors)
+  add_ranges_and_gates(edit problem.sensors, edit rng)
+  if rng.chance(0.5) { add_disturbances_and_held(edit problem, sensors, edit rng) }
+  problem.slew_limits = random_slew_limits(edit rng, inputs)
+  for edit limits in problem.command_limits {
+    low = rng.normal() - 1.0
+    limits = lqg.Limits { low, high: low + 4.0 * rng.float() }
+  }
+
+  expect_calls_to_match(problem, edit rng)
 }
 
 fn expect_disturbed_calls_to_match(
