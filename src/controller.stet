@@ -2,7 +2,9 @@
 import math
 import ./designs { Design }
 import ./kalman { Belief }
-import ./limits { are_nearest, are_within, find_outsiders, limit_each, lists_outsiders, slow_each }
+import ./limits {
+  are_gradual, are_nearest, are_slewed, are_within, find_outsiders, limit_each, lists_outsiders,
+}
 import ./matrix { all_finite }
 import ./problem {
   InvalidInput, is_finite_vector, validate_believable, validate_size, validate_vector,
@@ -23,6 +25,7 @@ pub type Controller {
   claim @belief.state.size == @design.estimate_size() and @target.size == @design.state_count()
   claim @feedforward.size == @design.command_limits.size
   claim if @applied is some(commands) { commands.size == @design.command_limits.size }
+  claim if @applied is some(commands) { commands.all(value => value.is_finite()) }
   claim @outlier_streaks.size == @design.sensors.size
 
 pub data Step {
@@ -171,6 +174,16 @@ pub fn Controller.step(edit self, readings: [F64?]) -> Step fails InvalidInput |
 
   claim if succeeds { is_finite_vector(result.estimate, @design.estimate_size()) }
   claim if succeeds { are_within(result.commands, @design.command_limits) }
+  claim if succeeds {
+    last = (old self).last_commands()
+    are_slewed(result.commands, result.requested, last, @design.command_limits, @design.slew_limits)
+  }
+
+  claim if succeeds {
+    last = (old self).last_commands()
+    are_gradual(result.commands, last, @design.command_limits, @design.slew_limits)
+  }
+
   claim if succeeds and @design.slew_limits.all(slew => slew == F64.infinity()) {
     are_nearest(result.commands, result.requested, @design.command_limits)
   }
@@ -212,9 +225,7 @@ pub fn Controller.step(edit self, readings: [F64?]) -> Step fails InvalidInput |
   requested = request(@design, belief.state, target, feedforward)
   if not (belief.is_finite() and all_finite(requested)) { fail Overflow {} }
 
-  // The range is applied last, so that it holds even if the last command was far outside it.
-  slowed = slow_each(requested, @last_commands(), @design.slew_limits)
-  commands = limit_each(slowed, @design.command_limits)
+  commands = limit_each(requested, @last_commands(), @design.command_limits, @design.slew_limits)
   @belief = belief
   @applied = commands
   @outlier_streaks = screened.streaks
@@ -238,6 +249,13 @@ fn Controller.prediction(self) -> Belief {
 
 // What slew limits are measured from.
 fn Controller.last_commands(self) -> List<F64> {
+  claim result.size == @design.command_limits.size
+  claim if @applied is some(last) {
+    identical(result, last)
+  } else {
+    result.all(value => value == 0.0)
+  }
+
   @applied else List.filled(@design.command_limits.size, 0.0)
 }
 

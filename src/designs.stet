@@ -53,6 +53,7 @@ pub type Design {
 }
   claim @command_limits.all(limits => limits.is_usable())
   claim @slew_limits.size == @command_limits.size
+  claim @slew_limits.all(slew => slew > 0.0)
   claim @feedback.gain.height == @command_limits.size and @feedback.gain.width <= @plant.a.height
   claim @plant.b.width == @command_limits.size
   claim every sensor in @sensors { sensor.measures.size == @plant.a.height }
@@ -83,6 +84,13 @@ pub fn Design.new(problem: Problem) -> Design fails InvalidInput | Refusal {
   claim if succeeds { result.state_count() == problem.model.a.size }
   claim if succeeds { result.held_count() == problem.held.size }
   claim if succeeds { identical(result.command_limits, problem.command_limits) }
+  claim if succeeds {
+    if problem.slew_limits is some(given) {
+      identical(result.slew_limits, given)
+    } else {
+      result.slew_limits.all(slew => slew == F64.infinity())
+    }
+  }
 
   problem.validate()
   (plant, sensors) = (joint.plant_of(problem), joint.sensors_of(problem))

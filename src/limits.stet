@@ -28,21 +28,70 @@ pub spec fn are_nearest(values: [F64], wanted: [F64], limits: [Limits]) -> Bool 
   }
 }
 
-pub fn limit_each(values: [F64], limits: [Limits]) -> List<F64> {
-  require values.size == limits.size
-  proved require values.all(value => value.is_finite()), limits.all(range => range.is_usable())
+// The value that was wanted is first held to its limits. If that's beyond the slew limit, the last
+// value moves toward it by the slew limit, or as much further as it takes to be within the limits.
+spec fn is_slewed(value: F64, wanted: F64, last: F64, limits: Limits, slew: F64) -> Bool {
+  goal = if wanted < limits.low {
+    limits.low
+  } else if wanted > limits.high {
+    limits.high
+  } else {
+    wanted
+  }
 
-  claim are_within(result, limits)
-  claim are_nearest(result, values, limits)
+  if goal > last + slew {
+    return value == if last + slew < limits.low { limits.low } else { last + slew }
+  }
 
-  List.filled_by(values.size, i => values[i].clamp(limits[i].low, limits[i].high))
+  if goal < last - slew {
+    return value == if last - slew > limits.high { limits.high } else { last - slew }
+  }
+
+  value == goal
 }
 
-// Moves each of the last values toward the wanted one, by no more than its slew limit.
-pub fn slow_each(wanted: [F64], last: [F64], slews: [F64]) -> List<F64> {
-  require wanted.size == slews.size, last.size == slews.size
+pub spec fn are_slewed(
+  values: [F64],
+  wanted: [F64],
+  last: [F64],
+  limits: [Limits],
+  slews: [F64],
+) -> Bool {
+  wanted.size == values.size
+    and last.size == values.size
+    and limits.size == values.size
+    and slews.size == values.size
+    and every i, value in values { is_slewed(value, wanted[i], last[i], limits[i], slews[i]) }
+}
 
-  List.filled_by(wanted.size, i => wanted[i].clamp(last[i] - slews[i], last[i] + slews[i]))
+// A value only jumps by more than its slew limit from outside its limits, and to their nearest end.
+pub spec fn are_gradual(values: [F64], last: [F64], limits: [Limits], slews: [F64]) -> Bool {
+  last.size == values.size
+    and limits.size == values.size
+    and slews.size == values.size
+    and every i, value in values {
+      last[i] - slews[i] <= value <= last[i] + slews[i]
+        or (last[i] < limits[i].low and value == limits[i].low)
+        or (last[i] > limits[i].high and value == limits[i].high)
+    }
+}
+
+pub fn limit_each(wanted: [F64], last: [F64], limits: [Limits], slews: [F64]) -> List<F64> {
+  require wanted.size == limits.size, last.size == limits.size, slews.size == limits.size
+  proved require wanted.all(value => value.is_finite()), last.all(value => value.is_finite())
+  proved require limits.all(range => range.is_usable()), slews.all(slew => slew > 0.0)
+
+  claim are_within(result, limits)
+  claim are_slewed(result, wanted, last, limits, slews)
+  claim are_gradual(result, last, limits, slews)
+  claim if slews.all(slew => slew == F64.infinity()) { are_nearest(result, wanted, limits) }
+
+  List.filled_by(wanted.size, i => limit(wanted[i], last[i], limits[i], slews[i]))
+}
+
+fn limit(wanted: F64, last: F64, limits: Limits, slew: F64) -> F64 {
+  // The range is applied last, so that it holds even if the last value was far outside it.
+  wanted.clamp(last - slew, last + slew).clamp(limits.low, limits.high)
 }
 
 // The positions are in order with no repeats, and are just those of the values outside their
