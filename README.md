@@ -111,10 +111,20 @@ Matrices are lists of rows. Any number of states, commands and sensors will do.
 | `process_noise` | The **covariance** of the random noise that's added to the state in one step. More makes the estimator trust the model less. |
 | `sensors` | Each has a `name`, its row of C as `measures`, and the **standard deviation** of its error as `noise`. Sensors' errors are taken to be independent. |
 | `command_limits` | A `Limits { low, high }` for each command. An end that's left out is unlimited. |
+| `slew_limits` | Optional. For each command, the most that it may change in **one step**, up or down. Each must be above zero, and `F64.infinity()` means no limit. |
 | `disturbances` | Optional. Unknown numbers that stay steady apart from random drift, such as a slope or a sensor's bias. |
 | `held` | Optional. The quantities that you give setpoints for. Each is a row with a number for each state, as a sensor's `measures` is. |
 
 A reading is skipped if it's `:missing`, `:not_finite`, `:out_of_range` or an `:outlier`, and nothing else rejects one. The last two come from the sensor's optional `range` and `gate`. Without them any number within ±1e100 is believed, and a finite one beyond that is always out of range. A gate rejects a reading that's more than `deviations` standard deviations from the prediction. After `patience` of those in a row it gives way until a reading fits again, since after a hard shove it's the estimate that's wrong.
+
+### Slew limits
+To turn a rate per second into a slew limit, multiply it by the seconds in a step. The example's cart takes a step every 0.1 s, so if its command may change by 2.5 per second, add `slew_limits: [2.5 * 0.1]` to its problem. Its commands then begin 0.25, 0.5, 0.75 and 1, and it still stops at 2.00.
+
+**A slew limit that's too tight can make a stable design swing.** With a slew limit of 0.1, that cart hasn't settled after 100 s. Slew limits play no part in gains, refusals, rests or `out_of_reach`, so nothing warns you of that. Simulate your plant with its limits, and its largest moves.
+
+The *last command* is the one that the last step returned, or the one that you've reported since. It's zero until there's either. A step holds each request to its `command_limits`, and returns that if it's within its slew limit of the last command, ends included. Otherwise it returns the last command, moved toward that by the slew limit. Each command is slowed by itself, and `requested` is still from before any limit.
+- **`command_limits` win if a command can't keep both.** That happens when the last command is outside them by more than its slew limit, and the step then jumps to their nearest end. With a slew limit of 0.25, a valve that runs from 2 to 5 goes straight to 2, and ramps from there.
+- A new `Controller` ramps from zero. If the actuators are already running, call `report_applied` before its first step. That step then predicts too, so give it a starting guess from one period earlier.
 
 ### Twins
 A gate doesn't give way to a reading that its twins outvote, so a second or third sensor can keep a stuck one out.
@@ -160,16 +170,16 @@ A *rest* is a state and commands at which the model stays put, with each held qu
 | `step(readings)` | Takes a reading or `none` for each sensor, once in every period. Returns the `commands`, what was `requested` before limiting, the `estimate`, its `uncertainty`, the `skipped` readings by sensor and reason, and by sensor the `forced` ones, which were used although they were outside their gates. It also returns the sums that it steered by, as `target` and `feedforward`, and in `out_of_reach` the positions of the commands whose summed feedforward is outside their limits, which shows a load that's too heavy. It fails with `Overflow` if a number outgrows an F64. |
 | `set_setpoints(setpoints)` | Takes a value within ±1e100 for each held quantity, and steers toward their rest. Of this and `set_target`, the later call wins. It fails with `Overflow` if that rest outgrows an F64. |
 | `set_target(state, feedforward)` | Steers toward a state. `feedforward` is the commands that hold the plant there with no disturbance, which is often zeros. |
-| `report_applied(commands)` | Says what the plant really got, if your hardware limited the last commands further. |
+| `report_applied(commands)` | Says what the plant really got, if your hardware limited the last commands further. The next step's slew limits are measured from these. |
 
 A malformed argument fails with an `InvalidInput` that names it. Every failure prints as a sentence.
 
 ## What to expect
-- Stability is checked for the linear model, with every sensor working and no command at its limit. A real plant can still fall if its motors are too weak or it's blind for too long, so watch `uncertainty`. To see whether you can do without a sensor for good, try a design that leaves it out.
+- Stability is checked for the linear model, with every sensor working and no command at its limit or slowed by its slew limit. A real plant can still fall if its motors are too weak or it's blind for too long, so watch `uncertainty`. To see whether you can do without a sensor for good, try a design that leaves it out.
 - The checks err toward refusal. They may refuse a plant that can only barely be steered or observed, or whose cost or noise barely reaches a slow motion, where rounding hides whether it's stable. They also refuse quantities that could no longer be held if your numbers changed by about one part in 10^12.
 - A growing motion needs a cost and process noise. So `x' = 1.1 x` with no process noise is refused, though a stable gain exists for it.
 - A stable design is accepted even if rounding blurs its gains, as it does when commands or sensors duplicate each other and are nearly free or perfect. Twin encoders with a noise of 1e-10 get an `estimator_gain()` that's 2% off, and at 1e-12 are refused as not converged.
-- The package holds each command to its own range. Any other limit, such as a slew rate, is yours to apply and to pass to `report_applied`.
+- The package holds each command to its own range and slew limit. Any other limit, such as a current that several motors share, is yours to apply and to pass to `report_applied`.
 - Prefer physical states, such as position and speed, with `from_continuous`. A model whose states are its last few samples may be refused as not converged if it's sampled fast, as a third-order motor at 1 kHz was.
 - An outage that lets an unstable plant's uncertainty grow about 10^16 times wipes out what was known of the other states. For the demo's robot that takes about 9 seconds. A state that the returning sensors don't reveal then stays unknown, so start a new `Controller` with a fresh guess.
 - A target isn't limited to ±1e100, so one near 1e308 can fail each step with `Overflow` until you set another.
@@ -184,12 +194,13 @@ A malformed argument fails with an `InvalidInput` that names it. Every failure p
 - Those sums are the target and feedforward that were last set, plus the design's rest for each disturbance times that step's estimate of it. Setpoints are turned into a target and feedforward by the design's rests too. That those really are rests, and the cheapest, is only tested.
 - With no disturbances, the sums are exactly what was set. If nothing is held either, a design is never refused as `:cannot_hold`.
 - `out_of_reach` lists just the commands whose summed feedforward is outside their limits, once each and in order.
-- Every command is finite and within its limits. It's the one that was requested, or else the limit that the request passed.
+- Every command is finite and within its limits. With slew limits left out or all infinite, it's the one that was requested, or else the limit that the request passed. Otherwise it's that one, slowed by the rule under Slew limits.
+- Every command is between the last command less its slew limit and the last command plus it, as an F64 rounds those two. The only exception is a jump from outside its limits to their nearest end.
 - Every reading that's missing, not finite, out of range or beyond ±1e100 is listed in `skipped`, once, with its sensor's name and a true reason. Any other is listed exactly when it's outside its own sensor's gate, around this step's prediction, and either it's outvoted or that gate still has patience. A reading's distance from the prediction, and two twins' joint noise, are arithmetic, which is only tested.
 - Votes are counted, kept and cleared by the rules under Twins, and the sensors' order changes no vote. A reading that's outside its gate is never used if some twins vote and all are against it.
 - A reading is in `forced` exactly when it was outside its gate and isn't in `skipped`. It's there once, with its sensor's name, in the sensors' order.
 - A skipped reading never corrects the estimate, and every other does so once, with its own sensor's row, biases and noise. If all are skipped, the estimate is just the prediction.
-- Each prediction is given the limited commands that the last step returned, or those that you reported.
+- Each prediction is given the limited and slowed commands that the last step returned, or those that you reported.
 - `Design` and the controller's calls fail with `InvalidInput` exactly when an argument is malformed. Telling whether a matrix is positive definite or semidefinite is only tested, and so is the failure's wording.
 - A call that fails leaves the controller as it was, with its runs and votes.
 
@@ -199,12 +210,12 @@ It's also proved that no index or matrix shape in the package is ever wrong. Its
 
 **Only tested:** the arithmetic of gains, predictions, corrections, rests and sampling, and so that they're the best ones; that held quantities settle on their setpoints; that the running estimator settles on the gain that was checked; that a good design isn't refused; and that a step only overflows on extreme numbers.
 - Gains are compared with closed forms, the plain recurrence and the cost of nearby gains.
-- The whole controller is compared with a plain one on a textbook Kalman filter, under random dropouts, outliers, twins, targets, reports, disturbances and setpoints.
+- The whole controller is compared with a plain one on a textbook Kalman filter, under random dropouts, outliers, twins, targets, reports, disturbances, setpoints and slew limits.
 - Rests are compared with a textbook's, in units from 1e-9 to 1e9.
-- On random plants with steady disturbances and no limits, each held quantity has to settle on its setpoint. With limits, reports and bad readings, a right estimate of the disturbances has to stay right.
+- On random plants with steady disturbances and no limits, each held quantity has to settle on its setpoint. With limits, slew limits, reports and bad readings, a right estimate of the disturbances has to stay right.
 - On the example's cart, an encoder that sticks far from its twins has to give the same estimates and commands as one that's unplugged.
 - On random plants of ordinary size, no readings and no accepted starting estimate may fail a step.
 - Plants that are built to have no safe answer have to be refused.
 - Through random outages of unstable plants, each estimate has to stay within 8 times its uncertainty of the true state.
 - Other tests cover recovery from long outages, extreme numbers and the nonlinear robot.
-- test/readme.sh adds the package to a new project with the command above, and runs each example there as it's shown. slow/shipping.sh, which is run by hand, releases such a project and upgrades one from an older version.
+- test/readme.sh adds the package to a new project with the command above, and runs each example there as it's shown, and again with a slew limit of 0.25. slow/shipping.sh, which is run by hand, releases such a project and upgrades one from an older version.

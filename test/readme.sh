@@ -10,4 +10,7 @@ start_project
 add_package "$package"
 
 examples=$(grep -c '^```stet' "$readme") || fail 'README.md has no examples'
-for example in $(seq "$examples"); do run_example "$example"; done
+for example in $(seq "$examples"); do
+  run_example "$example"
+  run_slewed_example "$example"
+done

@@ -44,6 +44,18 @@ example_part() {
 # Makes that example the project's program, unedited, and compares what it prints with the README.
 run_example() {
   example_part "$1" 1 > src/main.stet
+  expect_output_of "$1"
+}
+
+# The same, with the README's slew limit added to the example's problem.
+run_slewed_example() {
+  field=$(sed -n 's|.*add `\(slew_limits: [^`]*\)`.*|\1|p' "$readme")
+  example_part "$1" 1 | sed "s|^ *command_limits: .*|& $field,|" > src/main.stet
+  grep -q slew_limits src/main.stet || fail "example $1 wasn't given a slew limit"
+  expect_output_of "$1"
+}
+
+expect_output_of() {
   example_part "$1" 3 > "$work/expected"
   stet run > "$work/printed"
   diff "$work/expected" "$work/printed"
