@@ -188,27 +188,52 @@ A malformed argument fails with an `InvalidInput` that names it. Every failure p
 - A disturbance costs about as much time as a state. With 50 disturbances and 50 held quantities, those 200 states took twice as long to step, and 4 times as long to design.
 
 ## How sure it is
-**Proved,** for calls that return:
-- No design skips the checks that are listed below. They're given exactly your A, B, costs, process noise, sensors and disturbances, and the search for rests gets your model, costs, pushes and held rows. The gains that they check are the ones that `feedback_gain()` and `estimator_gain()` show, and each prediction is given your A, B, pushes and drifts, in a model where no command moves a disturbance.
-- Each request is its own summed feedforward, less its row of that feedback gain times the estimated state's difference from the summed target.
-- Those sums are the target and feedforward that were last set, plus the design's rest for each disturbance times that step's estimate of it. Setpoints are turned into a target and feedforward by the design's rests too. That those really are rests, and the cheapest, is only tested.
-- With no disturbances, the sums are exactly what was set. If nothing is held either, a design is never refused as `:cannot_hold`.
-- `out_of_reach` lists just the commands whose summed feedforward is outside their limits, once each and in order.
-- Every command is finite and within its limits. With slew limits left out or all infinite, it's the one that was requested, or else the limit that the request passed. Otherwise it's that one, slowed by the rule under Slew limits.
-- Every command is between the last command less its slew limit and the last command plus it, as an F64 rounds those two. The only exception is a jump from outside its limits to their nearest end.
-- Every reading that's missing, not finite, out of range or beyond ±1e100 is listed in `skipped`, once, with its sensor's name and a true reason. Any other is listed exactly when it's outside its own sensor's gate, around this step's prediction, and either it's outvoted or that gate still has patience. A reading's distance from the prediction, and two twins' joint noise, are arithmetic, which is only tested.
-- Votes are counted, kept and cleared by the rules under Twins, and the sensors' order changes no vote. A reading that's outside its gate is never used if some twins vote and all are against it.
-- A reading is in `forced` exactly when it was outside its gate and isn't in `skipped`. It's there once, with its sensor's name, in the sensors' order.
-- A skipped reading never corrects the estimate, and every other does so once, with its own sensor's row, biases and noise. If all are skipped, the estimate is just the prediction.
-- Each prediction is given the limited and slowed commands that the last step returned, or those that you reported.
-- `Design` and the controller's calls fail with `InvalidInput` exactly when an argument is malformed. Telling whether a matrix is positive definite or semidefinite is only tested, and so is the failure's wording.
-- A call that fails leaves the controller as it was, with its runs and votes.
+**Proved.** These rules say which checks a design has passed, and which readings and commands are used. They don't say that the gains and estimates are right, or that a design or a step succeeds. Those are only tested.
 
-It's also proved that no index or matrix shape in the package is ever wrong. Its one `panic` is for a matrix that's too large for memory.
+*Designs*
+- Every design that you get has passed the checks under "Checked on every design".
+- The gains that were checked are the ones that `feedback_gain()` and `estimator_gain()` show. They were checked against your own model, costs, process noise, sensors and disturbances.
+- The search for rests is given your own model, costs, pushes and held rows.
+- A design with no disturbances and nothing held is never refused as `:cannot_hold`.
 
-**Checked on every design:** that both Riccati iterations converged, that both loops pass a Lyapunov stability test that allows for rounding, and that no steady or swinging motion is left without a cost or without process noise. If anything is held or disturbed, it's also checked that every setpoint has a rest, by more than rounding could explain. That these checks are right is only tested. A growing motion with no cost or noise is refused too, unless it mixes so many states that rounding hides it. Such a design still has to pass the stability test.
+*Commands*
+- Every command is finite and within its limits.
+- A command never differs from the last command by more than its slew limit, apart from rounding. The one exception is a jump from outside its limits to their nearest end.
+- Each command is its request, held to its limits and then slowed by the rule under Slew limits.
+- The requests are `feedforward - K (estimated state - target)`, where K is `feedback_gain()`, and the other three come from the same step.
+- A step's `target` and `feedforward` are the ones that were last set, plus the design's rest for the estimated disturbances. With no disturbances, they're exactly what was set. `set_setpoints` sets them to the design's rest for your setpoints.
+- `out_of_reach` lists just the commands whose `feedforward` in that step is outside their limits, once each and in order.
 
-**Only tested:** the arithmetic of gains, predictions, corrections, rests and sampling, and so that they're the best ones; that held quantities settle on their setpoints; that the running estimator settles on the gain that was checked; that a good design isn't refused; and that a step only overflows on extreme numbers.
+*Readings*
+- A reading that's missing, not finite, out of range or beyond ±1e100 is always skipped. Any other is skipped exactly when it's outside its gate, and either it's outvoted or the gate still has patience.
+- `skipped` lists each of those once, with its sensor's name and a true reason.
+- `forced` lists just the readings that were used although they were outside their gates, once each, by name and in the sensors' order.
+- Votes follow the rules under Twins, and the sensors' order changes no vote. A reading outside its gate is never used if some twins vote and all are against it.
+
+*Estimates*
+- A skipped reading never corrects the estimate. Every other does so once, with its own sensor's row, biases and noise. If all are skipped, the estimate is just the prediction.
+- Each prediction is given the commands that the last step returned, after every limit, or those that you've reported since.
+- Each prediction is given your A, B, pushes and drifts, in a model where no command moves a disturbance.
+
+*Failures*
+- `Design` and the controller's calls fail with `InvalidInput` exactly when an argument is malformed. Telling whether a matrix is positive definite or semidefinite is only tested, and so is which flaw the failure names.
+- A call that fails leaves the controller as it was, with its runs of outliers and its votes.
+- No index or matrix shape in the package is ever wrong. Its one `panic` is for a matrix that's too large for memory.
+
+**Checked on every design.** That these checks are themselves right is only tested.
+- Both Riccati iterations converged.
+- The feedback and the estimator each pass a Lyapunov stability test that allows for rounding. For the estimator, that's a test of `estimator_gain()`. A running controller works out a new gain at each step, which isn't checked.
+- Every motion that doesn't die away by itself has a cost and process noise. Rounding can hide a *growing* motion that mixes many states from this check, but the design still has to pass the stability test.
+- If anything is held or disturbed, every setpoint has a rest, by more than rounding could explain.
+
+**Only tested:**
+- The arithmetic of gains, predictions, corrections, uncertainties and sampling, and so that the gains and estimates are the best ones.
+- How far a reading is from its prediction, and two twins' joint noise, which gates and votes rely on.
+- That a design's rests really are rests, and the cheapest, and that held quantities settle on their setpoints.
+- That the running estimator settles on the gain that was checked. REVIEWS.md has a case where it doesn't.
+- That a good design isn't refused, and that a step only overflows on extreme numbers.
+
+The tests work like this.
 - Gains are compared with closed forms, the plain recurrence and the cost of nearby gains.
 - The whole controller is compared with a plain one on a textbook Kalman filter, under random dropouts, outliers, twins, targets, reports, disturbances, setpoints and slew limits.
 - Rests are compared with a textbook's, in units from 1e-9 to 1e9.
