@@ -1,5 +1,61 @@
 # Reviews
 
+## 2027-01-08, at 0c4b0ef
+This second review looked where the one below didn't, and found two more bugs. The code hasn't changed since then, so that review's bug is still open.
+
+### Bug 1: a trace of rounding in A makes a held quantity settle far from its setpoint
+**Input.** Three lags, where `tiny` is `(90.0).to_radians().cos()`, which is 6.1e-17:
+
+```
+model: a = [[0.5, tiny, 0], [0, 0.5, 0], [0, 0.1, 0.9]], b = [[1, 0], [1, 0], [0, 1]]
+error_cost = diagonal([1, 0, 0]), effort_cost = diagonal([1, 1]), no command limits
+process_noise = diagonal([1e-4, 1e-4, 1e-4])
+two sensors: measures [1, 0, 0] and [0, 0, 1], each with a noise of 0.01
+held = [[1, 0, 0], [0, 0, 1]]
+```
+
+Start at zero, call `set_setpoints([2, 2])`, and run 1,000 steps of that same model with exact readings.
+
+**The right answer.** The only rest is the state (2, 2, 2) with the commands (1, 0), whether `tiny` is taken at its word or as zero. Each held quantity settles on its setpoint (rule 10 in NOTES.md). The program does that if `tiny` is 0, or 1e-12.
+
+**What the program did.** Its `target` was (2, 0, 2) and its `feedforward` (1, 0.2), which isn't a rest. **The third state settled at 4, and not 2.** The design was accepted, and `out_of_reach` stayed empty. It's the same if `tiny` is 1e-14 or 1e-13.
+- `from_continuous` makes such numbers by itself when a lag dies away within a period. Sample `a = [[-1, 1], [0, -2]]` and `b = [[0], [2]]` every 30 s, put a cost on just the first state, and hold it at 2. The `target` is (2, 0), though the plant rests at (2, 2).
+- In each case that I looked into, the wrong part of `target` was a state with no cost. The commands were only wrong when a held quantity had no cost either. In the input above, a cost of 1e-6 on the third state gives the right answer.
+- Such traces can also get a good design refused as `:cannot_hold`, but I saw that just twice in about 24,000.
+
+### Bug 2: a sampled plant that no command can steer is accepted, with a gain of 10^8
+**Input.** Two free masses, of 1 kg and 0.1 kg, are joined by a stiff spring and a damper. The only motor pushes them apart. The states are each one's position and speed.
+
+```
+model = from_continuous(a, b, 0.1), where
+  a = [[0, 1, 0, 0], [-1e5, -100, 1e5, 100], [0, 0, 0, 1], [1e6, 1000, -1e6, -1000]]
+  b = [[0], [-1], [0], [10]]
+error_cost = diagonal([1, 1, 1, 1]), effort_cost = [[1]], command limits of ±100
+process_noise = diagonal([1e-6, 1e-6, 1e-6, 1e-6])
+one sensor: measures [1, 0, 0, 0], noise 0.01
+```
+
+**The right answer** is a refusal for the feedback. No command changes the total momentum, so no gain can make this plant stable, and its numbers are all exact in an F64. SPEC.md refuses an unstable design, and README.md says that the checks err toward refusal. The program does refuse it with a period of 0.001, 0.01 or 0.02. It also refuses it at 0.1 if the model is sampled in 60 digits and then rounded.
+
+**What the program did.** It accepted the design, with a `feedback_gain()` of (1.29, 1.73e8, 0.129, 1.73e7). I ran the true plant toward a target of (2, 0, 2, 0), with readings that had their stated noise. The motor was at one limit or the other in 2,997 of 3,000 steps, and the masses went nowhere. With no limits, the commands reached 2.5e7 N.
+- It's also accepted with a period of 0.05, 0.2, 0.5 or 1, and with the first position held.
+- Of 1,500 such plants with other masses, springs and periods, 125 were accepted. In each, the spring's natural frequency was at least 10 times the sampling rate.
+
+### For the owner to decide
+README.md names these gaps under Twins, and the review below didn't list them. Each case is the example's cart, whose encoders have their stated noise and the example's gate, but no range.
+1. **A stuck twin that gets in during an outage can then keep the good one out.** One of two encoders sticks at 9, and the good one is missing for 30 s. The stuck one gets in after 18 s, as README.md says. But the good one was then skipped for all of the 19,600 steps after it came back, and the cart ran 63 km. If the stuck one is unplugged instead, the cart stays at 2. So "until the growing uncertainty takes one in" can fail on a cart too, and not just on the tank below.
+2. **Twins that are read on alternate steps never vote.** With one of two stuck at 0, the cart wandered as far as 12 m, while its uncertainty was about 0.006.
+3. **A stuck encoder in other units beats two good ones.** With two in meters, and one in millimeters that's stuck at 0, the cart stopped at 3 with an estimate of 2 ± 0.004. All three were in `forced`. With all three in meters, it stopped at 2.
+
+### What else I tried
+I drove the built package from a caller that isn't committed, and found nothing else wrong.
+- About 4,800 motors, piezo stages, power converters, orbits, furnaces, ships and the like, in SI units. Their sampled models, gains and rests matched 60-digit ones, apart from three rests with bug 1. The only ones refused had a disturbance that their sensors couldn't reveal.
+- 945 closed loops of those, with biased sensors that were read at different rates. Estimates and uncertainties matched an 80-digit filter.
+- About 27,000 sampled plants that have to be refused, for a hidden state or disturbance, a motion with no cost, a momentum that can't be steered or a quantity that can't be held. Only those of bug 2 got through.
+- Rests of about 47,000 sampled heat networks and chains of lags. About 100 had a wrong `target`, as in bug 1.
+- 600 designs of heated rods and chains of masses, with up to 50 states and a cost or noise in only one place. None was refused.
+- Covariances of low rank, up to 60 by 60, were all accepted. Of 1,480 that I sampled by Van Loan's method in F64s, 72 were malformed, mostly for not being symmetric enough. The failure names `process_noise`, so I don't count that as a bug.
+
 ## 2027-01-08, at d38853c
 I found one bug. "The cart" is that of README.md's first example, and steps count from 0.
 
