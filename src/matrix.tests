@@ -36,3 +36,16 @@ test "a solution satisfies its equation" (seed: u32, size: Dimension, columns: D
   right = random_matrix(edit rng, size, columns)
   expect left.solve(right) is some(solution) and matrices_agree(left.times(solution), right, 1e-9)
 }
+
+test "a triangular root keeps what the other columns say, however tiny one is" (
+  seed: u32,
+  size: Dimension,
+) {
+  var rng = random.new(seed)
+  var tall = random_matrix(edit rng, size + 2, size + 1)
+  (faint, scale) = (rng.below(size + 1), 10.0.pow(F64(rng.between(-324, -300))))
+  for i in 0..tall.height { tall.row(i)[faint] *= scale }
+
+  root = tall.triangular()
+  expect matrices_agree(root.transposed().times(root), tall.transposed().times(tall), 1e-13)
+}

@@ -1,6 +1,8 @@
 // A controller's answers don't depend on how long it has run.
 import lqg
-import /src/helpers { TruePlant, digits }
+import random
+import /src/helpers { Dimension, TruePlant, digits, matrices_agree, random_problem }
+import /src/matrix { Matrix }
 
 // A cart on a slope. Its third state is its motor's lag, which has no process noise.
 fn lagged_cart(lag: F64) -> lqg.Problem {
@@ -40,4 +42,47 @@ test "a push that faded long ago doesn't make the commands jitter more" {
   expect digits(settled.uncertainty, 5) == "0.00612 0.02194 0.00000 0.01023"
   cart.advance(settled.commands)
   expect digits(controller.step([cart.state[0] + 0.01]).commands, 3) == "0.266"
+}
+
+// The gain that the next step would use, from how far each sensor's reading moves the estimate.
+fn running_gain(controller: lqg.Controller, problem: lqg.Problem) -> Matrix {
+  moves = Matrix.identity(problem.sensors.size).rows().map(readings => {
+    var trial = copy controller
+    trial.step(List<F64?>.filled_by(readings.size, i => readings[i])).estimate
+  })
+
+  Matrix.of(problem.model.a).times(Matrix.of(moves).transposed())
+}
+
+// No noise reaches the state, even through the others, so it's known ever more exactly.
+fn make_noiseless(edit problem: lqg.Problem, state: Size, lag: F64) {
+  for other in 0..problem.model.a.size {
+    problem.model.a[state][other] = if other == state { lag } else { 0.0 }
+    problem.process_noise[state][other] = 0.0
+    problem.process_noise[other][state] = 0.0
+  }
+}
+
+test "the running estimator settles on the gain that was checked, and stays there" (
+  seed: u32,
+  states: Dimension,
+  sensors: Dimension,
+) {
+  var rng = random.new(seed)
+  var problem = random_problem(edit rng, states + 1, 1, sensors)
+  for state in 0..=states {
+    // By the last step, any of these lags has shrunk an uncertainty past the smallest F64.
+    if rng.chance(0.4) { make_noiseless(edit problem, state, 0.4 + 0.3 * rng.float()) }
+  }
+
+  design = lqg.Design(problem)
+  checked = Matrix.of(design.estimator_gain())
+  var controller =
+    lqg.Controller(design, List.filled(states + 1, 0.0), List.filled(states + 1, 1.0))
+  for tick in 0..=2_500 {
+    _ = controller.step(List<F64?>.filled(sensors, 0.0))
+    if tick >= 1_000 and tick % 50 == 0 {
+      expect matrices_agree(running_gain(controller, problem), checked, 1e-6)
+    }
+  }
 }
