@@ -230,12 +230,13 @@ A malformed argument fails with an `InvalidInput` that names it. Every failure p
 - The arithmetic of gains, predictions, corrections, uncertainties and sampling, and so that the gains and estimates are the best ones.
 - How far a reading is from its prediction, and two twins' joint noise, which gates and votes rely on.
 - That a design's rests really are rests, and the cheapest, and that held quantities settle on their setpoints.
-- That the running estimator settles on the gain that was checked. REVIEWS.md has a case where it doesn't.
+- That the running estimator settles on the gain that was checked, and stays there.
 - That a good design isn't refused, and that a step only overflows on extreme numbers.
 
 The tests work like this.
 - Gains are compared with closed forms, the plain recurrence and the cost of nearby gains.
 - The whole controller is compared with a plain one on a textbook Kalman filter, under random dropouts, outliers, twins, targets, reports, disturbances, setpoints and slew limits.
+- On random plants where some states have no noise, the gain that the steps really use has to stay at `estimator_gain()` for thousands of steps.
 - Rests are compared with a textbook's, in units from 1e-9 to 1e9.
 - On random plants with steady disturbances and no limits, each held quantity has to settle on its setpoint. With limits, slew limits, reports and bad readings, a right estimate of the disturbances has to stay right.
 - On the example's cart, an encoder that sticks far from its twins has to give the same estimates and commands as one that's unplugged.

@@ -315,9 +315,7 @@ pub fn Matrix.triangular(self) -> Matrix {
 fn Matrix.rotate_to_zero(edit self, i: Int, k: Int) {
   require 0 <= k < i < @height, k < @width
 
-  radius = @at(k, k).hypot(@at(i, k))
-  cosine = @at(k, k) / radius
-  sine = @at(i, k) / radius
+  (cosine, sine) = direction(@at(k, k), @at(i, k))
   for j in k..@width {
     upper = @at(k, j)
     lower = @at(i, j)
@@ -326,6 +324,18 @@ fn Matrix.rotate_to_zero(edit self, i: Int, k: Int) {
   }
 
   @row(i)[k] = 0.0
+}
+
+// Scales a point that isn't the origin to a length of 1.
+fn direction(x: F64, y: F64) -> (F64, F64) {
+  radius = x.hypot(y)
+  (cosine, sine) = (x / radius, y / radius)
+  if radius >= F64.smallest_normal() { return (cosine, sine) }
+
+  // A radius this small has few digits, so these two would stretch the rows that they rotate. The
+  // uncertainty of a state with no noise gets here after a few thousand steps.
+  stretch = cosine.hypot(sine)
+  (cosine / stretch, sine / stretch)
 }
 
 fn Matrix.swap_rows(edit self, i: Int, k: Int) {
