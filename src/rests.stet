@@ -8,6 +8,9 @@ import ./riccati { Equation }
 // The search is refused if it misses its conditions by this part. It's usually nearer 1e-15.
 const tolerance = 1e-3
 
+// A rest may miss each of its own conditions by this part of that condition's terms.
+const rest_tolerance = 1e-9
+
 // The cheapest rest is linear in the setpoints and the disturbances. Each column here is the rest
 // for one unit of one of them.
 pub data Rests { per_setpoint: Matrix, per_disturbance: Matrix }
@@ -24,6 +27,9 @@ pub fn cheapest(feedback: Equation, cost_to_go: Matrix, held: Matrix, pushes: Ma
   claim if result is some(found) { found.per_disturbance.has_shape(size, pushes.width) }
   claim if held.height == 0 and pushes.width == 0 { result is not none }
   claim if result is not none and held.height + pushes.width > 0 { is_beyond_doubt returned true }
+  claim if result is some(found) and held.height + pushes.width > 0 {
+    found.are_true(feedback, held, pushes)
+  }
 
   Equation { a, b, q, r } = feedback
   if held.height == 0 and pushes.width == 0 {
@@ -31,8 +37,7 @@ pub fn cheapest(feedback: Equation, cost_to_go: Matrix, held: Matrix, pushes: Ma
     return Rests { per_setpoint: nothing, per_disturbance: nothing }
   }
 
-  measured = held.beside(Matrix.zeros(held.height, b.width))
-  conditions = measured.above(a.minus(Matrix.identity(a.height)).beside(b))
+  conditions = below_held(held, a.minus(Matrix.identity(a.height)), b)
   (count, unknowns) = (conditions.height, conditions.width)
 
   // The first sides ask for one unit of each condition in turn, and the others cancel the pushes.
@@ -40,7 +45,7 @@ pub fn cheapest(feedback: Equation, cost_to_go: Matrix, held: Matrix, pushes: Ma
   sides = Matrix.identity(count).beside(cancelled)
   rests = try least_costly(conditions, sides, joined(q, r), neglect.scales(joined(cost_to_go, r)))
   inverse = rests.top_block(unknowns, 0, count)
-  if not is_beyond_doubt(conditions, measured.above(a.beside(b)), inverse) { return none }
+  if not is_beyond_doubt(conditions, below_held(held, a, b), inverse) { return none }
 
   Rests {
     per_setpoint: rests.top_block(unknowns, 0, held.height),
@@ -48,14 +53,43 @@ pub fn cheapest(feedback: Equation, cost_to_go: Matrix, held: Matrix, pushes: Ma
   }
 }
 
-// One cost for a state and commands together.
-fn joined(of_state: Matrix, of_commands: Matrix) -> Matrix {
-  require of_state.is_square(of_state.height), of_commands.is_square(of_commands.height)
+// Whether each column stays put under its pushes, with each held quantity at its setpoint.
+fn Rests.are_true(self, feedback: Equation, held: Matrix, pushes: Matrix) -> Bool {
+  require held.width == feedback.a.height, pushes.height == feedback.a.height
+  require @per_setpoint.has_shape(feedback.a.height + feedback.b.width, held.height)
+  require @per_disturbance.has_shape(feedback.a.height + feedback.b.width, pushes.width)
 
-  claim result.is_square(of_state.height + of_commands.height)
+  conditions = below_held(held, feedback.a.minus(Matrix.identity(held.width)), feedback.b)
+  rests = @per_setpoint.beside(@per_disturbance)
+  misses = conditions.times(rests).minus(joined(Matrix.identity(held.height), pushes.scaled(-1.0)))
 
-  gap = Matrix.zeros(of_state.height, of_commands.height)
-  of_state.beside(gap).above(gap.transposed().beside(of_commands))
+  // A number that's smaller than this has lost digits, so it's allowed as much rounding as this is.
+  least = F64.smallest_normal()
+  sizes = Matrix.filled_by(rests.height, rests.width, (i, j) => max(rests.at(i, j).abs(), least))
+  terms = conditions.magnitudes().times(sizes)
+  for i in 0..misses.height {
+    for j in 0..misses.width {
+      if not (misses.at(i, j).abs() < rest_tolerance * max(terms.at(i, j), least)) { return false }
+    }
+  }
+
+  true
+}
+
+// Returns [H 0; A B].
+fn below_held(held: Matrix, a: Matrix, b: Matrix) -> Matrix {
+  require a.has_shape(b.height, held.width)
+
+  claim result.has_shape(held.height + a.height, a.width + b.width)
+
+  held.beside(Matrix.zeros(held.height, b.width)).above(a.beside(b))
+}
+
+// Returns [U 0; 0 L], such as one cost for a state and commands together.
+fn joined(upper: Matrix, lower: Matrix) -> Matrix {
+  claim result.has_shape(upper.height + lower.height, upper.width + lower.width)
+
+  below_held(upper, Matrix.zeros(lower.height, upper.width), lower)
 }
 
 // For each column s of `sides`, finds the z with the least zᵀ W z such that M z = s.

@@ -77,3 +77,18 @@ test "pumps share a load by their costs, however cheap or dear they both are" {
   expect all_rests(feedback, Matrix.identity(1), Matrix.identity(1)) is some(found)
     and matrices_agree(found, Matrix.of([[1.0, 0.0], [0.075, -0.75], [0.025, -0.25]]), 1e-14)
 }
+
+test "a rest that's slightly off isn't a true one, in any units" {
+  unit = each(1e-100, 1.0, 1e100)
+  (held, pushes) = (Matrix.diagonal([1.0 / unit]), Matrix.diagonal([unit]))
+  var rests = Matrix.of([[1.0, 0.0], [0.075, -0.75], [0.025, -0.25]]).scaled(unit)
+  factor = each(1.0, 1.0 + 1e-7, F64.infinity(), F64.nan())
+  (i, j) = each((0, 0), (1, 0), (2, 1))
+  rests.row(i)[j] *= factor
+  found = Rests {
+    per_setpoint: rests.top_block(3, 0, 1),
+    per_disturbance: rests.top_block(3, 1, 2),
+  }
+
+  expect found.are_true(feedback_of(leaky_tank()), held, pushes) == (factor == 1.0)
+}
