@@ -20,6 +20,7 @@
 14. A command never differs from the last command by more than its slew limit, apart from rounding. The one exception is where that would break rule 4, and the command is then the end of its limits that's nearest to the last command.
 15. With slew limits left out or all infinite, every answer is exactly what it would be without that feature.
 16. However long my controller runs with every reading used, its estimator settles on the gain that the design checked, and stays there.
+17. The target and feedforward that setpoints and disturbances give are a rest of my model, apart from rounding, also for states that have no cost.
 
 ## Other rules
 - The first step corrects the starting guess without predicting, unless `report_applied` came before it.

@@ -225,11 +225,12 @@ A malformed argument fails with an `InvalidInput` that names it. Every failure p
 - The feedback and the estimator each pass a Lyapunov stability test that allows for rounding. For the estimator, that's a test of `estimator_gain()`. A running controller works out a new gain at each step, which isn't checked.
 - Every motion that doesn't die away by itself has a cost and process noise. Rounding can hide a *growing* motion that mixes many states from this check, but the design still has to pass the stability test.
 - If anything is held or disturbed, every setpoint has a rest, by more than rounding could explain.
+- The rest for one unit of each setpoint or disturbance really is one. Put back into your model and held rows, it meets each to a part in 10^9 of that row's terms.
 
 **Only tested:**
 - The arithmetic of gains, predictions, corrections, uncertainties and sampling, and so that the gains and estimates are the best ones.
 - How far a reading is from its prediction, and two twins' joint noise, which gates and votes rely on.
-- That a design's rests really are rests, and the cheapest, and that held quantities settle on their setpoints.
+- That a design's rests are the cheapest, and that held quantities settle on their setpoints.
 - That the running estimator settles on the gain that was checked, and stays there.
 - That a good design isn't refused, and that a step only overflows on extreme numbers.
 
@@ -237,7 +238,7 @@ The tests work like this.
 - Gains are compared with closed forms, the plain recurrence and the cost of nearby gains.
 - The whole controller is compared with a plain one on a textbook Kalman filter, under random dropouts, outliers, twins, targets, reports, disturbances, setpoints and slew limits.
 - On random plants where some states have no noise, the gain that the steps really use has to stay at `estimator_gain()` for thousands of steps.
-- Rests are compared with a textbook's, in units from 1e-9 to 1e9.
+- Rests are compared with a textbook's, in units from 1e-9 to 1e9, and on sparse plants with costless states and traces of rounding.
 - On random plants with steady disturbances and no limits, each held quantity has to settle on its setpoint. With limits, slew limits, reports and bad readings, a right estimate of the disturbances has to stay right.
 - On the example's cart, an encoder that sticks far from its twins has to give the same estimates and commands as one that's unplugged.
 - On random plants of ordinary size, no readings and no accepted starting estimate may fail a step.

@@ -24,6 +24,25 @@ pub fn product(row: [F64], matrix: Matrix) -> List<F64> {
   List.filled_by(columns.height, j => dot_or_zero(row, columns.row(j)))
 }
 
+pub fn times(left: Matrix, right: Matrix) -> Matrix {
+  require left.width == right.height
+
+  claim result.has_shape(left.height, right.width)
+
+  columns = right.transposed()
+  Matrix.filled_by(left.height, right.width, (i, j) => dot_or_zero(left.row(i), columns.row(j)))
+}
+
+pub fn minus(left: Matrix, right: Matrix) -> Matrix {
+  require left.has_shape(right.height, right.width)
+
+  claim result.has_shape(left.height, left.width)
+
+  Matrix.filled_by(left.height, left.width, (i, j) => {
+    dot_or_zero([left.at(i, j), right.at(i, j)], [1.0, -1.0])
+  })
+}
+
 fn dot_or_zero(a: [F64], b: [F64]) -> F64 {
   require a.size == b.size
 

@@ -213,6 +213,21 @@ pub fn Matrix.magnitudes(self) -> Matrix {
   Matrix { height: @height, width: @width, cells: @cells.map(cell => cell.abs()) }
 }
 
+pub fn Matrix.at_least(self, floor: F64) -> Matrix {
+  Matrix { height: @height, width: @width, cells: @cells.map(cell => max(cell, floor)) }
+}
+
+// Whether each cell is less than the other's, which a NaN never is.
+pub fn Matrix.is_below(self, other: Matrix) -> Bool {
+  require @height == other.height, @width == other.width
+
+  for at, cell in @cells {
+    if not (cell < other.cells[at]) { return false }
+  }
+
+  true
+}
+
 pub fn Matrix.plus(self, other: Matrix) -> Matrix {
   require @height == other.height, @width == other.width
 

@@ -35,7 +35,10 @@ pub fn charges_steady_motions(a: Matrix, q: Matrix, cost: Matrix) -> Bool {
     search.r = search.r.scaled(1e6)
   }
 
-  false
+  // A state whose cost to go is just a trace of rounding spoils those units, so this tries Q's. And
+  // a plant that settles by itself has no steady motion to charge.
+  search.r = scales(q)
+  finds_evidence(search) or stability.is_stable(a)
 }
 
 // An equation's cost to go never falls by more than a step's cost. Taking off a reserve, which is

@@ -34,3 +34,17 @@ test "nothing counts as evidence for a swing that has no cost" (seed: u32) {
   expect not is_evidence(swing, Matrix.diagonal([0.0, 0.0]), cost, reserve)
   expect is_evidence(swing, Matrix.diagonal([1e-12, 1e-12]), cost, reserve)
 }
+
+fn passes_with_its_cost_to_go(a: Matrix, costs: [F64]) -> Bool {
+  (q, identity) = (Matrix.diagonal(costs), Matrix.identity(a.height))
+  Equation { a, b: identity, q, r: identity }.solve() is some(cost)
+    and charges_steady_motions(a, q, cost)
+}
+
+test "a state that only a trace joins to the cost doesn't get a plant refused" {
+  lags = Matrix.of([[0.9, 0.4, 0.03], [-1e-36, 0.35, 1e-20], [1e-33, 0.9, -7e-17]])
+  expect passes_with_its_cost_to_go(lags.with_diagonal([1.0]), [0.0, 0.0, 3.0, 1.0])
+
+  fainter = Matrix.of([[0.5, 0.0, 3e-97], [0.0, 0.0, 0.0], [4e-18, -5e-65, 0.0]])
+  expect passes_with_its_cost_to_go(fainter, [2.0, 0.0, 0.0])
+}

@@ -1,6 +1,6 @@
 // Finds the cheapest rests. A rest lists a state x and then commands u, such that the held
 // quantities H x are at their setpoints, and (A - I) x + B u cancels the pushes E d.
-import ./elimination { eliminated, product, rounding }
+import ./elimination { eliminated, minus, product, rounding, times }
 import ./matrix { Matrix }
 import ./neglect
 import ./riccati { Equation }
@@ -10,6 +10,9 @@ const tolerance = 1e-3
 
 // A rest may miss each of its own conditions by this part of that condition's terms.
 const rest_tolerance = 1e-9
+
+// Each correction should double the digits that are right, so a few are enough.
+const max_corrections = 6
 
 // The cheapest rest is linear in the setpoints and the disturbances. Each column here is the rest
 // for one unit of one of them.
@@ -28,7 +31,7 @@ pub fn cheapest(feedback: Equation, cost_to_go: Matrix, held: Matrix, pushes: Ma
   claim if held.height == 0 and pushes.width == 0 { result is not none }
   claim if result is not none and held.height + pushes.width > 0 { is_beyond_doubt returned true }
   claim if result is some(found) and held.height + pushes.width > 0 {
-    found.are_true(feedback, held, pushes)
+    Rests.are_true(found, feedback, held, pushes) returned true
   }
 
   Equation { a, b, q, r } = feedback
@@ -43,14 +46,24 @@ pub fn cheapest(feedback: Equation, cost_to_go: Matrix, held: Matrix, pushes: Ma
   // The first sides ask for one unit of each condition in turn, and the others cancel the pushes.
   cancelled = Matrix.zeros(held.height, pushes.width).above(pushes.scaled(-1.0))
   sides = Matrix.identity(count).beside(cancelled)
-  rests = try least_costly(conditions, sides, joined(q, r), neglect.scales(joined(cost_to_go, r)))
-  inverse = rests.top_block(unknowns, 0, count)
-  if not is_beyond_doubt(conditions, below_held(held, a, b), inverse) { return none }
 
-  Rests {
-    per_setpoint: rests.top_block(unknowns, 0, held.height),
-    per_disturbance: rests.top_block(unknowns, count, rests.width),
+  // The cost to go usually gives the best units. But a state that only a trace of rounding joins to
+  // any cost gets a vast one, and the search may then lose too many digits to be corrected.
+  for weight in [cost_to_go, q] {
+    units = neglect.scales(joined(weight, r))
+    rests = least_costly(conditions, sides, joined(q, r), units) else continue
+    inverse = rests.top_block(unknowns, 0, count)
+    if not is_beyond_doubt(conditions, below_held(held, a, b), inverse) { continue }
+
+    found = Rests {
+      per_setpoint: rests.top_block(unknowns, 0, held.height),
+      per_disturbance: rests.top_block(unknowns, count, rests.width),
+    }
+
+    if found.are_true(feedback, held, pushes) { return found }
   }
+
+  none
 }
 
 // Whether each column stays put under its pushes, with each held quantity at its setpoint.
@@ -65,15 +78,8 @@ fn Rests.are_true(self, feedback: Equation, held: Matrix, pushes: Matrix) -> Boo
 
   // A number that's smaller than this has lost digits, so it's allowed as much rounding as this is.
   least = F64.smallest_normal()
-  sizes = Matrix.filled_by(rests.height, rests.width, (i, j) => max(rests.at(i, j).abs(), least))
-  terms = conditions.magnitudes().times(sizes)
-  for i in 0..misses.height {
-    for j in 0..misses.width {
-      if not (misses.at(i, j).abs() < rest_tolerance * max(terms.at(i, j), least)) { return false }
-    }
-  }
-
-  true
+  terms = conditions.magnitudes().times(rests.magnitudes().at_least(least)).at_least(least)
+  misses.magnitudes().is_below(terms.scaled(rest_tolerance))
 }
 
 // Returns [H 0; A B].
@@ -92,9 +98,10 @@ fn joined(upper: Matrix, lower: Matrix) -> Matrix {
   below_held(upper, Matrix.zeros(lower.height, upper.width), lower)
 }
 
-// For each column s of `sides`, finds the z with the least zᵀ W z such that M z = s.
+// For each column s of `sides`, finds the z with the least zᵀ W z such that M z = s. The first
+// sides have to be the identity.
 fn least_costly(conditions: Matrix, sides: Matrix, price: Matrix, units: Matrix) -> Matrix? {
-  require sides.height == conditions.height
+  require sides.height == conditions.height, sides.width >= sides.height
   require price.is_square(conditions.width), units.is_square(conditions.width)
 
   claim if result is some(found) { found.has_shape(conditions.width, sides.width) }
@@ -106,6 +113,8 @@ fn least_costly(conditions: Matrix, sides: Matrix, price: Matrix, units: Matrix)
   // none, so they're the directions in which z is still free. Each condition uses up one of those.
   var solutions = Matrix.identity(equations.width)
   for i in 0..equations.height {
+    invariant solutions.is_square(equations.width) and size <= equations.width
+
     misses = product(equations.row(i), solutions)
 
     // The direction that's cheapest for its effect loses the fewest digits.
@@ -116,7 +125,7 @@ fn least_costly(conditions: Matrix, sides: Matrix, price: Matrix, units: Matrix)
   }
 
   // Each direction that's left is then followed to where the cost stops falling.
-  var found = solutions.top_block(size, 0, solutions.width)
+  var found = corrected(solutions.top_block(size, 0, solutions.width), equations)
   for j in 0..size {
     // The prover only finds this by a long search.
     invariant found.has_shape(size, equations.width)
@@ -128,7 +137,31 @@ fn least_costly(conditions: Matrix, sides: Matrix, price: Matrix, units: Matrix)
     found = eliminated(found, j, slopes.map(slope => slope / slopes[j]))
   }
 
+  found = corrected(found, equations)
   if found.is_finite() { found.top_block(size, size, found.width) } else { none }
+}
+
+// If a pivot is just a trace of rounding, part of a z can cancel away. So this finds what each
+// column misses of each condition, and takes off that much of the z that meets just that condition.
+// A column that only misses by rounding is left exactly as it is.
+fn corrected(take rough: Matrix, equations: Matrix) -> Matrix {
+  require rough.width == equations.width, rough.height + equations.height <= rough.width
+
+  claim result.has_shape((old rough).height, equations.width)
+
+  (size, width) = (rough.height, rough.width)
+  shares = Matrix.zeros(width - size, size).beside(Matrix.identity(width - size))
+  var found = rough
+  for _ in 0..max_corrections {
+    invariant found.has_shape(size, width)
+
+    misses = times(equations, found.above(shares))
+    if misses == Matrix.zeros(misses.height, width) { break }
+
+    found = minus(found, times(found.top_block(size, size, size + equations.height), misses))
+  }
+
+  found
 }
 
 // Rounding can make conditions that clash seem to have a huge solution. But if I - M Z shrinks
