@@ -1,7 +1,8 @@
 // Sampling mustn't turn a plant that can't be steered into one that can.
 import lqg
+import random
 import /src/helpers { digits }
-import /src/matrix { Rows }
+import /src/matrix { Matrix, Rows }
 
 // Two free masses, joined by a stiff spring and a damper. The states are each one's position and
 // speed.
@@ -47,4 +48,41 @@ test "they can by one that pushes from outside" {
   gain = lqg.Design(masses(stiff_pair, [0.0, 1.0, 0.0, 0.0], period)).feedback_gain()
   if period == 0.1 { expect digits(gain[0], 3) == "1.160 1.915 0.116 0.191" }
   if period == 1.0 { expect digits(gain[0], 3) == "0.487 1.100 0.049 0.110" }
+}
+
+// The rates for a free row of masses, each joined to the next by a spring and a damper. `lightness`
+// is 1 / each mass. With whole numbers there, every rate is exact, and so momentum is kept exactly.
+fn row_of_masses(lightness: [F64], edit rng: random.Rng) -> Rows {
+  var rates = Matrix.zeros(2 * lightness.size, 2 * lightness.size).rows()
+  for i in 0..lightness.size { rates[2 * i][2 * i + 1] = 1.0 }
+  for left in 0..lightness.size - 1 {
+    spring = F64(rng.between(1, 9)) * 10.0.powi(rng.between(1, 7))
+    damper = (spring.sqrt() * 10.0.pow(2.0 * rng.float() - 1.7)).ceil()
+    for (own, other) in [(left, left + 1), (left + 1, left)] {
+      for part, strength in [spring, damper] {
+        rates[2 * own + 1][2 * own + part] -= strength * lightness[own]
+        rates[2 * own + 1][2 * other + part] += strength * lightness[own]
+      }
+    }
+  }
+
+  rates
+}
+
+test "however stiff they are, free masses can be steered just if something pushes from outside" (
+  seed: u32,
+) {
+  var rng = random.new(seed)
+  for _ in 0..5 {
+    lightness = List.filled_by(rng.between(2, 4), _ => F64(rng.between(1, 20)))
+    (rates, period) = (row_of_masses(lightness, edit rng), 10.0.pow(-3.0 * rng.float()))
+    var motor = List.filled(rates.size, 0.0)
+    motor[1] = lightness[0]
+    expect lqg.Design(masses(rates, motor, period)) succeeds
+
+    // Now the motor pushes against another of the masses.
+    base = rng.between(1, lightness.size - 1)
+    motor[2 * base + 1] = -lightness[base]
+    expect is_refused_for_feedback(masses(rates, motor, period))
+  }
 }
