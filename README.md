@@ -160,7 +160,7 @@ A *rest* is a state and commands at which the model stays put, with each held qu
 - `out_of_reach` follows the estimate, so it lags a change of load, and noise can make it flicker for a command that rests near its limit.
 - With nothing held, the state gives way to a push as far as that's cheapest.
 - Rounding may blur which rest is the cheapest when effort is nearly free. With an `error_cost` that was only semidefinite and effort about 10^12 times cheaper, rests were up to 0.1% from the cheapest, in a check against exact fractions.
-- A tiny number in the model is taken at its word, since it may just be in small units. If a motion dies away almost wholly within one period, sampling can leave 1e-17 where there should be a zero. A spring that was sampled every 20 time constants was then allowed to hold its speed, with a feedforward of 1e16, which `out_of_reach` shows if the command has limits.
+- A tiny number in the model is taken at its word, since it may just be in small units. If a motion dies away almost wholly within one period, sampling can leave 1e-33 where there should be a zero. A spring that was sampled every 60 time constants was then allowed to hold its speed, with a feedforward of 1e33, which `out_of_reach` shows if the command has limits.
 
 ## The calls
 | Call | What it does |
@@ -242,7 +242,7 @@ The tests work like this.
 - On random plants with steady disturbances and no limits, each held quantity has to settle on its setpoint. With limits, slew limits, reports and bad readings, a right estimate of the disturbances has to stay right.
 - On the example's cart, an encoder that sticks far from its twins has to give the same estimates and commands as one that's unplugged.
 - On random plants of ordinary size, no readings and no accepted starting estimate may fail a step.
-- Plants that are built to have no safe answer have to be refused.
+- Plants that are built to have no safe answer have to be refused. They include stiff rows of masses that the package samples, with a motor that only pushes between them.
 - Through random outages of unstable plants, each estimate has to stay within 8 times its uncertainty of the true state.
 - Other tests cover recovery from long outages, extreme numbers and the nonlinear robot.
 - test/readme.sh adds the package to a new project with the command above, and runs each example there as it's shown, and again with a slew limit of 0.25. slow/shipping.sh, which is run by hand, releases such a project and upgrades one from an older version.
