@@ -30,12 +30,21 @@ test "a singular or infinite system has no solution" {
   expect Matrix.diagonal([1e-200]).solve(Matrix.diagonal([1e200])) is none
 }
 
-test "a solution satisfies its equation" (seed: u32, size: Dimension, columns: Dimension) {
+// A system that's nearly singular has a large solution, and rounding is in proportion to that.
+fn expect_solution_to_fit(seed: u32, size: Size, columns: Size) {
   var rng = random.new(seed)
   left = random_matrix(edit rng, size, size)
   right = random_matrix(edit rng, size, columns)
-  expect left.solve(right) is some(solution) and matrices_agree(left.times(solution), right, 1e-9)
+  solution = left.solve(right) else panic("singular")
+  largest = solution.magnitudes().rows().join([]).max() else panic("empty")
+  expect matrices_agree(left.times(solution), right, 1e-13 * (1.0 + largest))
 }
+
+test "a solution satisfies its equation" (seed: u32, size: Dimension, columns: Dimension) {
+  expect_solution_to_fit(seed, size, columns)
+}
+
+test "so does that of a system that's nearly singular" { expect_solution_to_fit(39898602, 3, 1) }
 
 test "a triangular root keeps what the other columns say, however tiny one is" (
   seed: u32,
