@@ -43,6 +43,14 @@ test "two free masses can't be steered by a motor that's between them" {
   expect is_refused_for_feedback(lqg.Problem { ..problem, held: [] })
 }
 
+test "nor can they if their rates have been rounded" {
+  mass = each(0.3, 0.6, 0.7, 3.0)
+  var rates = copy stiff_pair
+  rates[3] = rates[1].map(rate => -rate / mass)
+  period = periods[each(0..periods.size)]
+  expect is_refused_for_feedback(masses(rates, [0.0, -1.0, 0.0, 1.0 / mass], period))
+}
+
 test "they can by one that pushes from outside" {
   period = periods[each(0..periods.size)]
   gain = lqg.Design(masses(stiff_pair, [0.0, 1.0, 0.0, 0.0], period)).feedback_gain()
@@ -51,7 +59,7 @@ test "they can by one that pushes from outside" {
 }
 
 // The rates for a free row of masses, each joined to the next by a spring and a damper. `lightness`
-// is 1 / each mass. With whole numbers there, every rate is exact, and so momentum is kept exactly.
+// is 1 / each mass.
 fn row_of_masses(lightness: [F64], edit rng: random.Rng) -> Rows {
   var rates = Matrix.zeros(2 * lightness.size, 2 * lightness.size).rows()
   for i in 0..lightness.size { rates[2 * i][2 * i + 1] = 1.0 }
@@ -74,7 +82,10 @@ test "however stiff they are, free masses can be steered just if something pushe
 ) {
   var rng = random.new(seed)
   for _ in 0..5 {
-    lightness = List.filled_by(rng.between(2, 4), _ => F64(rng.between(1, 20)))
+    // With a unit of 1 every rate is exact, and otherwise momentum is only kept apart from
+    // rounding.
+    unit = if rng.chance(0.5) { 1.0 } else { 0.5 + rng.float() }
+    lightness = List.filled_by(rng.between(2, 4), _ => unit * F64(rng.between(1, 20)))
     (rates, period) = (row_of_masses(lightness, edit rng), 10.0.pow(-3.0 * rng.float()))
     var motor = List.filled(rates.size, 0.0)
     motor[1] = lightness[0]
