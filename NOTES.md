@@ -33,6 +33,7 @@
 - Sensors' names must differ, and their noise must be above zero. `effort_cost` must be positive definite, and `error_cost` and `process_noise` positive semidefinite. All three must be symmetric, apart from rounding.
 - A design is refused as unstable if a motion that doesn't die away by itself has no cost, or no process noise. That includes a mix of states, such as the sum of two levels when only their difference has a cost. A cost that cancels to about one part in 10^12 counts as none. Rounding can hide a *growing* motion that mixes many states from this rule, and the design is then accepted if it's stable.
 - A motion that shrinks by less than about one part in 10^11 in a step doesn't count as stable.
+- If a continuous model keeps some mix of its states whatever the commands do, to about one part in 10^12, `from_continuous` moves its rates by at most that part so that it's kept exactly.
 - A plant that settles by itself may have no sensors.
 - Disturbances are estimated as further states, so each rule here about an estimate covers them too. A drift counts as process noise, also for the states that its disturbance pushes.
 - Pushes or biases that are given need a number for each state or sensor. An empty list isn't the same as leaving them out.

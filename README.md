@@ -177,6 +177,7 @@ A malformed argument fails with an `InvalidInput` that names it. Every failure p
 ## What to expect
 - Stability is checked for the linear model, with every sensor working and no command at its limit or slowed by its slew limit. A real plant can still fall if its motors are too weak or it's blind for too long, so watch `uncertainty`. To see whether you can do without a sensor for good, try a design that leaves it out.
 - The checks err toward refusal. They may refuse a plant that can only barely be steered or observed, or whose cost or noise barely reaches a slow motion, where rounding hides whether it's stable. They also refuse quantities that could no longer be held if your numbers changed by about one part in 10^12.
+- **Rounding in your model can hide that a plant can't be steered,** since each number is taken at its word. Two free masses on a stiff spring, with a motor only between them, were accepted with a gain of 1.7e8 when they'd been sampled elsewhere in plain F64s, which left about 1e-16 in B. `from_continuous` works in about 32 digits, and stops rounding in the rates from leaking a quantity such as momentum, so it gets them refused. But it takes rates that are off by over one part in 10^12 at their word too, as when you type 0.3333 for a third, and it may miss a smaller leak. So give it the continuous model in full digits, and distrust a gain that's far larger than your units explain.
 - A growing motion needs a cost and process noise. So `x' = 1.1 x` with no process noise is refused, though a stable gain exists for it.
 - A stable design is accepted even if rounding blurs its gains, as it does when commands or sensors duplicate each other and are nearly free or perfect. Twin encoders with a noise of 1e-10 get an `estimator_gain()` that's 2% off, and at 1e-12 are refused as not converged.
 - The package holds each command to its own range and slew limit. Any other limit, such as a current that several motors share, is yours to apply and to pass to `report_applied`.

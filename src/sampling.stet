@@ -1,4 +1,6 @@
 // Turns a model in continuous time into one that moves in steps.
+import math
+import ./elimination { eliminated, product, rounding }
 import ./matrix { Matrix }
 import ./precise { Precise }
 
@@ -15,8 +17,53 @@ pub fn sample(a: Matrix, b: Matrix, period: F64) -> (Matrix, Matrix)? {
 
   // A stiff model's sums cancel, and an F64's rounding of them would act as a small force from
   // outside. The design could then seem to steer a motion that no command reaches.
-  step = try exponential(Precise.of(rates).scaled(period))
+  step = try exponential(without_leak(rates, states).scaled(period))
   (step.top_block(states, 0, states), step.top_block(states, states, size))
+}
+
+// Rounding in the rates themselves, such as 1e5 / 0.3, can make a quantity that the plant keeps,
+// such as momentum, seem to leak. This moves each rate within its rounding, so that it doesn't.
+fn without_leak(rates: Matrix, states: Size) -> Precise {
+  require states <= rates.height
+
+  claim result.high.has_shape(rates.height, rates.width)
+
+  columns = rates.top_block(states, 0, rates.width).transposed()
+  weights = kept_quantity(columns) else return Precise.of(rates)
+  leaks = List.filled_by(rates.width, j => {
+    terms = math.sum_of_pairs(weights, columns.row(j), (weight, rate) => (weight * rate).abs())
+    if terms == 0.0 { 0.0 } else { math.exact_dot(weights, columns.row(j)) / terms }
+  })
+
+  if not leaks.all(leak => leak.abs() <= rounding) { return Precise.of(rates) }
+  moves = Matrix.filled_by(rates.height, rates.width, (i, j) => {
+    if i < states { -leaks[j] * weights[i].sign() * rates.at(i, j).abs() } else { 0.0 }
+  })
+
+  Precise.of(rates).plus(Precise.of(moves))
+}
+
+// Finds the weights of a mix of the states that none of these effects seems to change. One is
+// enough, since no plant that has one can be steered.
+fn kept_quantity(effects: Matrix) -> List<F64>? {
+  claim if result is some(weights) { weights.size == effects.width }
+
+  // An effect on few states comes first, since it has no large terms to swamp a small one.
+  var mixes = Matrix.identity(effects.width)
+  for effect in effects.rows().sorted_by(row => row.count(rate => rate != 0.0)) {
+    invariant mixes.is_square(effects.width)
+
+    changes = product(effect, mixes)
+    pivot = try changes.find_max_by(change => change.abs())
+    if changes[pivot] == 0.0 { continue }
+    mixes = eliminated(mixes, pivot, changes.map(change => change / changes[pivot]))
+  }
+
+  for weights in mixes.transposed().rows() {
+    if weights.any(weight => weight != 0.0) { return weights }
+  }
+
+  none
 }
 
 // Once a matrix's norm is at most a half, later terms of its series are below F64's precision.

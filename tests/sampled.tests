@@ -77,9 +77,7 @@ fn row_of_masses(lightness: [F64], edit rng: random.Rng) -> Rows {
   rates
 }
 
-test "however stiff they are, free masses can be steered just if something pushes from outside" (
-  seed: u32,
-) {
+fn expect_steering_only_from_outside(seed: u32) {
   var rng = random.new(seed)
   for _ in 0..5 {
     // With a unit of 1 every rate is exact, and otherwise momentum is only kept apart from
@@ -96,4 +94,14 @@ test "however stiff they are, free masses can be steered just if something pushe
     motor[2 * base + 1] = -lightness[base]
     expect is_refused_for_feedback(masses(rates, motor, period))
   }
+}
+
+test "however stiff they are, free masses can be steered just if something pushes from outside" (
+  seed: u32,
+) {
+  expect_steering_only_from_outside(seed)
+}
+
+test "that holds when one spring is far stiffer than the next" {
+  expect_steering_only_from_outside(1193001783)
 }
