@@ -109,7 +109,7 @@ Matrices are lists of rows. Any number of states, commands and sensors will do.
 | `model` | One step takes the state x to `A x + B u`. If you have `dx/dt = A x + B u`, use `lqg.Model.from_continuous(a, b, period)`. |
 | `error_cost`, `effort_cost` | Q and R. A good start is a diagonal of 1 / (the largest value that you'd accept)². |
 | `process_noise` | The **covariance** of the random noise that's added to the state in one step. More makes the estimator trust the model less. |
-| `sensors` | Each has a `name`, its row of C as `measures`, and the **standard deviation** of its error as `noise`. Sensors' errors are taken to be independent. |
+| `sensors` | Each has a `name`, its row of C as `measures`, and the **standard deviation** of its error as `noise`. Sensors' errors are taken to be independent. Any finite noise will do, so a vast one such as 1e200 switches a sensor off, though it still votes for its twins. |
 | `command_limits` | A `Limits { low, high }` for each command. An end that's left out is unlimited. |
 | `slew_limits` | Optional. For each command, the most that it may change in **one step**, up or down. Each must be above zero, and `F64.infinity()` means no limit. |
 | `disturbances` | Optional. Unknown numbers that stay steady apart from random drift, such as a slope or a sensor's bias. |
@@ -193,7 +193,7 @@ A malformed argument fails with an `InvalidInput` that names it. Every failure p
 
 *Designs*
 - Every design that you get has passed the checks under "Checked on every design".
-- The gains that were checked are the ones that `feedback_gain()` and `estimator_gain()` show. They were checked against your own model, costs, process noise, sensors and disturbances.
+- The gains that were checked are the ones that `feedback_gain()` and `estimator_gain()` show. They were checked against your own model, costs, process noise, sensors and disturbances. A sensor with a vast noise is checked in units of that noise, and its gain is converted back.
 - The search for rests is given your own model, costs, pushes and held rows.
 - A design with no disturbances and nothing held is never refused as `:cannot_hold`.
 
@@ -245,5 +245,6 @@ The tests work like this.
 - On random plants of ordinary size, no readings and no accepted starting estimate may fail a step.
 - Plants that are built to have no safe answer have to be refused. They include stiff rows of masses that the package samples, with a motor that only pushes between them.
 - Through random outages of unstable plants, each estimate has to stay within 8 times its uncertainty of the true state.
+- A sensor with a vast noise has to leave the gains and the steps as they'd be without it.
 - Other tests cover recovery from long outages, extreme numbers and the nonlinear robot.
 - test/readme.sh adds the package to a new project with the command above, and runs each example there as it's shown, and again with a slew limit of 0.25. slow/shipping.sh, which is run by hand, releases such a project and upgrades one from an older version.

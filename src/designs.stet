@@ -55,6 +55,7 @@ pub type Design {
   claim @slew_limits.size == @command_limits.size
   claim @slew_limits.all(slew => slew > 0.0)
   claim @feedback.gain.height == @command_limits.size and @feedback.gain.width <= @plant.a.height
+  claim @estimator.gain.height == @sensors.size
   claim @plant.b.width == @command_limits.size
   claim every sensor in @sensors { sensor.measures.size == @plant.a.height }
   claim @rests.per_setpoint.height == @feedback.gain.width + @command_limits.size
@@ -118,9 +119,17 @@ pub fn Design.feedback_gain(self) -> Rows {
 // reading is used, the estimator tends to the one that predicts A x + B u + L (y - C x) from the
 // last prediction x and the readings y.
 pub fn Design.estimator_gain(self) -> Rows {
-  claim @estimator.gain.has_columns(result)
+  // It's the gain that was checked, put back into each sensor's own unit.
+  claim result.size == @estimator.gain.width
+  claim every i, row in result {
+    row.size == @sensors.size and every k, sensor in @sensors {
+      identical(row[k], @estimator.gain.cell(k, i) / design_unit(sensor))
+    }
+  }
 
-  @estimator.gain.transposed().rows()
+  List.filled_by(@estimator.gain.width, i => {
+    List.filled_by(@sensors.size, k => @estimator.gain.at(k, i) / design_unit(@sensors[k]))
+  })
 }
 
 internal fn Design.state_count(self) -> Size { @feedback.gain.width }
@@ -189,12 +198,26 @@ fn estimator_equation(motion: Matrix, sensors: [Sensor], noise: Matrix) -> Equat
 
   claim is_estimator_for(result, motion, sensors) and identical(result.q, noise)
 
+  rows = Matrix.of_width(motion.height, sensors.map(sensor => sensor.measures))
+  spreads = sensors.map(sensor => sensor.noise / design_unit(sensor))
   Equation {
     a: motion.transposed(),
-    b: Matrix.of_width(motion.height, sensors.map(sensor => sensor.measures)).transposed(),
+    b: Matrix.filled_by(
+      motion.height,
+      sensors.size,
+      (j, i) => rows.at(i, j) / design_unit(sensors[i]),
+    ),
     q: noise,
-    r: Matrix.diagonal(sensors.map(sensor => sensor.noise * sensor.noise)),
+    r: Matrix.diagonal(spreads.map(spread => spread * spread)),
   }
+}
+
+// The unit that a sensor's readings have in the estimator's equation. The square of a vast noise
+// could overflow, so such a sensor is measured in units of that noise.
+fn design_unit(sensor: Sensor) -> F64 {
+  claim result == 1.0 or result == sensor.noise
+
+  if sensor.noise > 1e100 { sensor.noise } else { 1.0 }
 }
 
 spec fn is_feedback_for(equation: Equation, problem: Problem) -> Bool {
@@ -206,12 +229,16 @@ spec fn is_feedback_for(equation: Equation, problem: Problem) -> Bool {
 
 spec fn is_estimator_for(equation: Equation, motion: Matrix, sensors: [Sensor]) -> Bool {
   identical(equation.a, motion.transposed())
-    and equation.b.has_columns(sensors.map(sensor => sensor.measures))
+    and equation.b.has_shape(motion.height, sensors.size)
     and equation.r.has_shape(sensors.size, sensors.size)
     and every i, sensor in sensors {
-      every j in 0..sensors.size {
-        identical(equation.r.cell(i, j), if i == j { sensor.noise * sensor.noise } else { 0.0 })
-      }
+      unit = design_unit(sensor)
+      variance = (sensor.noise / unit) * (sensor.noise / unit)
+      sensor.measures.size == motion.height
+        and (every j, weight in sensor.measures { identical(equation.b.cell(j, i), weight / unit) })
+        and every j in 0..sensors.size {
+          identical(equation.r.cell(i, j), if i == j { variance } else { 0.0 })
+        }
     }
 }
 

@@ -26,12 +26,6 @@ pub spec fn Matrix.has_rows(self, rows: [List<F64>]) -> Bool {
   }
 }
 
-pub spec fn Matrix.has_columns(self, columns: [List<F64>]) -> Bool {
-  @width == columns.size and every j, column in columns {
-    column.size == @height and every i, value in column { identical(@cell(i, j), value) }
-  }
-}
-
 // Whether the matrix has `rows` in its top left corner.
 pub spec fn Matrix.starts_with_rows(self, rows: [List<F64>]) -> Bool {
   rows.size <= @height and every i, row in rows {

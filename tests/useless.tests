@@ -29,7 +29,9 @@ test "a useless sensor anywhere in the list leaves the gains and the steps as th
 ) {
   var rng = random.new(seed)
   var problem = random_problem(edit rng, states, 1, sensors)
-  without = lqg.Design(problem)
+
+  // A random plant may, rarely, be too hard to steer or observe with any sensors.
+  without = lqg.Design(problem) catch lqg.Refusal(_) { return }
   at = rng.between(0, sensors)
   measures = random_vector(edit rng, states)
   problem.sensors.insert(at, lqg.Sensor { name: "off", measures, noise: vast(edit rng) })
@@ -58,7 +60,7 @@ test "a sensor whose noise is only vast because its unit is tiny still counts in
 ) {
   var rng = random.new(seed)
   var problem = random_problem(edit rng, states, 1, sensors)
-  expected = lqg.Design(problem).estimator_gain()
+  expected = lqg.Design(problem).estimator_gain() catch lqg.Refusal(_) { return }
   (at, scale) = (rng.below(sensors), vast(edit rng) / 100.0)
   problem.sensors[at].noise *= scale
   for edit weight in problem.sensors[at].measures { weight *= scale }
