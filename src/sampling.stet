@@ -37,7 +37,7 @@ fn without_leak(rates: Matrix, states: Size) -> Precise {
 
   if not leaks.all(leak => leak.abs() <= rounding) { return Precise.of(rates) }
   moves = Matrix.filled_by(rates.height, rates.width, (i, j) => {
-    if i < states { -leaks[j] * weights[i].sign() * rates.at(i, j).abs() } else { 0.0 }
+    if i < weights.size { -leaks[j] * weights[i].sign() * rates.at(i, j).abs() } else { 0.0 }
   })
 
   Precise.of(rates).plus(Precise.of(moves))
