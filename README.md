@@ -136,9 +136,13 @@ A gate doesn't give way to a reading that its twins outvote, so a second or thir
 
 The vote has limits.
 - A stuck sensor with no twin still gets in, and shows in `forced` only while it's outside its gate. One with no gate is never outvoted.
-- Of just two twins that disagree, the one that fits the prediction is believed, even if it's the faulty one. If both are outside their gates, neither is used until the growing uncertainty takes one in. After a shove of 0.5 m, that took the example's cart 26 steps.
+- Of just two twins that disagree, the one that fits the prediction is believed, even if it's the faulty one. If both are outside their gates, neither is used while that lasts, and it may last for ever. After a shove of 0.5 m, the example's cart grew uncertain enough to take one back in 26 steps.
+- **A good sensor can be shut out for good.** That can happen when the plant settles by itself, since its uncertainty then stops growing. A tank with one stuck gauge and an unlisted leak stayed at a level of 5, with an estimate of 8 ± 0.02. It can also happen after a stuck twin got in during an outage. In either case the good sensor can stay out even when the twin that voted against it has since gone missing, because the last vote stands.
+- Twins that are never read in the same step never vote.
 - Twins need the same units. An encoder in millimeters isn't the twin of one in meters, so convert its readings first.
 - An outage widens the gates, and a stuck sensor is believed once it's inside its own. With its only twin missing, an encoder that was 7 m off got back into the example's cart after 18 s.
+
+**`uncertainty` may show none of this.** Your program should watch for a sensor that stays in `skipped` or `forced`, and raise an alarm or stop.
 
 ### Disturbances
 | Field | What it is |

@@ -1,7 +1,7 @@
 // README.md's cart is held at 2 m, while its encoders stick or it's shoved.
 import lqg
 import random
-import /src/helpers { cart }
+import /src/helpers { cart, digits }
 
 fn ungated(name: Str) -> lqg.Sensor { lqg.Sensor { name, measures: [1.0, 0.0], noise: 0.01 } }
 
@@ -272,4 +272,61 @@ test "an outage that widens a gate far enough lets an outvoted encoder back in" 
       expect listed == if tick < 277 { "a missing, b outlier" } else { "a missing" }
     }
   }
+}
+
+// The rest of these show the gaps in the vote that README.md warns of.
+fn twin_gauge_tank() -> lqg.Problem {
+  gate = lqg.Gate { deviations: 5.0, patience: 3 }
+  lqg.Problem {
+    model: lqg.Model { a: [[0.9]], b: [[1.0]] },
+    error_cost: [[1.0]],
+    effort_cost: [[1.0]],
+    process_noise: [[1e-4]],
+    sensors: ["a", "b"].map(name => lqg.Sensor { name, measures: [1.0], noise: 0.01, gate }),
+    command_limits: [lqg.Limits {}],
+    held: [[1.0]],
+  }
+}
+
+test "a tank's good gauge is shut out for good, even if the stuck one then goes missing" {
+  goes_missing = each(false, true)
+  var controller = lqg.Controller(lqg.Design(twin_gauge_tank()), [0.0], [1.0]), level = 0.0
+  controller.set_setpoints([8.0])
+  for tick in 0..2_000 {
+    is_missing = goes_missing and tick > 201
+    b: F64? = if is_missing { none } else if tick < 100 { level } else { 0.0 }
+    step = controller.step([level, b])
+    expect listing(step) == match tick {
+      0..=99 => ""
+      100..=200 => "b outlier"
+      else => if is_missing { "a outlier, b missing" } else { "a outlier, b outlier" }
+    }
+
+    if tick == 1_999 {
+      expect digits([level, step.estimate[0]], 3) == "5.000 8.000"
+      expect digits(step.uncertainty, 4) == "0.0229"
+    }
+
+    level = 0.9 * level + step.commands[0] - if tick >= 200 { 0.3 } else { 0.0 }
+  }
+}
+
+test "a stuck encoder that got in during an outage then keeps its good twin out" {
+  var held = HeldCart.new([encoder("a"), encoder("b")])
+  for tick in 0..2_000 {
+    a: F64? = if 100 <= tick < 400 { none } else { held.position }
+    step = held.step([a, if tick < 50 { held.position } else { 9.0 }])
+    if tick >= 400 { expect listing(step).starts_with("a outlier") }
+  }
+}
+
+test "twins that are read on alternate steps never vote a stuck one out" {
+  var held = HeldCart.new([encoder("a"), encoder("b")]), forced = 0
+  for tick in 0..100 {
+    b = if tick < 50 { held.position } else { 0.0 }
+    step = if tick % 2 == 0 { held.step([held.position, none]) } else { held.step([none, b]) }
+    forced += step.forced.count(entry => entry.name == "b")
+  }
+
+  expect forced > 0
 }
