@@ -1,7 +1,7 @@
 # Notes
 
 ## Open questions about the spec
-- **Which limit gives way when a command can't keep both?** The last command can be outside the command's limits: it starts as zero, which a valve that runs from 2 to 5 doesn't allow, and a report is believed wherever it is. If it's further outside than the slew limit, no command is within both. Here rule 4 wins, so the step returns the nearest end of the limits, and that one change is larger than the slew limit. The alternative is to ramp in through commands that the actuator doesn't allow.
+None.
 
 ## Rules that must always hold
 1. I never get a controller whose Riccati iteration didn't converge, or whose feedback or estimator failed the stability check.
@@ -21,6 +21,7 @@
 15. With slew limits left out or all infinite, every answer is exactly what it would be without that feature.
 16. However long my controller runs with every reading used, its estimator settles on the gain that the design checked, and stays there.
 17. The target and feedforward that setpoints and disturbances give are a rest of my model, apart from rounding, also for states that have no cost.
+18. A sound design that one version accepts is accepted by the next, and its right answers stay the same, apart from rounding.
 
 ## Other rules
 - The first step corrects the starting guess without predicting, unless `report_applied` came before it.
