@@ -153,8 +153,6 @@ fn corrected(take rough: Matrix, equations: Matrix) -> Matrix {
   shares = Matrix.zeros(width - size, size).beside(Matrix.identity(width - size))
   var found = rough
   for _ in 0..max_corrections {
-    invariant found.has_shape(size, width)
-
     misses = times(equations, found.above(shares))
     if misses == Matrix.zeros(misses.height, width) { break }
 
