@@ -185,11 +185,11 @@ A malformed argument fails with an `InvalidInput` that names it. Every failure p
 - A growing motion needs a cost and process noise. So `x' = 1.1 x` with no process noise is refused, though a stable gain exists for it.
 - A stable design is accepted even if rounding blurs its gains, as it does when commands or sensors duplicate each other and are nearly free or perfect. Twin encoders with a noise of 1e-10 get an `estimator_gain()` that's 2% off, and at 1e-12 are refused as not converged.
 - The package holds each command to its own range and slew limit. Any other limit, such as a current that several motors share, is yours to apply and to pass to `report_applied`.
-- Prefer physical states, such as position and speed, with `from_continuous`. A model whose states are its last few samples may be refused as not converged if it's sampled fast, as a third-order motor at 1 kHz was.
+- Prefer physical states, such as position and speed, with `from_continuous`, and units that aren't wildly mixed. With units from 1e-9 to 1e9 in one model, its last digit can decide whether the design converges. A model whose states are its last few samples may be refused as not converged if it's sampled fast, as a third-order motor at 1 kHz was.
 - An outage that lets an unstable plant's uncertainty grow about 10^16 times wipes out what was known of the other states. For the demo's robot that takes about 9 seconds. A state that the returning sensors don't reveal then stays unknown, so start a new `Controller` with a fresh guess.
 - A target isn't limited to ±1e100, so one near 1e308 can fail each step with `Overflow` until you set another.
 - A step took about 5 µs for 4 states and 3 sensors, 30 µs for 12 and 6, 0.6 ms for 50 and 20, and 16 ms for 200 and 50. Steps allocate memory. A reading that's outside its gate is compared with every sensor, so a step with 1,000 twins that were all outside theirs took 18 ms.
-- A design took 30 ms for 50 states and 0.6 s for 200. With a cost or noise that's only semidefinite it took up to 5 times as long, and a refusal up to 20 times.
+- A design took 30 ms for 50 states and 0.6 s for 200. Sampling 200 states took 0.3 s. With a cost or noise that's only semidefinite a design took up to 5 times as long, and a refusal up to 20 times.
 - A disturbance costs about as much time as a state. With 50 disturbances and 50 held quantities, those 200 states took twice as long to step, and 4 times as long to design.
 
 ## How sure it is
