@@ -109,7 +109,7 @@ Matrices are lists of rows. Any number of states, commands and sensors will do.
 | `model` | One step takes the state x to `A x + B u`. If you have `dx/dt = A x + B u`, use `lqg.Model.from_continuous(a, b, period)`. |
 | `error_cost`, `effort_cost` | Q and R. A good start is a diagonal of 1 / (the largest value that you'd accept)². |
 | `process_noise` | The **covariance** of the random noise that's added to the state in one step. More makes the estimator trust the model less. |
-| `sensors` | Each has a `name`, its row of C as `measures`, and the **standard deviation** of its error as `noise`. Sensors' errors are taken to be independent. Any finite noise will do, so a vast one such as 1e200 switches a sensor off, though it still votes for its twins. |
+| `sensors` | Each has a `name`, its row of C as `measures`, and the **standard deviation** of its error as `noise`. Sensors' errors are taken to be independent. A noise may be as large as an F64 allows, and one such as 1e200 switches a sensor off, though it still votes for its twins. |
 | `command_limits` | A `Limits { low, high }` for each command. An end that's left out is unlimited. |
 | `slew_limits` | Optional. For each command, the most that it may change in **one step**, up or down. Each must be above zero, and `F64.infinity()` means no limit. |
 | `disturbances` | Optional. Unknown numbers that stay steady apart from random drift, such as a slope or a sensor's bias. |
