@@ -1,9 +1,8 @@
 // Compares the package with the Kalman filter as textbooks give it: a full covariance, and one
 // correction by all of a step's readings. The two share only matrix arithmetic.
 //
-// A full covariance loses digits on a barely observable plant, so a long search can find a seed
-// where it's this filter that's off. With seed 100, 3 states, 1 input and 1 sensor, 80-digit
-// arithmetic shows that it's off by 3e-7 at a step where the package is off by 2e-11.
+// In F64s a full covariance loses digits on a barely observable plant, and it would then be this
+// filter that's off. So its covariance has twice the digits.
 import lqg
 import random
 import /src/helpers {
@@ -11,41 +10,50 @@ import /src/helpers {
   random_slew_limits, random_vector, vectors_agree,
 }
 import /src/matrix { Matrix }
+import /src/precise { Precise }
 
-type Filter { problem: lqg.Problem, x: Matrix, p: Matrix }
+type Filter { problem: lqg.Problem, x: Matrix, p: Precise }
 
 fn column(values: [F64]) -> Matrix { Matrix.filled_by(values.size, 1, (i, _) => values[i]) }
+
+// The covariance of M times the state.
+fn Filter.covariance_of(self, m: Matrix) -> Precise {
+  Precise.of(m).times(@p).times(Precise.of(m.transposed()))
+}
 
 fn Filter.predict(edit self, commands: [F64]) {
   a = Matrix.of(@problem.model.a)
   @x = a.times(@x).plus(Matrix.of(@problem.model.b).times(column(commands)))
-  @p = a.times(@p).times(a.transposed()).plus(Matrix.of(@problem.process_noise))
+  @p = @covariance_of(a).plus(Precise.of(Matrix.of(@problem.process_noise)))
 }
 
 // Returns the gain that it used.
 fn Filter.correct(edit self, sensors: [lqg.Sensor], readings: [F64]) -> Matrix {
   c = Matrix.filled_by(sensors.size, @x.height, (i, j) => sensors[i].measures[j])
   noise = Matrix.diagonal(sensors.map(sensor => sensor.noise * sensor.noise))
-  spread = c.times(@p).times(c.transposed()).plus(noise)
-  gain = (spread.solve(c.times(@p)) else panic("singular")).transposed()
+  spread = @covariance_of(c).high.plus(noise)
+  gain = (spread.solve(Precise.of(c).times(@p).high) else panic("singular")).transposed()
   @x = @x.plus(gain.times(column(readings).minus(c.times(@x))))
-  @p = @p.minus(gain.times(c).times(@p)).symmetrized()
+
+  // This is Joseph's form, in which the gain's rounding barely matters.
+  kept = Matrix.identity(@x.height).minus(gain.times(c))
+  @p = @covariance_of(kept).plus(Precise.of(noise.seen_through(gain.transposed())))
   gain
 }
 
-test "every step matches, whichever sensors fail" (
-  seed: u32,
-  states: Dimension,
-  inputs: Dimension,
-  sensors: Dimension,
-) {
+fn expect_every_step_to_match(seed: u32, states: Size, inputs: Size, sensors: Size) {
   var rng = random.new(seed)
   var problem = random_problem(edit rng, states, inputs, sensors)
   for edit sensor in problem.sensors { sensor.range = lqg.Limits.plus_or_minus(50.0) }
   design = lqg.Design(problem)
   start = random_vector(edit rng, states)
   var controller = lqg.Controller(design, start, List.filled(states, 2.0))
-  var filter = Filter { problem, x: column(start), p: Matrix.identity(states).scaled(4.0) }
+  var filter = Filter {
+    problem,
+    x: column(start),
+    p: Precise.of(Matrix.identity(states).scaled(4.0)),
+  }
+
   faults: List<(F64?, lqg.Reason)> = [
     (none, :missing),
     (F64.nan(), :not_finite),
@@ -76,13 +84,24 @@ test "every step matches, whichever sensors fail" (
     expect matrices_agree(column(step.estimate), filter.x, 1e-7)
     expect vectors_agree(
       step.uncertainty,
-      List.filled_by(states, i => filter.p.at(i, i).sqrt()),
+      List.filled_by(states, i => filter.p.high.at(i, i).sqrt()),
       1e-7,
     )
     expect vectors_agree(step.commands, commands, 1e-7)
     filter.predict(commands)
   }
 }
+
+test "every step matches, whichever sensors fail" (
+  seed: u32,
+  states: Dimension,
+  inputs: Dimension,
+  sensors: Dimension,
+) {
+  expect_every_step_to_match(seed, states, inputs, sensors)
+}
+
+test "that holds on a plant that's barely observable" { expect_every_step_to_match(100, 3, 1, 1) }
 
 test "the filter settles on the gain that was checked" (
   seed: u32,
@@ -91,7 +110,12 @@ test "the filter settles on the gain that was checked" (
 ) {
   var rng = random.new(seed)
   problem = random_problem(edit rng, states, 1, sensors)
-  var filter = Filter { problem, x: column(List.filled(states, 0.0)), p: Matrix.identity(states) }
+  var filter = Filter {
+    problem,
+    x: column(List.filled(states, 0.0)),
+    p: Precise.of(Matrix.identity(states)),
+  }
+
   readings = List.filled(sensors, 0.0)
   for _ in 0..1_000 {
     _ = filter.correct(problem.sensors, readings)
@@ -139,7 +163,7 @@ type PlainController {
 // The mean and the standard deviation of a sensor's next reading.
 fn Filter.expected(self, sensor: lqg.Sensor) -> (F64, F64) {
   c = column(sensor.measures).transposed()
-  variance = c.times(@p).times(c.transposed()).at(0, 0) + sensor.noise * sensor.noise
+  variance = @covariance_of(c).high.at(0, 0) + sensor.noise * sensor.noise
   (c.times(@x).at(0, 0), variance.sqrt())
 }
 
@@ -237,7 +261,7 @@ fn PlainController.correct_and_steer(edit self, readings: [F64?]) -> lqg.Step {
     commands,
     requested,
     estimate,
-    uncertainty: List.filled_by(@filter.x.height, i => @filter.p.at(i, i).sqrt()),
+    uncertainty: List.filled_by(@filter.x.height, i => @filter.p.high.at(i, i).sqrt()),
     skipped,
     forced,
     target: target.rows().join([]),
@@ -350,7 +374,11 @@ fn expect_calls_to_match(problem: lqg.Problem, edit rng: random.Rng) {
   var controller = lqg.Controller(design, start, spreads)
   var plain = PlainController {
     problem,
-    filter: Filter { problem: wide, x: column(start), p: Matrix.diagonal(spreads.map(s => s * s)) },
+    filter: Filter {
+      problem: wide,
+      x: column(start),
+      p: Precise.of(Matrix.diagonal(spreads.map(s => s * s))),
+    },
     gain: Matrix.of(design.feedback_gain()),
     target: column(List.filled(states, 0.0)),
     feedforward: column(List.filled(inputs, 0.0)),
