@@ -1,4 +1,4 @@
-import ./helpers { cart, two_tanks }
+import ./helpers { cart, plain_encoder, slope, two_tanks }
 import ./sensors { Gate }
 
 fn verdict(problem: Problem) -> Text {
@@ -77,26 +77,60 @@ test "a flawed sensor is named" {
 }
 
 test "a flawed disturbance is named" {
-  slope = Disturbance { pushes: [0.005, 0.1], drift: 0.01 }
   cases: List<(Disturbance, Text)> = [
-    (Disturbance { ..slope, drift: 0.0 }, "drift must be above zero"),
-    (Disturbance { ..slope, drift: -0.01 }, "drift must be above zero"),
-    (Disturbance { ..slope, drift: F64.nan() }, "drift must be finite"),
-    (Disturbance { ..slope, drift: F64.infinity() }, "drift must be finite"),
-    (Disturbance { ..slope, pushes: [1.0] }, "pushes must have 2 items"),
-    (Disturbance { ..slope, pushes: [] }, "pushes must have 2 items"),
-    (Disturbance { ..slope, pushes: [1.0, F64.nan()] }, "pushes must be finite"),
-    (Disturbance { ..slope, biases: [1.0, 1.0] }, "biases must have 1 item"),
-    (Disturbance { ..slope, biases: [F64.infinity()] }, "biases must be finite"),
+    (Disturbance { ..slope(), drift: 0.0 }, "drift must be above zero"),
+    (Disturbance { ..slope(), drift: -0.01 }, "drift must be above zero"),
+    (Disturbance { ..slope(), drift: F64.nan() }, "drift must be finite"),
+    (Disturbance { ..slope(), drift: F64.infinity() }, "drift must be finite"),
+    (Disturbance { ..slope(), pushes: [1.0] }, "pushes must have 2 items"),
+    (Disturbance { ..slope(), pushes: [] }, "pushes must have 2 items"),
+    (Disturbance { ..slope(), pushes: [1.0, F64.nan()] }, "pushes must be finite"),
+    (Disturbance { ..slope(), biases: [1.0, 1.0] }, "biases must have 1 item"),
+    (Disturbance { ..slope(), biases: [F64.infinity()] }, "biases must be finite"),
   ]
 
   (flawed, expected) = cases[each(0..cases.size)]
-  expect verdict(Problem { ..cart(), sensors: cart().sensors[..1], disturbances: [slope, flawed] })
-    == "disturbances[1].{expected}"
+  expect verdict(Problem {
+    ..cart(),
+    sensors: cart().sensors[..1],
+    disturbances: [slope(), flawed],
+  }) == "disturbances[1].{expected}"
 }
 
 test "a flawed held row is named" {
   expect verdict(Problem { ..cart(), held: [[1.0]] }) == "held[0] must have 2 items"
   expect verdict(Problem { ..cart(), held: [[1.0, 0.0], [F64.nan(), 0.0]] })
     == "held[1] must be finite"
+}
+
+test "of eight flaws at once, each is named when those before it are mended" {
+  var problem = Problem {
+    model: cart().model,
+    error_cost: [[-1.0, 0.0], [0.0, 1.0]],
+    process_noise: [[-1.0, 0.0], [0.0, 1.0]],
+    effort_cost: [[0.0]],
+    command_limits: [Limits { low: 1.0, high: -1.0 }],
+    slew_limits: [0.0],
+    sensors: [Sensor { ..plain_encoder("a"), noise: 0.0 }],
+    disturbances: [Disturbance { ..slope(), drift: 0.0 }],
+    held: [[1.0]],
+  }
+
+  expect problem.validate() fails InvalidInput { what: "error_cost", .. }
+  problem.error_cost = [[10.0, 0.0], [0.0, 3.0]]
+  expect problem.validate() fails InvalidInput { what: "process_noise", .. }
+  problem.process_noise = cart().process_noise
+  expect problem.validate() fails InvalidInput { what: "effort_cost", .. }
+  problem.effort_cost = [[1.0]]
+  expect problem.validate() fails InvalidInput { what: "command_limits[0]", .. }
+  problem.command_limits = [Limits.plus_or_minus(1.0)]
+  expect problem.validate() fails InvalidInput { what: "slew_limits[0]", .. }
+  problem.slew_limits = none
+  expect problem.validate() fails InvalidInput { what: "noise of sensor a", .. }
+  problem.sensors = [plain_encoder("a")]
+  expect problem.validate() fails InvalidInput { what: "disturbances[0].drift", .. }
+  problem.disturbances = [slope()]
+  expect problem.validate() fails InvalidInput { what: "held[0]", .. }
+  problem.held = [[1.0, 0.0]]
+  expect problem.validate() succeeds
 }

@@ -29,6 +29,17 @@ test "a reading corrects a parked cart by as much, however long it has been park
   expect digits(step.uncertainty, 5) == "0.00612 0.02194 0.00000 0.01023"
 }
 
+test "an outage leaves a parked cart as uncertain, however long it has been parked" {
+  var controller = lqg.Controller(lqg.Design(lagged_cart(0.8)), [0.0; 4], [1.0; 4])
+  for _ in 0..each(1_000, 5_000) { _ = controller.step([0.0]) }
+  for _ in 0..49 { _ = controller.step([none]) }
+  expect digits(controller.step([none]).uncertainty, 4) == "0.2769 0.0945 0.0000 0.0124"
+
+  step = controller.step([0.1])
+  expect digits(step.estimate, 4) == "0.0999 0.0303 0.0000 0.0022"
+  expect digits(step.commands, 3) == "-0.400"
+}
+
 test "a push that faded long ago doesn't make the commands jitter more" {
   var problem = lqg.Problem { ..lagged_cart(0.8), held: [[1.0, 0.0, 0.0]] }
   problem.model.b = [[0.005], [0.1], [0.0]]

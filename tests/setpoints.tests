@@ -90,6 +90,13 @@ test "a tank's pumps share its leak by their costs, whatever their limits" {
   expect digits(leaking.commands, 3) == "0.800 0.300"
 }
 
+test "raising the cost of a pump that's out of reach moves load to the other" {
+  problem = lqg.Problem { ..leaky_tank(), effort_cost: lqg.diagonal([2.0, 3.0]) }
+  step = started(problem, [8.0, -0.4], [8.0]).step([none])
+  expect sums(step) == "8.000 with 0.720 0.480" and step.out_of_reach.is_empty()
+  expect digits(step.commands, 3) == "0.720 0.480"
+}
+
 test "the later of a setpoint and a target wins, and no step's rest carries over" {
   var controller = started(leaky_tank(), [8.0, -0.4], [5.0])
   controller.set_target([8.0], [0.4, 0.4])

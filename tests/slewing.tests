@@ -82,6 +82,13 @@ test "after a report outside the limits, the slew limit gives way only as far as
   expect drive.next_commands(1) == [expected]
 }
 
+test "a slew limit moves a vast command, unless it's lost in that command's rounding" {
+  (reported, expected) = each((1e15, 1e15 - 1.0), (1e17, 1e17))
+  var drive = Drive(lqg.Problem { ..level_cart([1.0]), command_limits: [lqg.Limits {}] }, 0.0)
+  drive.controller.report_applied([reported])
+  expect drive.controller.step([none]).commands == [expected]
+}
+
 fn first_tank_step(slew_limits: List<F64>, leak: F64) -> lqg.Step {
   design = lqg.Design(lqg.Problem { ..leaky_tank(), slew_limits })
   var controller = lqg.Controller(design, [8.0, leak], [1.0, 1.0])

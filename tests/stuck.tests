@@ -227,6 +227,23 @@ test "a twin whose reading is huge, broken or out of range has no vote" {
 
 // The rest are the limits that README.md gives.
 
+test "a twin that's switched off by a vast noise still votes" {
+  var held = HeldCart.new([
+    lqg.Sensor { ..ungated("a"), gate: lqg.Gate { deviations: 5.0, patience: 0 } },
+    ungated("b"),
+    lqg.Sensor { ..ungated("c"), noise: 1e200 },
+  ])
+
+  cases: List<(F64?, Text, Text)> = [
+    (2.0, "a forced", "50.998 0.000"),
+    (none, "a outlier, c missing", "2.000 0.000"),
+  ]
+
+  (c, listed, estimate) = cases[each(0..cases.size)]
+  step = held.step([100.0, 2.0, c])
+  expect listing(step) == listed and digits(step.estimate, 3) == estimate
+}
+
 test "a stuck encoder with no twin gets in, and isn't forced while it's inside its gate" {
   var held = HeldCart.new([encoder("a")])
   for tick in 0..300 {
@@ -305,6 +322,27 @@ test "a tank's good gauge is shut out for good, even if the stuck one then goes 
     if tick == 1_999 {
       expect digits([level, step.estimate[0]], 3) == "5.000 8.000"
       expect digits(step.uncertainty, 4) == "0.0229"
+    }
+
+    level = 0.9 * level + step.commands[0] - if tick >= 200 { 0.3 } else { 0.0 }
+  }
+}
+
+test "a tank's good gauge gets back in if the leak that shut it out is listed" {
+  leak = lqg.Disturbance { pushes: [1.0], drift: 0.01 }
+  design = lqg.Design(lqg.Problem { ..twin_gauge_tank(), disturbances: [leak] })
+  var controller = lqg.Controller(design, [0.0, 0.0], [1.0, 1.0]), level = 0.0
+  controller.set_setpoints([8.0])
+  for tick in 0..400 {
+    step = controller.step([level, if tick < 100 { level } else { 0.0 }])
+    expect listing(step) == match tick {
+      0..=99 => ""
+      201..=248 => "a outlier, b outlier"
+      else => "b outlier"
+    }
+
+    if tick == 399 {
+      expect digits(step.estimate + step.commands, 3) == "8.000 -0.300 1.100"
     }
 
     level = 0.9 * level + step.commands[0] - if tick >= 200 { 0.3 } else { 0.0 }

@@ -67,6 +67,23 @@ test "a lag that dies away within a period has its true rest" {
   expect digits(last.target, 3) == "2.000 2.000" and digits(last.feedforward, 3) == "2.000"
 }
 
+test "a trace that gives a state a tiny cost to go doesn't get its plant refused" {
+  problem = lqg.Problem {
+    ..three_lags(0.0),
+    model: lqg.Model {
+      a: [[0.0, each(0.0, 1e-17), 0.0], [0.0, 0.5, 0.1], [0.1, 0.1, 0.9]],
+      b: [[0.5, 0.5], [0.0, 1.0], [0.0, 0.0]],
+    },
+    sensors: List.filled_by(3, i => {
+      lqg.Sensor { name: "{i}", measures: Matrix.identity(3).row(i), noise: 0.01 }
+    }),
+  }
+
+  (last, _) = hold_at_two(problem, [])
+  expect digits(last.target, 3) == "2.000 0.000 2.000"
+  expect digits(last.feedforward, 3) == "4.200 -0.200"
+}
+
 fn often_zero(edit rng: random.Rng) -> F64 {
   if rng.chance(0.6) { 0.0 } else { 0.2 + rng.float() }
 }

@@ -18,6 +18,18 @@ test "a cart's useless second sensor changes nothing" {
   expect digits(step.uncertainty, 4) == "0.0100 1.0000"
 }
 
+test "a switched-off sensor has no part in finding a slope, and can't reveal its own bias" {
+  var problem = sloped_cart()
+  problem.sensors.push(lqg.Sensor { name: "speed", measures: [0.0, 1.0], noise: 1e200 })
+  expect lqg.Design(problem).estimator_gain().map(row => digits(row, 4))
+    == ["0.5366 0.0000", "1.1804 0.0000", "0.7600 0.0000"]
+
+  problem.disturbances.push(lqg.Disturbance { biases: [0.0, 1.0], drift: 0.01 })
+  expect lqg.Design(problem) fails lqg.Refusal.not_converged(:estimator)
+  problem.sensors[1].noise = 0.01
+  expect lqg.Design(problem) succeeds
+}
+
 fn vast(edit rng: random.Rng) -> F64 {
   if rng.chance(0.1) { F64.max_value() } else { 10.0.pow(30.0 + 278.0 * rng.float()) }
 }
