@@ -1,7 +1,7 @@
 // A Kalman filter in square-root form. It tracks its own uncertainty at every step, so its gains
 // are the best ones for whichever readings have arrived.
 import math
-import ./matrix { Matrix, all_finite }
+import ./matrix { Matrix, all_finite, size_of_terms }
 
 // With no readings, an unstable plant's uncertainty grows exponentially, and so does its estimate
 // if the commands are at their limits. Predictions are held within this, where they already mean
@@ -127,12 +127,6 @@ fn Belief.rounding_in(self, weights: [F64]) -> F64 {
 }
 
 fn Belief.precision(self) -> F64 { F64(@state.size + 2) * F64.epsilon() }
-
-fn size_of_terms(weights: [F64], values: [F64]) -> F64 {
-  require weights.size == values.size
-
-  math.sum_of_pairs(weights, values, (weight, value) => (weight * value).abs())
-}
 
 // Adds an independent error to each state, with these standard deviations.
 fn widened(root: Matrix, spreads: [F64]) -> Matrix {

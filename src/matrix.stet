@@ -252,6 +252,14 @@ fn dot(a: [F64], b: [F64]) -> F64 {
   math.dot(a, b)
 }
 
+// What a dot product would be if none of its terms cancelled. Its rounding is in proportion to
+// this.
+pub fn size_of_terms(weights: [F64], values: [F64]) -> F64 {
+  require weights.size == values.size
+
+  math.sum_of_pairs(weights, values, (weight, value) => (weight * value).abs())
+}
+
 pub fn Matrix.apply(self, vector: [F64]) -> List<F64> {
   require @width == vector.size
 

@@ -2,7 +2,7 @@
 // alone, so they have to die away by themselves. Checking the closed loop doesn't show that, since
 // rounding gives them a cost near 1e-16, and that's enough to move a pole by 1e-8.
 import ./cholesky
-import ./elimination { eliminated, product, rounding }
+import ./elimination { Pivot, rounding, row_times_or_zero }
 import ./matrix { Matrix }
 import ./riccati { Equation }
 import ./stability
@@ -90,13 +90,9 @@ fn unseen_states(a: Matrix, q: Matrix) -> Matrix {
     var later_views = List<List<F64>>()
     for view in views {
       // Following only what's new in a view keeps its digits when A is near the identity.
-      news = product(view, unseen)
-      pivot = news.find_max_by(weight => weight.abs()) else continue
-      if news[pivot] == 0.0 { continue }
-
-      weights = news.map(weight => weight / news[pivot])
-      later_views.push(product(weights, a))
-      unseen = eliminated(unseen, pivot, weights)
+      news = Pivot.largest(row_times_or_zero(view, unseen)) else continue
+      later_views.push(row_times_or_zero(news.weights, a))
+      unseen = news.eliminated_from(unseen)
     }
 
     views = later_views

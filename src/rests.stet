@@ -1,6 +1,6 @@
 // Finds the cheapest rests. A rest lists a state x and then commands u, such that the held
 // quantities H x are at their setpoints, and (A - I) x + B u cancels the pushes E d.
-import ./elimination { eliminated, minus, product, rounding, times }
+import ./elimination { Pivot, minus_or_zero, rounding, row_times_or_zero, times_or_zero }
 import ./matrix { Matrix }
 import ./neglect
 import ./riccati { Equation }
@@ -111,17 +111,14 @@ fn least_costly(conditions: Matrix, sides: Matrix, price: Matrix, units: Matrix)
 
   // Each column lists a z and then how much of each side it meets. The first `size` columns meet
   // none, so they're the directions in which z is still free. Each condition uses up one of those.
+  spans = List.filled_by(size, j => units.at(j, j).sqrt())
   var solutions = Matrix.identity(equations.width)
   for i in 0..equations.height {
     invariant solutions.is_square(equations.width) and size <= equations.width
 
-    misses = product(equations.row(i), solutions)
-
     // The direction that's cheapest for its effect loses the fewest digits.
-    effects = List.filled_by(size, j => misses[j].abs() / units.at(j, j).sqrt())
-    pivot = try effects.find_max_by(effect => effect)
-    if misses[pivot] == 0.0 { return none }
-    solutions = eliminated(solutions, pivot, misses.map(miss => miss / misses[pivot]))
+    pivot = try Pivot.largest_per_unit(row_times_or_zero(equations.row(i), solutions), spans)
+    solutions = pivot.eliminated_from(solutions)
   }
 
   // Each direction that's left is then followed to where the cost stops falling.
@@ -132,9 +129,9 @@ fn least_costly(conditions: Matrix, sides: Matrix, price: Matrix, units: Matrix)
 
     if found.at(j, j) == 0.0 { continue }
 
-    slopes = product(price.apply(List.filled_by(size, i => found.at(i, j))), found)
+    slopes = row_times_or_zero(price.apply(List.filled_by(size, i => found.at(i, j))), found)
     if not (slopes[j] > 0.0) { return none }
-    found = eliminated(found, j, slopes.map(slope => slope / slopes[j]))
+    found = (try Pivot.at(slopes, j)).eliminated_from(found)
   }
 
   found = corrected(found, equations)
@@ -153,10 +150,13 @@ fn corrected(take rough: Matrix, equations: Matrix) -> Matrix {
   shares = Matrix.zeros(width - size, size).beside(Matrix.identity(width - size))
   var found = rough
   for _ in 0..max_corrections {
-    misses = times(equations, found.above(shares))
+    misses = times_or_zero(equations, found.above(shares))
     if misses == Matrix.zeros(misses.height, width) { break }
 
-    found = minus(found, times(found.top_block(size, size, size + equations.height), misses))
+    found = minus_or_zero(
+      found,
+      times_or_zero(found.top_block(size, size, size + equations.height), misses),
+    )
   }
 
   found

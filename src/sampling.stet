@@ -1,7 +1,7 @@
 // Turns a model in continuous time into one that moves in steps.
 import math
-import ./elimination { eliminated, product, rounding }
-import ./matrix { Matrix }
+import ./elimination { Pivot, rounding, row_times_or_zero }
+import ./matrix { Matrix, size_of_terms }
 import ./precise { Precise }
 
 // For dx/dt = A x + B u, with u held for each period, returns the A and B of one step. They're the
@@ -31,7 +31,7 @@ fn without_leak(rates: Matrix, states: Size) -> Precise {
   columns = rates.top_block(states, 0, rates.width).transposed()
   weights = kept_quantity(columns) else return Precise.of(rates)
   leaks = List.filled_by(rates.width, j => {
-    terms = math.sum_of_pairs(weights, columns.row(j), (weight, rate) => (weight * rate).abs())
+    terms = size_of_terms(weights, columns.row(j))
     if terms == 0.0 { 0.0 } else { math.exact_dot(weights, columns.row(j)) / terms }
   })
 
@@ -53,10 +53,8 @@ fn kept_quantity(effects: Matrix) -> List<F64>? {
   for effect in effects.rows().sorted_by(row => row.count(rate => rate != 0.0)) {
     invariant mixes.is_square(effects.width)
 
-    changes = product(effect, mixes)
-    pivot = try changes.find_max_by(change => change.abs())
-    if changes[pivot] == 0.0 { continue }
-    mixes = eliminated(mixes, pivot, changes.map(change => change / changes[pivot]))
+    pivot = Pivot.largest(row_times_or_zero(effect, mixes)) else continue
+    mixes = pivot.eliminated_from(mixes)
   }
 
   for weights in mixes.transposed().rows() {
