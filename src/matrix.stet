@@ -192,6 +192,16 @@ pub spec fn Matrix.is_with_diagonal(self, corner: Matrix, values: [F64]) -> Bool
     }
 }
 
+// Keeps just the diagonal, with 1 for each cell that isn't above zero. Of a cost, that gives a
+// scale for every state, even one that costs nothing.
+pub fn Matrix.positive_diagonal(self) -> Matrix {
+  require @height == @width
+
+  claim result.is_square(@height)
+
+  Matrix.diagonal(List.filled_by(@height, i => if @at(i, i) > 0.0 { @at(i, i) } else { 1.0 }))
+}
+
 // Averages the matrix with its transpose, to undo the asymmetry that rounding leaves.
 pub fn Matrix.symmetrized(self) -> Matrix {
   require @height == @width

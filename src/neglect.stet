@@ -7,6 +7,21 @@ import ./matrix { Matrix }
 import ./riccati { Equation }
 import ./stability
 
+// The search for evidence only works if its commands have about the right price. If they're too
+// cheap, states that Q only sees through others get too little cost to go to show above rounding,
+// and if they're too dear, a growing motion's cost swamps the rest. So it starts at the design's
+// own cost to go, and makes the commands a million times dearer for each further try. The second
+// try is for a slow plant or cheap effort, and the third for effort that's nearly free.
+const price_tries = 3
+const price_rise = 1e6
+
+// Reserves, as multiples of the rounding of every later step. The small one only has to outweigh
+// that rounding, and leaves the most of a faint cost. Where the cost to go has no room to spare in
+// some direction, the reserve is all the evidence there is, and it takes the large one to clear the
+// part in 10^13 that `cholesky.is_positive_definite` counts as zero.
+const small_reserve = 4.0
+const large_reserve = 400.0
+
 pub fn ignores_lasting_motion(a: Matrix, q: Matrix) -> Bool {
   require a.is_square(a.height), q.is_square(a.height)
 
@@ -26,30 +41,36 @@ pub fn charges_steady_motions(a: Matrix, q: Matrix, cost: Matrix) -> Bool {
 
   if cholesky.is_positive_definite(q) { return true }
 
-  // The search gives each seen state a command of its own. The slower the plant, the more those
-  // commands have to cost.
-  seen = Matrix.identity(a.height).minus(unseen_states(a, q))
-  var search = Equation { a: seen.times(a), b: seen, q, r: scales(cost) }
-  for _ in 0..3 {
-    if finds_evidence(search) { return true }
-    search.r = search.r.scaled(1e6)
-  }
-
-  // A state whose cost to go is just a trace of rounding spoils those units, so this tries Q's. And
-  // a plant that settles by itself has no steady motion to charge.
-  search.r = scales(q)
-  finds_evidence(search) or stability.is_stable(a)
+  // A plant that settles by itself has no steady motion to charge, so it needs no evidence.
+  finds_evidence_at_some_price(a, q, cost) or stability.is_stable(a)
 }
 
-// An equation's cost to go never falls by more than a step's cost. Taking off a reserve, which is
-// a few times the rounding of every later step, makes that hold with room to spare.
+// Each try solves an equation in which every seen state has a command of its own, priced by R. Only
+// `is_evidence` decides, so a further try can't let in a motion that has no cost.
+fn finds_evidence_at_some_price(a: Matrix, q: Matrix, cost: Matrix) -> Bool {
+  require a.is_square(a.height), q.is_square(a.height), cost.is_square(a.height)
+
+  seen = Matrix.identity(a.height).minus(unseen_states(a, q))
+  var search = Equation { a: seen.times(a), b: seen, q, r: cost.positive_diagonal() }
+  for _ in 0..price_tries {
+    if finds_evidence(search) { return true }
+    search.r = search.r.scaled(price_rise)
+  }
+
+  // A state whose cost to go is just a trace of rounding spoils all those prices, but not Q's.
+  search.r = q.positive_diagonal()
+  finds_evidence(search)
+}
+
+// An equation's cost to go never falls by more than a step's cost. Taking off a reserve makes
+// that hold with room to spare.
 fn finds_evidence(equation: Equation) -> Bool {
   Equation { a, q, .. } = equation
   cost = equation.solve() else return false
   gain = equation.gain(cost) else never
-  each_step = stability.rounding_bound(scales(cost).plus(q), a, a.scaled(0.0))
+  each_step = stability.rounding_bound(cost.positive_diagonal().plus(q), a, stability.no_error(a))
   reserve = stability.total_energy(equation.closed_loop(gain), each_step) else return false
-  [4.0, 400.0].any(times => is_evidence(a, q, cost, reserve.scaled(times)))
+  [small_reserve, large_reserve].any(times => is_evidence(a, q, cost, reserve.scaled(times)))
 }
 
 // With X as `cost` less `reserve`, tests that Q + Aᵀ X A - X is positive definite, by more than
@@ -61,19 +82,8 @@ fn is_evidence(a: Matrix, q: Matrix, cost: Matrix, reserve: Matrix) -> Bool {
 
   potential = cost.minus(reserve)
   surplus = q.plus(potential.seen_through(a)).minus(potential)
-  doubt = stability.rounding_bound(cost.plus(reserve).plus(q), a, a.scaled(0.0))
+  doubt = stability.rounding_bound(cost.plus(reserve).plus(q), a, stability.no_error(a))
   cholesky.is_positive_definite(surplus.minus(doubt))
-}
-
-// The diagonal of a cost, with 1 for each state that costs nothing.
-pub fn scales(cost: Matrix) -> Matrix {
-  require cost.is_square(cost.height)
-
-  claim result.is_square(cost.height)
-
-  Matrix.diagonal(List.filled_by(cost.height, i => {
-    if cost.at(i, i) > 0.0 { cost.at(i, i) } else { 1.0 }
-  }))
 }
 
 // Returns a projection onto the states that no row of Q sees, now or after any number of steps.

@@ -35,9 +35,9 @@ test "nothing counts as evidence for a swing that has no cost" (seed: u32) {
   expect is_evidence(swing, Matrix.diagonal([1e-12, 1e-12]), cost, reserve)
 }
 
-fn passes_with_its_cost_to_go(a: Matrix, costs: [F64]) -> Bool {
+fn passes_with_its_cost_to_go(a: Matrix, costs: [F64], effort: F64 = 1.0) -> Bool {
   (q, identity) = (Matrix.diagonal(costs), Matrix.identity(a.height))
-  Equation { a, b: identity, q, r: identity }.solve() is some(cost)
+  Equation { a, b: identity, q, r: identity.scaled(effort) }.solve() is some(cost)
     and charges_steady_motions(a, q, cost)
 }
 
@@ -47,4 +47,28 @@ test "a state that only a trace joins to the cost doesn't get a plant refused" {
 
   fainter = Matrix.of([[0.5, 0.0, 3e-97], [0.0, 0.0, 0.0], [4e-18, -5e-65, 0.0]])
   expect passes_with_its_cost_to_go(fainter, [2.0, 0.0, 0.0])
+}
+
+test "a growing chain's evidence is only found at the price of its cost to go" {
+  chain = Matrix.of([[1.5, 1e-4, 0.0], [0.0, 1.5, 1e-4], [0.0, 0.0, 1.0]])
+  expect passes_with_its_cost_to_go(chain, [1e-6, 0.0, 0.0], 1e-6)
+}
+
+test "a plant with cheap effort has its evidence found at the second price" {
+  a = Matrix.of([[2.0, 1e-6, 2.0], [0.0, 1.0, 0.0], [1000.0, 0.0, 0.5]])
+  expect passes_with_its_cost_to_go(a, [1e12, 0.0, 0.0])
+}
+
+test "a plant with nearly free effort has its evidence found at the third price" {
+  a = Matrix.of([[0.0, 0.0, 1000.0], [0.5, 0.0, 1000.0], [0.0, 1000.0, 0.0]])
+  expect passes_with_its_cost_to_go(a, [1e12, 0.0, 0.0], 1e-12)
+}
+
+test "a faint cost that the large reserve would swamp is shown by the small one" {
+  a = Matrix.of([[0.5, 1.0, 1.0], [-1.0, 1e-6, 1.0], [2.0, 0.0, -1.0]])
+  expect passes_with_its_cost_to_go(a, [1.0, 0.0, 0.0])
+}
+
+test "a cost to go with no room to spare is evidence with the large reserve" {
+  expect passes_with_its_cost_to_go(Matrix.of([[1.0, 1.0], [1.0, 1.0]]), [1.0, 0.0])
 }

@@ -2,7 +2,6 @@
 // quantities H x are at their setpoints, and (A - I) x + B u cancels the pushes E d.
 import ./elimination { Pivot, minus_or_zero, rounding, row_times_or_zero, times_or_zero }
 import ./matrix { Matrix }
-import ./neglect
 import ./riccati { Equation }
 
 // The search is refused if it misses its conditions by this part. It's usually nearer 1e-15.
@@ -50,7 +49,7 @@ pub fn cheapest(feedback: Equation, cost_to_go: Matrix, held: Matrix, pushes: Ma
   // The cost to go usually gives the best units. But a state that only a trace of rounding joins to
   // any cost gets a vast one, and the search may then lose too many digits to be corrected.
   for weight in [cost_to_go, q] {
-    units = neglect.scales(joined(weight, r))
+    units = joined(weight, r).positive_diagonal()
     rests = least_costly(conditions, sides, joined(q, r), units) else continue
     inverse = rests.top_block(unknowns, 0, count)
     if not is_beyond_doubt(conditions, below_held(held, a, b), inverse) { continue }

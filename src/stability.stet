@@ -11,8 +11,11 @@ pub const max_doublings = 40
 pub fn is_stable(motion: Matrix) -> Bool {
   require motion.is_square(motion.height)
 
-  is_stable_within(motion, motion.scaled(0.0))
+  is_stable_within(motion, no_error(motion))
 }
+
+// The `error` of a loop whose cells are exact.
+pub fn no_error(motion: Matrix) -> Matrix { Matrix.zeros(motion.height, motion.width) }
 
 // Whether the loop is stable even if each of its cells is off by as much as that cell of `error`.
 pub fn is_stable_within(closed_loop: Matrix, error: Matrix) -> Bool {
