@@ -148,6 +148,14 @@ pub fn Matrix.beside(self, right: Matrix) -> Matrix {
   @transposed().above(right.transposed()).transposed()
 }
 
+// Returns [U 0; 0 L].
+pub fn Matrix.block_diagonal(upper: Matrix, lower: Matrix) -> Matrix {
+  claim result.has_shape(upper.height + lower.height, upper.width + lower.width)
+
+  top = upper.beside(Matrix.zeros(upper.height, lower.width))
+  top.above(Matrix.zeros(lower.height, upper.width).beside(lower))
+}
+
 pub fn Matrix.top_block(self, height: Size, left: Size, right: Size) -> Matrix {
   require height <= @height, left <= right <= @width
 

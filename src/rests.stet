@@ -1,17 +1,17 @@
 // Finds the cheapest rests. A rest lists a state x and then commands u, such that the held
 // quantities H x are at their setpoints, and (A - I) x + B u cancels the pushes E d.
-import ./elimination { Pivot, minus_or_zero, rounding, row_times_or_zero, times_or_zero }
+import ./elimination { rounding }
+import ./least_cost
 import ./matrix { Matrix }
 import ./riccati { Equation }
 
-// The search is refused if it misses its conditions by this part. It's usually nearer 1e-15.
-const tolerance = 1e-3
+// In showing that every setpoint has a rest, the search's inverse of the conditions may be off by
+// this part. It only has to show that an inverse exists, though it's usually off by about 1e-15.
+const inverse_tolerance = 1e-3
 
-// A rest may miss each of its own conditions by this part of that condition's terms.
+// A rest that's returned is steered by, so it may only miss each of its conditions by this part of
+// that condition's terms.
 const rest_tolerance = 1e-9
-
-// Each correction should double the digits that are right, so a few are enough.
-const max_corrections = 6
 
 // The cheapest rest is linear in the setpoints and the disturbances. Each column here is the rest
 // for one unit of one of them.
@@ -33,132 +33,75 @@ pub fn cheapest(feedback: Equation, cost_to_go: Matrix, held: Matrix, pushes: Ma
     Rests.are_true(found, feedback, held, pushes) returned true
   }
 
-  Equation { a, b, q, r } = feedback
   if held.height == 0 and pushes.width == 0 {
-    nothing = Matrix.zeros(a.height + b.width, 0)
+    nothing = Matrix.zeros(feedback.a.height + feedback.b.width, 0)
     return Rests { per_setpoint: nothing, per_disturbance: nothing }
   }
 
-  conditions = below_held(held, a.minus(Matrix.identity(a.height)), b)
-  (count, unknowns) = (conditions.height, conditions.width)
-
-  // The first sides ask for one unit of each condition in turn, and the others cancel the pushes.
-  cancelled = Matrix.zeros(held.height, pushes.width).above(pushes.scaled(-1.0))
-  sides = Matrix.identity(count).beside(cancelled)
-
   // The cost to go usually gives the best units. But a state that only a trace of rounding joins to
-  // any cost gets a vast one, and the search may then lose too many digits to be corrected.
-  for weight in [cost_to_go, q] {
-    units = joined(weight, r).positive_diagonal()
-    rests = least_costly(conditions, sides, joined(q, r), units) else continue
-    inverse = rests.top_block(unknowns, 0, count)
-    if not is_beyond_doubt(conditions, below_held(held, a, b), inverse) { continue }
-
-    found = Rests {
-      per_setpoint: rests.top_block(unknowns, 0, held.height),
-      per_disturbance: rests.top_block(unknowns, count, rests.width),
-    }
-
+  // any cost gets a vast one, and the search may then lose too many digits to be refined.
+  conditions = Conditions(feedback, held, pushes)
+  for rough_cost in [cost_to_go, feedback.q] {
+    found = conditions.search(feedback, rough_cost) else continue
     if found.are_true(feedback, held, pushes) { return found }
   }
 
   none
 }
 
-// Whether each column stays put under its pushes, with each held quantity at its setpoint.
-fn Rests.are_true(self, feedback: Equation, held: Matrix, pushes: Matrix) -> Bool {
+// A rest z meets M z = s. There's a condition for each held quantity, and then one for each state.
+type Conditions {
+  held_count: Size,
+
+  // M, which is [H 0; A - I, B], and [H 0; A B], which has the numbers that it was made from.
+  matrix: Matrix,
+  given: Matrix,
+
+  // For each disturbance, the s that cancels one unit of its pushes with every setpoint at zero.
+  cancelling_sides: Matrix,
+}
+  where held_count <= matrix.height
+    and given.has_shape(matrix.height, matrix.width)
+    and cancelling_sides.height == matrix.height
+
+fn Conditions.new(feedback: Equation, held: Matrix, pushes: Matrix) -> Conditions {
   require held.width == feedback.a.height, pushes.height == feedback.a.height
-  require @per_setpoint.has_shape(feedback.a.height + feedback.b.width, held.height)
-  require @per_disturbance.has_shape(feedback.a.height + feedback.b.width, pushes.width)
 
-  conditions = below_held(held, feedback.a.minus(Matrix.identity(held.width)), feedback.b)
-  rests = @per_setpoint.beside(@per_disturbance)
-  misses = conditions.times(rests).minus(joined(Matrix.identity(held.height), pushes.scaled(-1.0)))
+  claim result.held_count == held.height and result.cancelling_sides.width == pushes.width
+  claim result.matrix.width == feedback.a.height + feedback.b.width
 
-  // A number that's smaller than this has lost digits, so it's allowed as much rounding as this is.
-  least = F64.smallest_normal()
-  terms = conditions.magnitudes().times(rests.magnitudes().at_least(least)).at_least(least)
-  misses.magnitudes().is_below(terms.scaled(rest_tolerance))
+  Equation { a, b, .. } = feedback
+  holding = held.beside(Matrix.zeros(held.height, b.width))
+  Conditions {
+    held_count: held.height,
+    matrix: holding.above(a.minus(Matrix.identity(a.height)).beside(b)),
+    given: holding.above(a.beside(b)),
+    cancelling_sides: Matrix.zeros(held.height, pushes.width).above(pushes.scaled(-1.0)),
+  }
 }
 
-// Returns [H 0; A B].
-fn below_held(held: Matrix, a: Matrix, b: Matrix) -> Matrix {
-  require a.has_shape(b.height, held.width)
+// Makes one try, in the units that `rough_cost` gives the states. Returns none unless it shows that
+// every setpoint has a rest.
+fn Conditions.search(self, feedback: Equation, rough_cost: Matrix) -> Rests? {
+  require @matrix.width == feedback.a.height + feedback.b.width
+  require rough_cost.is_square(feedback.a.height)
 
-  claim result.has_shape(held.height + a.height, a.width + b.width)
-
-  held.beside(Matrix.zeros(held.height, b.width)).above(a.beside(b))
-}
-
-// Returns [U 0; 0 L], such as one cost for a state and commands together.
-fn joined(upper: Matrix, lower: Matrix) -> Matrix {
-  claim result.has_shape(upper.height + lower.height, upper.width + lower.width)
-
-  below_held(upper, Matrix.zeros(lower.height, upper.width), lower)
-}
-
-// For each column s of `sides`, finds the z with the least zᵀ W z such that M z = s. The first
-// sides have to be the identity.
-fn least_costly(conditions: Matrix, sides: Matrix, price: Matrix, units: Matrix) -> Matrix? {
-  require sides.height == conditions.height, sides.width >= sides.height
-  require price.is_square(conditions.width), units.is_square(conditions.width)
-
-  claim if result is some(found) { found.has_shape(conditions.width, sides.width) }
-
-  size = conditions.width
-  equations = conditions.beside(sides.scaled(-1.0))
-
-  // Each column lists a z and then how much of each side it meets. The first `size` columns meet
-  // none, so they're the directions in which z is still free. Each condition uses up one of those.
-  spans = List.filled_by(size, j => units.at(j, j).sqrt())
-  var solutions = Matrix.identity(equations.width)
-  for i in 0..equations.height {
-    invariant solutions.is_square(equations.width) and size <= equations.width
-
-    // The direction that's cheapest for its effect loses the fewest digits.
-    pivot = try Pivot.largest_per_unit(row_times_or_zero(equations.row(i), solutions), spans)
-    solutions = pivot.eliminated_from(solutions)
+  claim if result is some(found) { found.per_setpoint.has_shape(@matrix.width, @held_count) }
+  claim if result is some(found) {
+    found.per_disturbance.has_shape(@matrix.width, @cancelling_sides.width)
   }
 
-  // Each direction that's left is then followed to where the cost stops falling.
-  var found = corrected(solutions.top_block(size, 0, solutions.width), equations)
-  for j in 0..size {
-    // The prover only finds this by a long search.
-    invariant found.has_shape(size, equations.width)
+  claim if result is not none { is_beyond_doubt returned true }
 
-    if found.at(j, j) == 0.0 { continue }
+  price = Matrix.block_diagonal(feedback.q, feedback.r)
+  rough_price = Matrix.block_diagonal(rough_cost, feedback.r)
+  found = try least_cost.solve(@matrix, @cancelling_sides, price, rough_price)
+  if not is_beyond_doubt(@matrix, @given, found.per_condition) { return none }
 
-    slopes = row_times_or_zero(price.apply(List.filled_by(size, i => found.at(i, j))), found)
-    if not (slopes[j] > 0.0) { return none }
-    found = (try Pivot.at(slopes, j)).eliminated_from(found)
+  Rests {
+    per_setpoint: found.per_condition.top_block(@matrix.width, 0, @held_count),
+    per_disturbance: found.per_side,
   }
-
-  found = corrected(found, equations)
-  if found.is_finite() { found.top_block(size, size, found.width) } else { none }
-}
-
-// If a pivot is just a trace of rounding, part of a z can cancel away. So this finds what each
-// column misses of each condition, and takes off that much of the z that meets just that condition.
-// A column that only misses by rounding is left exactly as it is.
-fn corrected(take rough: Matrix, equations: Matrix) -> Matrix {
-  require rough.width == equations.width, rough.height + equations.height <= rough.width
-
-  claim result.has_shape((old rough).height, equations.width)
-
-  (size, width) = (rough.height, rough.width)
-  shares = Matrix.zeros(width - size, size).beside(Matrix.identity(width - size))
-  var found = rough
-  for _ in 0..max_corrections {
-    misses = times_or_zero(equations, found.above(shares))
-    if misses == Matrix.zeros(misses.height, width) { break }
-
-    found = minus_or_zero(
-      found,
-      times_or_zero(found.top_block(size, size, size + equations.height), misses),
-    )
-  }
-
-  found
 }
 
 // Rounding can make conditions that clash seem to have a huge solution. But if I - M Z shrinks
@@ -170,7 +113,7 @@ fn is_beyond_doubt(conditions: Matrix, given: Matrix, inverse: Matrix) -> Bool {
 
   misses = Matrix.identity(conditions.height).minus(conditions.times(inverse)).magnitudes()
   doubt = given.magnitudes().times(inverse.magnitudes()).scaled(rounding)
-  shrinks_everything(misses.scaled(1.0 / tolerance).plus(doubt))
+  shrinks_everything(misses.scaled(1.0 / inverse_tolerance).plus(doubt))
 }
 
 // A matrix with no negative cells does so if it shrinks each of some positive weights. The search
@@ -187,4 +130,23 @@ fn shrinks_everything(sizes: Matrix) -> Bool {
   }
 
   false
+}
+
+// Whether each column stays put under its pushes, with each held quantity at its setpoint. This
+// checks the search, so it writes out the conditions for itself.
+fn Rests.are_true(self, feedback: Equation, held: Matrix, pushes: Matrix) -> Bool {
+  require held.width == feedback.a.height, pushes.height == feedback.a.height
+  require @per_setpoint.has_shape(feedback.a.height + feedback.b.width, held.height)
+  require @per_disturbance.has_shape(feedback.a.height + feedback.b.width, pushes.width)
+
+  motion = feedback.a.minus(Matrix.identity(held.width)).beside(feedback.b)
+  conditions = held.beside(Matrix.zeros(held.height, feedback.b.width)).above(motion)
+  wanted = Matrix.block_diagonal(Matrix.identity(held.height), pushes.scaled(-1.0))
+  rests = @per_setpoint.beside(@per_disturbance)
+  misses = conditions.times(rests).minus(wanted)
+
+  // A number that's smaller than this has lost digits, so it's allowed as much rounding as this is.
+  least = F64.smallest_normal()
+  terms = conditions.magnitudes().times(rests.magnitudes().at_least(least)).at_least(least)
+  misses.magnitudes().is_below(terms.scaled(rest_tolerance))
 }
