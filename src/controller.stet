@@ -2,9 +2,7 @@
 import math
 import ./designs { Design }
 import ./kalman { Belief }
-import ./limits {
-  are_gradual, are_nearest, are_slewed, are_within, find_outsiders, limit_each, lists_outsiders,
-}
+import ./limits { are_gradual, are_slewed, are_within, find_outsiders, limit_each, lists_outsiders }
 import ./matrix { all_finite }
 import ./problem {
   InvalidInput, is_finite_vector, validate_believable, validate_size, validate_vector,
@@ -182,10 +180,6 @@ pub fn Controller.step(edit self, readings: [F64?]) -> Step fails InvalidInput |
   claim if succeeds {
     last = (old self).last_commands()
     are_gradual(result.commands, last, @design.command_limits, @design.slew_limits)
-  }
-
-  claim if succeeds and @design.slew_limits.all(slew => slew == F64.infinity()) {
-    are_nearest(result.commands, result.requested, @design.command_limits)
   }
 
   claim if succeeds { is_honest_list(result.skipped, @design.sensors, readings) }

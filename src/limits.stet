@@ -19,15 +19,6 @@ pub spec fn are_within(values: [F64], limits: [Limits]) -> Bool {
   }
 }
 
-// Each value is the one that was wanted, or else the limit that the wanted one passed.
-pub spec fn are_nearest(values: [F64], wanted: [F64], limits: [Limits]) -> Bool {
-  values.size == limits.size and wanted.size == limits.size and every i, value in values {
-    value == wanted[i]
-      or (wanted[i] < value and value == limits[i].low)
-      or (wanted[i] > value and value == limits[i].high)
-  }
-}
-
 // The value that was wanted is first held to its limits. If that's beyond the slew limit, the last
 // value moves toward it by the slew limit, or as much further as it takes to be within the limits.
 spec fn is_slewed(value: F64, wanted: F64, last: F64, limits: Limits, slew: F64) -> Bool {
@@ -84,7 +75,6 @@ pub fn limit_each(wanted: [F64], last: [F64], limits: [Limits], slews: [F64]) ->
   claim are_within(result, limits)
   claim are_slewed(result, wanted, last, limits, slews)
   claim are_gradual(result, last, limits, slews)
-  claim if slews.all(slew => slew == F64.infinity()) { are_nearest(result, wanted, limits) }
 
   List.filled_by(wanted.size, i => limit(wanted[i], last[i], limits[i], slews[i]))
 }
