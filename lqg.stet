@@ -13,12 +13,11 @@ import ./src/matrix { Matrix }
 import ./src/problem
 import ./src/sensors
 
-pub type Gate = sensors.Gate
-
 // Describing a problem.
 pub type Problem = problem.Problem
 pub type Model = problem.Model
 pub type Sensor = sensors.Sensor
+pub type Gate = sensors.Gate
 pub type Disturbance = problem.Disturbance
 pub type Limits = limits.Limits
 pub type InvalidInput = problem.InvalidInput

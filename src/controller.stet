@@ -8,7 +8,7 @@ import ./problem {
   InvalidInput, is_finite_vector, validate_believable, validate_size, validate_vector,
 }
 import ./screening { follows_gates, is_forced_list, is_honest_list, screen, unlisted }
-import ./sensors { Forced, Sensor, Skipped, Streak }
+import ./sensors { Forced, GateMemory, Sensor, Skipped }
 
 pub type Controller {
   pub readonly design: Design,
@@ -16,7 +16,7 @@ pub type Controller {
 
   // What the plant has been getting since the last step. It's none before the first.
   applied: List<F64>?,
-  outlier_streaks: List<Streak>,
+  gate_memories: List<GateMemory>,
   target: List<F64>,
   feedforward: List<F64>,
 }
@@ -24,7 +24,7 @@ pub type Controller {
   claim @feedforward.size == @design.command_limits.size
   claim if @applied is some(commands) { commands.size == @design.command_limits.size }
   claim if @applied is some(commands) { commands.all(value => value.is_finite()) }
-  claim @outlier_streaks.size == @design.sensors.size
+  claim @gate_memories.size == @design.sensors.size
 
 pub data Step {
   // What to send to the actuators, and what the feedback asked for before it was limited.
@@ -74,7 +74,7 @@ pub fn Controller.new(take design: Design, estimate: [F64], uncertainty: [F64]) 
   }
 
   claim if succeeds {
-    every streak in result.outlier_streaks { streak.length == 0 and streak.last_vote is none }
+    every memory in result.gate_memories { memory.run_length == 0 and memory.last_vote is none }
   }
 
   claim if succeeds {
@@ -87,12 +87,12 @@ pub fn Controller.new(take design: Design, estimate: [F64], uncertainty: [F64]) 
     fail InvalidInput { what: "uncertainty", flaw: :negative }
   }
 
-  outlier_streaks = List.filled(design.sensors.size, Streak {})
+  gate_memories = List.filled(design.sensors.size, GateMemory {})
   Controller {
     design,
     belief: Belief.new(estimate, uncertainty),
     applied: none,
-    outlier_streaks,
+    gate_memories,
     target: List.filled(design.state_count(), 0.0),
     feedforward: List.filled(design.command_limits.size, 0.0),
   }
@@ -199,8 +199,8 @@ pub fn Controller.step(edit self, readings: [F64?]) -> Step fails InvalidInput |
         @design.sensors,
         readings,
         prior,
-        old @outlier_streaks,
-        @outlier_streaks,
+        old @gate_memories,
+        @gate_memories,
       )
       and is_forced_list(result.forced, result.skipped, @design.sensors, readings, prior)
   }
@@ -213,7 +213,7 @@ pub fn Controller.step(edit self, readings: [F64?]) -> Step fails InvalidInput |
 
   validate_size("readings", readings.size, @design.sensors.size)
   prediction = @prediction()
-  screened = screen(@design.sensors, readings, prediction, @outlier_streaks)
+  screened = screen(@design.sensors, readings, prediction, @gate_memories)
   belief = corrected_by(prediction, @design.sensors, screened.accepted)
   (target, feedforward) = @aim_at(belief.state)
   requested = request(@design, belief.state, target, feedforward)
@@ -222,7 +222,7 @@ pub fn Controller.step(edit self, readings: [F64?]) -> Step fails InvalidInput |
   commands = limit_each(requested, @last_commands(), @design.command_limits, @design.slew_limits)
   @belief = belief
   @applied = commands
-  @outlier_streaks = screened.streaks
+  @gate_memories = screened.memories
   Step {
     commands,
     requested,

@@ -212,12 +212,16 @@ fn estimator_equation(motion: Matrix, sensors: [Sensor], noise: Matrix) -> Equat
   }
 }
 
-// The unit that a sensor's readings have in the estimator's equation. The square of a vast noise
-// could overflow, so such a sensor is measured in units of that noise.
+// The estimator's equation squares each noise, which overflows from about 1e154. A noise above this
+// counts as vast, which leaves room to multiply that square. It doesn't limit what a user may give.
+const vast_noise = 1e100
+
+// The unit that a sensor's readings have in the estimator's equation. A sensor with a vast noise is
+// measured in units of that noise.
 fn design_unit(sensor: Sensor) -> F64 {
   claim result == 1.0 or result == sensor.noise
 
-  if sensor.noise > 1e100 { sensor.noise } else { 1.0 }
+  if sensor.noise > vast_noise { sensor.noise } else { 1.0 }
 }
 
 spec fn is_feedback_for(equation: Equation, problem: Problem) -> Bool {

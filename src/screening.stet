@@ -1,13 +1,13 @@
 // Sorts one step's readings into those that correct the estimate and those that are listed.
 import ./kalman { Belief }
-import ./sensors { Forced, Gate, Sensor, Skipped, Streak, Vote }
+import ./sensors { Forced, Gate, GateMemory, Sensor, Skipped, Vote }
 
-// `accepted` and `streaks` have an item for each sensor.
+// `accepted` and `memories` have an item for each sensor.
 pub data Screening {
   accepted: List<F64?>,
   skipped: List<Skipped>,
   forced: List<Forced>,
-  streaks: List<Streak>,
+  memories: List<GateMemory>,
 }
 
 // Every reading is judged against the same prediction, so the sensors' order doesn't matter.
@@ -15,14 +15,14 @@ pub fn screen(
   sensors: [Sensor],
   readings: [F64?],
   prediction: Belief,
-  streaks: [Streak],
+  memories: [GateMemory],
 ) -> Screening {
-  require readings.size == sensors.size, streaks.size == sensors.size
+  require readings.size == sensors.size, memories.size == sensors.size
   proved require every sensor in sensors { sensor.measures.size == prediction.state.size }
 
   claim is_honest_list(result.skipped, sensors, readings)
   claim identical(result.accepted, unlisted(readings, result.skipped))
-  claim follows_gates(result.skipped, sensors, readings, prediction, streaks, result.streaks)
+  claim follows_gates(result.skipped, sensors, readings, prediction, memories, result.memories)
   claim is_forced_list(result.forced, result.skipped, sensors, readings, prediction)
 
   // A sensor that all its working twins contradict can't get in from outside its gate.
@@ -32,10 +32,10 @@ pub fn screen(
     }
   }
 
-  var accepted = List<F64?>(), next_streaks = List<Streak>()
+  var accepted = List<F64?>(), next_memories = List<GateMemory>()
   var skipped = List<Skipped>(), forced = List<Forced>()
   for i, sensor in sensors {
-    invariant accepted.size == i and next_streaks.size == i
+    invariant accepted.size == i and next_memories.size == i
     invariant every entry in skipped {
       entry.sensor < i and is_true_of(entry, sensors[entry.sensor], readings[entry.sensor])
     }
@@ -47,18 +47,23 @@ pub fn screen(
     }
 
     invariant every k in 0..i {
-      (accepted[k] is none, Int(next_streaks[k].length), next_streaks[k].last_vote)
-        == ruling(sensors[k], readings[k], prediction, streaks[k], vote_on(sensors, readings, k))
+      (accepted[k] is none, Int(next_memories[k].run_length), next_memories[k].last_vote)
+        == ruling(sensors[k], readings[k], prediction, memories[k], vote_on(sensors, readings, k))
     }
 
-    (verdict, streak) = if readings[i] is some(reading) {
+    (verdict, memory) = if readings[i] is some(reading) {
       surprise = prediction.surprise(sensor.measures, sensor.noise, reading)
-      sensor.judge(reading, surprise, streaks[i], gate => poll(sensors, readings, i, reading, gate))
+      sensor.judge(
+        reading,
+        surprise,
+        memories[i],
+        gate => poll(sensors, readings, i, reading, gate),
+      )
     } else {
-      (:skip(:missing), streaks[i])
+      (:skip(:missing), memories[i])
     }
 
-    next_streaks.push(streak)
+    next_memories.push(memory)
     match verdict {
       :use(reading) => accepted.push(reading)
       :force(reading) => {
@@ -72,10 +77,11 @@ pub fn screen(
     }
   }
 
-  Screening { accepted, skipped, forced, streaks: next_streaks }
+  Screening { accepted, skipped, forced, memories: next_memories }
 }
 
-// The twins' vote on the reading of the sensor at `judged`, or none if no twin can vote.
+// The twins' vote on the reading of the sensor at `judged`, or none if no twin can vote. A design's
+// sensors have their biases in `measures`, so comparing those is enough to find twins.
 fn poll(sensors: [Sensor], readings: [F64?], judged: Size, reading: F64, gate: Gate) -> Vote? {
   require readings.size == sensors.size, judged < sensors.size
 
@@ -175,15 +181,15 @@ pub spec fn follows_gates(
   sensors: [Sensor],
   readings: [F64?],
   prediction: Belief,
-  streaks: [Streak],
-  next_streaks: [Streak],
+  memories: [GateMemory],
+  next_memories: [GateMemory],
 ) -> Bool {
   readings.size == sensors.size
-    and streaks.size == sensors.size
-    and next_streaks.size == sensors.size
+    and memories.size == sensors.size
+    and next_memories.size == sensors.size
     and every i, sensor in sensors {
-      (is_listed(skipped, i), Int(next_streaks[i].length), next_streaks[i].last_vote)
-        == ruling(sensor, readings[i], prediction, streaks[i], vote_on(sensors, readings, i))
+      (is_listed(skipped, i), Int(next_memories[i].run_length), next_memories[i].last_vote)
+        == ruling(sensor, readings[i], prediction, memories[i], vote_on(sensors, readings, i))
     }
 }
 
@@ -192,16 +198,16 @@ spec fn ruling(
   sensor: Sensor,
   reading: F64?,
   prediction: Belief,
-  streak: Streak,
+  memory: GateMemory,
   vote: Vote?,
 ) -> (Bool, Int, Vote?) {
-  if not is_plausible(sensor, reading) { return (true, streak.length, streak.last_vote) }
+  if not is_plausible(sensor, reading) { return (true, memory.run_length, memory.last_vote) }
   gate = sensor.gate else return (false, 0, none)
   if not is_outside_gate(sensor, reading, prediction) { return (false, 0, none) }
 
-  standing = vote else streak.last_vote
-  is_patient = streak.length < gate.patience
-  (standing == :outvoted or is_patient, streak.length + Int(is_patient), standing)
+  standing = vote else memory.last_vote
+  is_patient = memory.run_length < gate.patience
+  (standing == :outvoted or is_patient, memory.run_length + Int(is_patient), standing)
 }
 
 // How this step's vote goes if the reading at `judged` is outside its gate.

@@ -18,8 +18,8 @@ fn screened(readings: [F64?], runs: [Size]) -> Screening {
     },
   ]
 
-  streaks = runs.map(length => Streak { length })
-  screen(sensors, readings, Belief.new([10.0, 20.0], [3.0, 5.0]), streaks)
+  memories = runs.map(run_length => GateMemory { run_length })
+  screen(sensors, readings, Belief.new([10.0, 20.0], [3.0, 5.0]), memories)
 }
 
 test "each gate's width comes from its own sensor" {
@@ -33,8 +33,9 @@ test "each gate's width comes from its own sensor" {
 test "each gate counts its own run of outliers" {
   expect screened([99.0, 99.0], [2, 2]).accepted == [99.0, none]
   expect screened([99.0, 99.0], [1, 5]).accepted == [none, 99.0]
-  expect screened([10.0, 99.0], [1, 3]).streaks.map(run => run.length) == [0, 4]
-  expect screened([99.0, each(none, F64.nan())], [0, 3]).streaks.map(run => run.length) == [1, 3]
+  expect screened([10.0, 99.0], [1, 3]).memories.map(memory => memory.run_length) == [0, 4]
+  expect screened([99.0, each(none, F64.nan())], [0, 3]).memories.map(memory => memory.run_length)
+    == [1, 3]
 }
 
 test "the sensors' order changes no verdict, run or vote" (seed: u32) {
@@ -52,9 +53,9 @@ test "the sensors' order changes no verdict, run or vote" (seed: u32) {
 
   var order = List.filled_by(sensors.size, i => i)
   rng.shuffle(edit order)
-  (prediction, streaks) = (Belief.new([0.0], [0.1]), List.filled(sensors.size, Streak {}))
-  plain = screen(sensors, readings, prediction, streaks)
-  mixed = screen(order.map(i => sensors[i]), order.map(i => readings[i]), prediction, streaks)
+  (prediction, memories) = (Belief.new([0.0], [0.1]), List.filled(sensors.size, GateMemory {}))
+  plain = screen(sensors, readings, prediction, memories)
+  mixed = screen(order.map(i => sensors[i]), order.map(i => readings[i]), prediction, memories)
   expect mixed.accepted == order.map(i => plain.accepted[i])
-  expect mixed.streaks == order.map(i => plain.streaks[i])
+  expect mixed.memories == order.map(i => plain.memories[i])
 }

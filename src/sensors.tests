@@ -9,9 +9,9 @@ fn guarded() -> Sensor {
 }
 
 // The verdict and the run's new length, for a sensor that has no twins.
-fn Sensor.judge_alone(self, reading: F64, surprise: F64, length: Size) -> (Verdict, Size) {
-  (verdict, streak) = @judge(reading, surprise, Streak { length }, _ => none)
-  (verdict, streak.length)
+fn Sensor.judge_alone(self, reading: F64, surprise: F64, run_length: Size) -> (Verdict, Size) {
+  (verdict, memory) = @judge(reading, surprise, GateMemory { run_length }, _ => none)
+  (verdict, memory.run_length)
 }
 
 test "with no range or gate, only readings that are huge or aren't finite are rejected" {
@@ -39,17 +39,17 @@ test "a reading inside the gate restores its patience" {
 
 test "an outvoted reading counts toward the run, and is rejected however long that is" {
   (before, after) = each((0, 1), (2, 3), (3, 3))
-  streak = Streak { length: before, last_vote: each(none, :upheld, :outvoted) }
-  expect guarded().judge(1.0, 9.0, streak, _ => :outvoted)
-    == (:skip(:outlier), Streak { length: after, last_vote: :outvoted })
+  memory = GateMemory { run_length: before, last_vote: each(none, :upheld, :outvoted) }
+  expect guarded().judge(1.0, 9.0, memory, _ => :outvoted)
+    == (:skip(:outlier), GateMemory { run_length: after, last_vote: :outvoted })
 }
 
 test "the last vote stands until there's another, or a reading falls inside the gate" {
-  lost = Streak { length: 3, last_vote: :outvoted }
-  won = Streak { length: 3, last_vote: :upheld }
+  lost = GateMemory { run_length: 3, last_vote: :outvoted }
+  won = GateMemory { run_length: 3, last_vote: :upheld }
   expect guarded().judge(1.0, 9.0, lost, _ => none) == (:skip(:outlier), lost)
   expect guarded().judge(1.0, 9.0, won, _ => none) == (:force(1.0), won)
   expect guarded().judge(3.0, 9.0, lost, _ => :upheld) == (:skip(:out_of_range), lost)
   expect guarded().judge(1.0, 9.0, lost, _ => :upheld) == (:force(1.0), won)
-  expect guarded().judge(1.0, 4.0, lost, _ => :outvoted) == (:use(1.0), Streak {})
+  expect guarded().judge(1.0, 4.0, lost, _ => :outvoted) == (:use(1.0), GateMemory {})
 }
