@@ -3,7 +3,7 @@ import random
 import ./limits { Limits }
 import ./matrix { Matrix }
 import ./problem { Disturbance, Model, Problem }
-import ./sensors { Sensor }
+import ./sensors { Gate, Sensor }
 
 pub type Dimension = Int where 1 <= it <= 5
 
@@ -57,12 +57,21 @@ pub fn cart() -> Problem {
 pub fn plain_encoder(name: Str) -> Sensor { Sensor { name, measures: [1.0, 0.0], noise: 0.01 } }
 pub fn slope() -> Disturbance { Disturbance { pushes: [0.005, 0.1], drift: 0.01 } }
 
-// README.md's cart on a slope.
-pub fn sloped_cart() -> Problem {
+// The cart of README.md's first example. It has the model of `cart`, with other costs and sensors.
+pub fn example_cart() -> Problem {
+  gate = Gate { deviations: 5.0, patience: 3 }
   Problem {
     ..cart(),
     error_cost: [[10.0, 0.0], [0.0, 3.0]],
     effort_cost: [[1.0]],
+    sensors: [Sensor { ..plain_encoder("encoder"), range: Limits.plus_or_minus(10.0), gate }],
+  }
+}
+
+// That cart on a slope, with no range or gate.
+pub fn sloped_cart() -> Problem {
+  Problem {
+    ..example_cart(),
     sensors: [plain_encoder("encoder")],
     disturbances: [slope()],
     held: [[1.0, 0.0]],

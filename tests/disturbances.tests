@@ -1,6 +1,7 @@
 // README.md's cart learns its slope, and its encoders' biases.
 import lqg
 import /src/helpers { TruePlant, digits, plain_encoder, slope, sloped_cart }
+import ./harness { refused_part }
 
 fn started(problem: lqg.Problem, spread: F64) -> lqg.Controller {
   size = 2 + problem.disturbances.size
@@ -75,15 +76,8 @@ test "a disturbance that the sensors can't tell from the rest is refused for the
     [lqg.Disturbance { drift: 0.01 }],
   ]
 
-  _ = lqg.Design(lqg.Problem {
-    ..sloped_cart(),
-    disturbances: cases[each(0..cases.size)],
-  }) catch e {
-    expect e is lqg.Refusal(:not_converged(:estimator) | :unstable(:estimator))
-    return
-  }
-
-  panic("it was accepted")
+  disturbances = cases[each(0..cases.size)]
+  expect refused_part(lqg.Problem { ..sloped_cart(), disturbances }) == :estimator
 }
 
 test "a starting guess covers the disturbances under the same rules, and a target doesn't" {

@@ -7,6 +7,7 @@ import /src/helpers {
   random_slew_limits, random_vector, vectors_agree,
 }
 import /src/matrix { Matrix }
+import ./harness { refused_part }
 
 fn random_plant(
   edit rng: random.Rng,
@@ -120,10 +121,5 @@ test "a disturbance that's a rounded mix of the others is refused for the estima
       }
     })
 
-  _ = lqg.Design(problem) catch e {
-    expect e is lqg.Refusal(:not_converged(:estimator) | :unstable(:estimator))
-    return
-  }
-
-  panic("it was accepted")
+  expect refused_part(problem) == :estimator
 }

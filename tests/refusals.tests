@@ -3,6 +3,7 @@
 import lqg
 import random
 import /src/matrix { Matrix }
+import ./harness { refused_part }
 
 // A steering problem. Turned around, it's an estimating one that has the same flaw.
 data Plant { a: Matrix, b: Matrix, q: Matrix, effort: F64 }
@@ -63,18 +64,6 @@ fn Plant.problem(self, part: lqg.Part) -> lqg.Problem {
       command_limits: List.filled(@a.height, lqg.Limits {}),
     }
   }
-}
-
-// Rounding decides whether such a plant fails to converge, or converges and fails the check.
-fn refused_part(problem: lqg.Problem) -> lqg.Part? {
-  _ = lqg.Design(problem) catch lqg.Refusal(reason) {
-    return match reason {
-      :not_converged(part) | :unstable(part) => part
-      :cannot_hold => panic("nothing is held")
-    }
-  }
-
-  none
 }
 
 test "a lasting motion that's out of reach is always refused" (seed: u32, part: lqg.Part) {

@@ -3,6 +3,7 @@ import lqg
 import random
 import /src/helpers { digits }
 import /src/matrix { Matrix, Rows }
+import ./harness { refused_part }
 
 // Two free masses, joined by a stiff spring and a damper. The states are each one's position and
 // speed.
@@ -29,18 +30,10 @@ fn masses(rates: Rows, motor: [F64], period: F64) -> lqg.Problem {
   }
 }
 
-fn is_refused_for_feedback(problem: lqg.Problem) -> Bool {
-  _ = lqg.Design(problem) catch lqg.Refusal(reason) {
-    return reason is :not_converged(:feedback) | :unstable(:feedback)
-  }
-
-  false
-}
-
 test "two free masses can't be steered by a motor that's between them" {
   problem = masses(stiff_pair, [0.0, -1.0, 0.0, 10.0], periods[each(0..periods.size)])
-  expect is_refused_for_feedback(problem)
-  expect is_refused_for_feedback(lqg.Problem { ..problem, held: [] })
+  expect refused_part(problem) == :feedback
+  expect refused_part(lqg.Problem { ..problem, held: [] }) == :feedback
 }
 
 test "nor can they if their rates have been rounded" {
@@ -48,7 +41,7 @@ test "nor can they if their rates have been rounded" {
   var rates = copy stiff_pair
   rates[3] = rates[1].map(rate => -rate / mass)
   period = periods[each(0..periods.size)]
-  expect is_refused_for_feedback(masses(rates, [0.0, -1.0, 0.0, 1.0 / mass], period))
+  expect refused_part(masses(rates, [0.0, -1.0, 0.0, 1.0 / mass], period)) == :feedback
 }
 
 test "they can by one that pushes from outside" {
@@ -92,7 +85,7 @@ fn expect_steering_only_from_outside(seed: u32) {
     // Now the motor pushes against another of the masses.
     base = rng.between(1, lightness.size - 1)
     motor[2 * base + 1] = -lightness[base]
-    expect is_refused_for_feedback(masses(rates, motor, period))
+    expect refused_part(masses(rates, motor, period)) == :feedback
   }
 }
 

@@ -1,14 +1,8 @@
 // README.md's cart and a tank, with limits on how fast their commands may change.
 import lqg
-import /src/helpers { TruePlant, digits, leaky_tank, sloped_cart }
+import /src/helpers { TruePlant, digits, example_cart, leaky_tank }
 
-// README.md's first example.
-fn level_cart(slew_limits: List<F64>?) -> lqg.Problem {
-  var problem = lqg.Problem { ..sloped_cart(), disturbances: [], held: [], slew_limits }
-  problem.sensors[0].range = lqg.Limits.plus_or_minus(10.0)
-  problem.sensors[0].gate = lqg.Gate { deviations: 5.0, patience: 3 }
-  problem
-}
+fn slewed_cart(slew: F64) -> lqg.Problem { lqg.Problem { ..example_cart(), slew_limits: [slew] } }
 
 // A cart that follows its model exactly, and is read exactly.
 type Drive { controller: lqg.Controller, cart: TruePlant }
@@ -32,18 +26,18 @@ fn Drive.next_commands(edit self, count: Size) -> List<F64> {
 }
 
 test "the cart's command ramps up from zero, and what it requests isn't slowed" {
-  expect Drive(level_cart([0.25])).next_commands(5) == [0.25, 0.5, 0.75, 1.0, 1.0]
-  expect digits(Drive(level_cart([0.25])).step().requested, 3) == "5.430"
+  expect Drive(slewed_cart(0.25)).next_commands(5) == [0.25, 0.5, 0.75, 1.0, 1.0]
+  expect digits(Drive(slewed_cart(0.25)).step().requested, 3) == "5.430"
 }
 
 test "a command is slowed on its way down too" {
-  expect Drive(level_cart([0.25])).next_commands(21)[12..]
+  expect Drive(slewed_cart(0.25)).next_commands(21)[12..]
     == [1.0, 0.75, 0.5, 0.25, 0.0, -0.25, -0.5, -0.75, -1.0]
-  expect Drive(level_cart([0.25]), -2.0).next_commands(4) == [-0.25, -0.5, -0.75, -1.0]
+  expect Drive(slewed_cart(0.25), -2.0).next_commands(4) == [-0.25, -0.5, -0.75, -1.0]
 }
 
 test "a command ramps up again from a stall that's reported" {
-  var drive = Drive(level_cart([0.25]))
+  var drive = Drive(slewed_cart(0.25))
   _ = drive.next_commands(4)
   expect drive.controller.step(drive.cart.readings()).commands == [1.0]
   drive.cart.advance([0.0])
@@ -52,13 +46,13 @@ test "a command ramps up again from a stall that's reported" {
 }
 
 test "a report before the first step is where the ramp starts" {
-  var drive = Drive(level_cart([0.25]))
+  var drive = Drive(slewed_cart(0.25))
   drive.controller.report_applied([-0.5])
   expect drive.next_commands(3) == [-0.25, 0.0, 0.25]
 }
 
 test "a call that fails doesn't move the last command" {
-  var drive = Drive(level_cart([0.25]))
+  var drive = Drive(slewed_cart(0.25))
   expect drive.next_commands(1) == [0.25]
   expect drive.controller.report_applied([F64.nan()]) fails lqg.InvalidInput { .. }
   drive.controller.set_target([F64.max_value(), 0.0], [0.0])
@@ -70,21 +64,21 @@ test "a call that fails doesn't move the last command" {
 test "limits that leave out zero are kept from the first step, and then the ramp starts" {
   side = each(1.0, -1.0)
   limits = lqg.Limits { low: min(2.0 * side, 5.0 * side), high: max(2.0 * side, 5.0 * side) }
-  problem = lqg.Problem { ..level_cart([0.25]), command_limits: [limits] }
+  problem = lqg.Problem { ..slewed_cart(0.25), command_limits: [limits] }
   expect Drive(problem, 9.0 * side).next_commands(3) == [2.0 * side, 2.25 * side, 2.5 * side]
 }
 
 test "after a report outside the limits, the slew limit gives way only as far as it has to" {
   // The cart wants -1 throughout.
   (reported, expected) = each((1.125, 0.875), (1.25, 1.0), (1.5, 1.0), (-1.125, -1.0), (-3.0, -1.0))
-  var drive = Drive(level_cart([0.25]), -2.0)
+  var drive = Drive(slewed_cart(0.25), -2.0)
   drive.controller.report_applied([reported])
   expect drive.next_commands(1) == [expected]
 }
 
 test "a slew limit moves a vast command, unless it's lost in that command's rounding" {
   (reported, expected) = each((1e15, 1e15 - 1.0), (1e17, 1e17))
-  var drive = Drive(lqg.Problem { ..level_cart([1.0]), command_limits: [lqg.Limits {}] }, 0.0)
+  var drive = Drive(lqg.Problem { ..slewed_cart(1.0), command_limits: [lqg.Limits {}] }, 0.0)
   drive.controller.report_applied([reported])
   expect drive.controller.step([none]).commands == [expected]
 }
@@ -107,7 +101,7 @@ test "each pump is slowed by itself, and that puts none out of reach" {
 }
 
 test "a slew limit that's never passed changes no gain and no step" {
-  var limited = Drive(level_cart([each(2.0, F64.infinity())])), free = Drive(level_cart(none))
+  var limited = Drive(slewed_cart(each(2.0, F64.infinity()))), free = Drive(example_cart())
   expect limited.controller.design.feedback_gain() == free.controller.design.feedback_gain()
   expect limited.controller.design.estimator_gain() == free.controller.design.estimator_gain()
   for tick in 0..200 {
@@ -127,7 +121,7 @@ test "a slew limit that's never passed changes no gain and no step" {
 
 test "a slew limit that's too tight leaves the cart swinging after 100 s" {
   (slew, has_settled) = each((0.25, true), (0.1, false))
-  var drive = Drive(level_cart([slew]))
+  var drive = Drive(slewed_cart(slew))
   _ = drive.next_commands(1_000)
   var furthest = 0.0
   for _ in 0..200 {

@@ -1,24 +1,18 @@
 // README.md's cart is held at 2 m, while its encoders stick or it's shoved.
 import lqg
 import random
-import /src/helpers { cart, digits }
-
-fn ungated(name: Str) -> lqg.Sensor { lqg.Sensor { name, measures: [1.0, 0.0], noise: 0.01 } }
+import /src/helpers { digits, example_cart, plain_encoder }
 
 fn encoder(name: Str) -> lqg.Sensor {
-  lqg.Sensor { ..ungated(name), gate: lqg.Gate { deviations: 5.0, patience: 5 } }
-}
-
-fn design_with(sensors: List<lqg.Sensor>) -> lqg.Design {
-  error_cost = lqg.diagonal([10.0, 3.0])
-  lqg.Design(lqg.Problem { ..cart(), error_cost, effort_cost: [[1.0]], sensors })
+  lqg.Sensor { ..plain_encoder(name), gate: lqg.Gate { deviations: 5.0, patience: 5 } }
 }
 
 // A cart that follows its model exactly.
 type HeldCart { controller: lqg.Controller, position: F64 = 2.0, speed: F64 = 0.0 }
 
 fn HeldCart.new(sensors: List<lqg.Sensor>) -> HeldCart {
-  var controller = lqg.Controller(design_with(sensors), [2.0, 0.0], [1.0, 1.0])
+  design = lqg.Design(lqg.Problem { ..example_cart(), sensors })
+  var controller = lqg.Controller(design, [2.0, 0.0], [1.0, 1.0])
   controller.set_target([2.0, 0.0], [0.0])
   HeldCart { controller }
 }
@@ -81,7 +75,7 @@ test "a stuck encoder stays out while its only twin is missing" {
 
 fn random_encoder(name: Str, edit rng: random.Rng) -> lqg.Sensor {
   gate = lqg.Gate { deviations: 1.0 + 5.0 * rng.float(), patience: rng.below(8) }
-  lqg.Sensor { ..ungated(name), noise: 0.001 + 0.02 * rng.float(), gate }
+  lqg.Sensor { ..plain_encoder(name), noise: 0.001 + 0.02 * rng.float(), gate }
 }
 
 // The good encoders drop out at random, except in the step where the fault begins.
@@ -137,8 +131,12 @@ test "after a shove, two good encoders outvote a stuck one that fits the predict
 
 test "twins agree up to the gate's deviations of their joint noise" {
   var held = HeldCart.new([
-    lqg.Sensor { ..ungated("a"), noise: 3.0, gate: lqg.Gate { deviations: 2.0, patience: 0 } },
-    lqg.Sensor { ..ungated("b"), noise: 4.0 },
+    lqg.Sensor {
+      ..plain_encoder("a"),
+      noise: 3.0,
+      gate: lqg.Gate { deviations: 2.0, patience: 0 },
+    },
+    lqg.Sensor { ..plain_encoder("b"), noise: 4.0 },
   ])
 
   cases: List<(F64?, Text)> = [
@@ -163,8 +161,8 @@ test "only a sensor whose measures are equal, number for number, is a twin" {
 
   (measures, expected) = cases[each(0..cases.size)]
   var held = HeldCart.new([
-    lqg.Sensor { ..ungated("a"), gate: lqg.Gate { deviations: 5.0, patience: 0 } },
-    lqg.Sensor { ..ungated("b"), measures },
+    lqg.Sensor { ..plain_encoder("a"), gate: lqg.Gate { deviations: 5.0, patience: 0 } },
+    lqg.Sensor { ..plain_encoder("b"), measures },
   ])
 
   expect listing(held.step([100.0, 2.0])) == expected
@@ -184,7 +182,7 @@ test "a step that fails leaves the runs and votes as they were" {
 }
 
 test "an ungated encoder that sticks at 1e308 doesn't stop the one that works" {
-  var held = HeldCart.new([ungated("a"), ungated("b")])
+  var held = HeldCart.new([plain_encoder("a"), plain_encoder("b")])
   for tick in 0..300 {
     step = held.step([held.position, if tick < 50 { held.position } else { 1e308 }])
     expect listing(step) == if tick < 50 { "" } else { "b out_of_range" }
@@ -195,7 +193,7 @@ test "an ungated encoder that sticks at 1e308 doesn't stop the one that works" {
 
 test "a reading beyond 1e100 is out of range, whatever its sensor's range" {
   range = each(lqg.Limits {}, lqg.Limits.plus_or_minus(1e200))
-  var held = HeldCart.new([ungated("a"), lqg.Sensor { ..ungated("b"), range }])
+  var held = HeldCart.new([plain_encoder("a"), lqg.Sensor { ..plain_encoder("b"), range }])
   (size, expected) = each((1e100, ""), (1.1e100, "b out_of_range"))
   expect listing(held.step([2.0, each(-size, size)])) == expected
 }
@@ -203,7 +201,7 @@ test "a reading beyond 1e100 is out of range, whatever its sensor's range" {
 test "a starting estimate beyond 1e100 is refused" {
   (position, speed) = each((0.0, 1e308), (-1.1e100, 0.0))
   expect lqg.Controller(
-    design_with([ungated("a")]),
+    lqg.Design(example_cart()),
     [position, speed],
     [1.0, 1.0],
   ) fails lqg.InvalidInput { what: "estimate", .. }
@@ -211,15 +209,16 @@ test "a starting estimate beyond 1e100 is refused" {
 
 test "a starting estimate of 1e100 fails no step" {
   speed = each(1e100, -1e100)
-  var controller = lqg.Controller(design_with([ungated("a")]), [0.0, speed], [1.0, 1.0])
+  design = lqg.Design(lqg.Problem { ..example_cart(), sensors: [plain_encoder("a")] })
+  var controller = lqg.Controller(design, [0.0, speed], [1.0, 1.0])
   for _ in 0..50 { expect controller.step([0.0]) succeeds }
 }
 
 test "a twin whose reading is huge, broken or out of range has no vote" {
   (seen, reason) = each((1e101, "out_of_range"), (-1.0, "out_of_range"), (F64.nan(), "not_finite"))
   var held = HeldCart.new([
-    lqg.Sensor { ..ungated("a"), gate: lqg.Gate { deviations: 5.0, patience: 0 } },
-    lqg.Sensor { ..ungated("b"), range: lqg.Limits { low: 0.0 } },
+    lqg.Sensor { ..plain_encoder("a"), gate: lqg.Gate { deviations: 5.0, patience: 0 } },
+    lqg.Sensor { ..plain_encoder("b"), range: lqg.Limits { low: 0.0 } },
   ])
 
   expect listing(held.step([100.0, seen])) == "b {reason}, a forced"
@@ -229,9 +228,9 @@ test "a twin whose reading is huge, broken or out of range has no vote" {
 
 test "a twin that's switched off by a vast noise still votes" {
   var held = HeldCart.new([
-    lqg.Sensor { ..ungated("a"), gate: lqg.Gate { deviations: 5.0, patience: 0 } },
-    ungated("b"),
-    lqg.Sensor { ..ungated("c"), noise: 1e200 },
+    lqg.Sensor { ..plain_encoder("a"), gate: lqg.Gate { deviations: 5.0, patience: 0 } },
+    plain_encoder("b"),
+    lqg.Sensor { ..plain_encoder("c"), noise: 1e200 },
   ])
 
   cases: List<(F64?, Text, Text)> = [

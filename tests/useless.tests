@@ -2,13 +2,15 @@
 import lqg
 import random
 import /src/helpers {
-  Dimension, digits, plain_encoder, random_problem, random_vector, sloped_cart, vectors_agree,
+  Dimension, digits, example_cart, plain_encoder, random_problem, random_vector, sloped_cart,
+  vectors_agree,
 }
+import ./harness { refused_part }
 
 test "a cart's useless second sensor changes nothing" {
   off = lqg.Sensor { name: "speed", measures: [0.0, 1.0], noise: each(1e150, 1e200, 1.7e308) }
   sensors: List<lqg.Sensor> = [plain_encoder("encoder"), off]
-  design = lqg.Design(lqg.Problem { ..sloped_cart(), sensors, disturbances: [], held: [] })
+  design = lqg.Design(lqg.Problem { ..example_cart(), sensors })
   expect design.estimator_gain().map(row => digits(row, 4)) == ["0.4481 0.0000", "0.7946 0.0000"]
 
   var controller = lqg.Controller(design, [0.0, 0.0], [1.0, 1.0])
@@ -25,7 +27,7 @@ test "a switched-off sensor has no part in finding a slope, and can't reveal its
     == ["0.5366 0.0000", "1.1804 0.0000", "0.7600 0.0000"]
 
   problem.disturbances.push(lqg.Disturbance { biases: [0.0, 1.0], drift: 0.01 })
-  expect lqg.Design(problem) fails lqg.Refusal.not_converged(:estimator)
+  expect refused_part(problem) == :estimator
   problem.sensors[1].noise = 0.01
   expect lqg.Design(problem) succeeds
 }
