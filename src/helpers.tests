@@ -1,4 +1,3 @@
-import math
 import random
 import ./limits { Limits }
 import ./matrix { Matrix }
@@ -169,34 +168,6 @@ pub fn rests_by_multipliers(problem: Problem, held: Matrix, pushes: Matrix) -> M
   rough = system.solve(sides) else panic("singular")
   correction = system.solve(sides.minus(system.times(rough))) else panic("singular")
   rough.plus(correction).top_block(n + m, 0, h + d)
-}
-
-// A plant that follows its model exactly, with steady disturbances and exact readings.
-pub data TruePlant { problem: Problem, state: List<F64>, disturbances: List<F64> }
-
-pub fn TruePlant.at_zero(problem: Problem, disturbances: [F64]) -> TruePlant {
-  TruePlant { problem, state: List.filled(problem.model.a.size, 0.0), disturbances }
-}
-
-pub fn TruePlant.readings(self) -> List<F64?> {
-  List<F64?>.filled_by(@problem.sensors.size, i => {
-    var reading = math.dot(@problem.sensors[i].measures, @state)
-    for k, listed in @problem.disturbances {
-      if listed.biases is some(biases) { reading += biases[i] * @disturbances[k] }
-    }
-
-    reading
-  })
-}
-
-pub fn TruePlant.advance(edit self, commands: [F64]) {
-  Model { a, b } = @problem.model
-  var next = List.filled_by(a.size, i => math.dot(a[i], @state) + math.dot(b[i], commands))
-  for k, listed in @problem.disturbances {
-    for i, push in listed.pushes else [] { next[i] += push * @disturbances[k] }
-  }
-
-  @state = next
 }
 
 fn random_definite(edit rng: random.Rng, size: Size) -> Matrix {

@@ -1,16 +1,7 @@
 // README.md's cart learns its slope, and its encoders' biases.
 import lqg
-import /src/helpers { TruePlant, digits, plain_encoder, slope, sloped_cart }
-import ./harness { refused_part }
-
-fn started(problem: lqg.Problem, spread: F64) -> lqg.Controller {
-  size = 2 + problem.disturbances.size
-  var controller =
-    lqg.Controller(lqg.Design(problem), List.filled(size, 0.0), List.filled(size, spread))
-
-  controller.set_setpoints([2.0])
-  controller
-}
+import /src/helpers { digits, plain_encoder, slope, sloped_cart }
+import ./harness { ClosedLoop, refused_part }
 
 test "a slope adds a row to the estimator gain, and leaves the feedback gain alone" {
   design = lqg.Design(sloped_cart())
@@ -21,19 +12,19 @@ test "a slope adds a row to the estimator gain, and leaves the feedback gain alo
 }
 
 test "a stalled motor that's reported, or a missing reading, isn't taken for a slope" {
-  var controller = started(sloped_cart(), 1.0), cart = TruePlant.at_zero(sloped_cart(), [-0.3])
+  var cart = ClosedLoop(sloped_cart()).under([-0.3]).holding([2.0])
   for tick in 0..400 {
-    step = controller.step(if 200 <= tick < 220 { [none] } else { cart.readings() })
+    step = cart.controller.step(if 200 <= tick < 220 { [none] } else { cart.plant.readings() })
     if tick >= 100 { expect digits(step.estimate[2..], 3) == "-0.300" }
     if tick == 199 { expect digits(step.uncertainty[2..], 4) == "0.0381" }
     if tick == 219 { expect digits(step.uncertainty[2..], 4) == "0.0588" }
 
     is_stalled = 100 <= tick < 120
-    if is_stalled { controller.report_applied([0.0]) }
-    cart.advance(if is_stalled { [0.0] } else { step.commands })
+    if is_stalled { cart.controller.report_applied([0.0]) }
+    cart.plant.advance(if is_stalled { [0.0] } else { step.commands })
   }
 
-  expect digits(cart.state[..1], 3) == "2.000"
+  expect cart.position().to_fixed(3) == "2.000"
 }
 
 fn with_three_encoders(biases: List<F64>) -> lqg.Problem {
@@ -46,25 +37,22 @@ fn with_three_encoders(biases: List<F64>) -> lqg.Problem {
 }
 
 test "a gate allows for its sensor's bias" {
-  problem = with_three_encoders([0.0, 1.0, 0.0])
-  var controller = started(problem, 1.0), cart = TruePlant.at_zero(problem, [-0.3, 0.5])
+  var cart = ClosedLoop(with_three_encoders([0.0, 1.0, 0.0])).under([-0.3, 0.5]).holding([2.0])
   for tick in 0..400 {
-    step = controller.step(cart.readings())
+    step = cart.step()
     expect step.skipped.is_empty() and step.forced.is_empty()
     if tick == 399 {
       expect digits(step.estimate, 3) == "2.000 0.000 -0.300 0.500"
     }
-
-    cart.advance(step.commands)
   }
 }
 
 test "encoders are twins only if they're biased equally" {
   missing = lqg.Skipped { sensor: 2, name: "c", reason: :missing }
-  apart = started(with_three_encoders([0.0, 1.0, 0.0]), 0.0).step([0.0, 1.0, none])
+  apart = ClosedLoop(with_three_encoders([0.0, 1.0, 0.0]), spread: 0.0).step_with([0.0, 1.0, none])
   expect apart.forced == [lqg.Forced { sensor: 1, name: "b" }] and apart.skipped == [missing]
 
-  alike = started(with_three_encoders([1.0, 1.0, 0.0]), 0.0).step([0.0, 1.0, none])
+  alike = ClosedLoop(with_three_encoders([1.0, 1.0, 0.0]), spread: 0.0).step_with([0.0, 1.0, none])
   expect alike.forced.is_empty()
   expect alike.skipped == [lqg.Skipped { sensor: 1, name: "b", reason: :outlier }, missing]
 }
@@ -90,7 +78,8 @@ test "a starting guess covers the disturbances under the same rules, and a targe
   ]
 
   (estimate, uncertainty, expected) = cases[each(0..cases.size)]
-  expect started(sloped_cart(), 1.0).set_target([2.0, 0.0, 0.0], [0.0]) fails lqg.InvalidInput {
+  var cart = ClosedLoop(sloped_cart())
+  expect cart.controller.set_target([2.0, 0.0, 0.0], [0.0]) fails lqg.InvalidInput {
     what: "state",
     flaw: :wrong_size(2),
   }

@@ -3,11 +3,11 @@
 import lqg
 import random
 import /src/helpers {
-  Dimension, TruePlant, add_disturbances_and_held, random_matrix, random_problem,
-  random_slew_limits, random_vector, vectors_agree,
+  Dimension, add_disturbances_and_held, random_matrix, random_problem, random_slew_limits,
+  random_vector, vectors_agree,
 }
 import /src/matrix { Matrix }
-import ./harness { refused_part }
+import ./harness { ClosedLoop, TruePlant, refused_part }
 
 fn random_plant(
   edit rng: random.Rng,
@@ -33,18 +33,16 @@ test "each held quantity settles on its setpoint" (
   var rng = random.new(seed)
   var plant = random_plant(edit rng, states, inputs, sensors)
   plant.problem.command_limits = List.filled(inputs, lqg.Limits {})
-  size = states + plant.disturbances.size
-  design = lqg.Design(plant.problem)
-  var controller = lqg.Controller(design, List.filled(size, 0.0), List.filled(size, 1.0))
   held = Matrix.of_width(states, plant.problem.held)
   setpoints = random_vector(edit rng, held.height)
-  controller.set_setpoints(setpoints)
+  var running = ClosedLoop(plant.problem).holding(setpoints)
+  running.plant = plant
 
   // Most take under a hundred steps, but a disturbance that the sensors barely reveal is slow.
   var steps_there = 0
   for _ in 0..1_000_000 {
-    plant.advance(controller.step(plant.readings()).commands)
-    steps_there = if vectors_agree(held.apply(plant.state), setpoints, 1e-6) {
+    _ = running.step()
+    steps_there = if vectors_agree(held.apply(running.plant.state), setpoints, 1e-6) {
       steps_there + 1
     } else {
       0

@@ -1,8 +1,9 @@
 // A controller's answers don't depend on how long it has run.
 import lqg
 import random
-import /src/helpers { Dimension, TruePlant, digits, matrices_agree, random_problem }
+import /src/helpers { Dimension, digits, matrices_agree, random_problem }
 import /src/matrix { Matrix }
+import ./harness { ClosedLoop }
 
 // A cart on a slope. Its third state is its motor's lag, which has no process noise.
 fn lagged_cart(lag: F64) -> lqg.Problem {
@@ -43,16 +44,12 @@ test "an outage leaves a parked cart as uncertain, however long it has been park
 test "a push that faded long ago doesn't make the commands jitter more" {
   var problem = lqg.Problem { ..lagged_cart(0.8), held: [[1.0, 0.0, 0.0]] }
   problem.model.b = [[0.005], [0.1], [0.0]]
-  var controller = lqg.Controller(lqg.Design(problem), [0.0; 4], [1.0; 4])
-  controller.set_setpoints([2.0])
-  var cart = TruePlant { problem, state: [0.0, 0.0, 1.0], disturbances: [-0.3] }
-  for _ in 0..4_999 { cart.advance(controller.step(cart.readings()).commands) }
-
-  settled = controller.step(cart.readings())
+  var cart = ClosedLoop(problem).under([-0.3]).holding([2.0])
+  cart.plant.state = [0.0, 0.0, 1.0]
+  settled = cart.run(5_000)
   expect digits(settled.commands, 3) == "0.300"
   expect digits(settled.uncertainty, 5) == "0.00612 0.02194 0.00000 0.01023"
-  cart.advance(settled.commands)
-  expect digits(controller.step([cart.state[0] + 0.01]).commands, 3) == "0.266"
+  expect digits(cart.step_with([cart.position() + 0.01]).commands, 3) == "0.266"
 }
 
 // The gain that the next step would use, from how far each sensor's reading moves the estimate.

@@ -1,93 +1,82 @@
 // README.md's cart and a tank, with limits on how fast their commands may change.
 import lqg
-import /src/helpers { TruePlant, digits, example_cart, leaky_tank }
+import /src/helpers { digits, example_cart, leaky_tank }
+import ./harness { ClosedLoop }
 
 fn slewed_cart(slew: F64) -> lqg.Problem { lqg.Problem { ..example_cart(), slew_limits: [slew] } }
 
-// A cart that follows its model exactly, and is read exactly.
-type Drive { controller: lqg.Controller, cart: TruePlant }
-
-fn Drive.new(problem: lqg.Problem, target: F64 = 2.0) -> Drive {
-  var controller = lqg.Controller(lqg.Design(problem), [0.0, 0.0], [1.0, 1.0])
-  controller.set_target([target, 0.0], [0.0])
-  Drive { controller, cart: TruePlant.at_zero(problem, []) }
+// The cart, on its way from 0 to `target`.
+fn drive(slew: F64, target: F64 = 2.0) -> ClosedLoop {
+  ClosedLoop(slewed_cart(slew)).aimed_at(target)
 }
 
-fn Drive.step(edit self) -> lqg.Step {
-  step = @controller.step(@cart.readings())
-  @cart.advance(step.commands)
-  step
-}
-
-fn Drive.next_commands(edit self, count: Size) -> List<F64> {
-  var commands = List<F64>()
-  for _ in 0..count { commands.push(@step().commands[0]) }
-  commands
+fn ClosedLoop.next_commands(edit self, count: Size) -> List<F64> {
+  List.filled_by(count, _ => @step().commands[0])
 }
 
 test "the cart's command ramps up from zero, and what it requests isn't slowed" {
-  expect Drive(slewed_cart(0.25)).next_commands(5) == [0.25, 0.5, 0.75, 1.0, 1.0]
-  expect digits(Drive(slewed_cart(0.25)).step().requested, 3) == "5.430"
+  expect drive(0.25).next_commands(5) == [0.25, 0.5, 0.75, 1.0, 1.0]
+  expect digits(drive(0.25).step().requested, 3) == "5.430"
 }
 
 test "a command is slowed on its way down too" {
-  expect Drive(slewed_cart(0.25)).next_commands(21)[12..]
+  expect drive(0.25).next_commands(21)[12..]
     == [1.0, 0.75, 0.5, 0.25, 0.0, -0.25, -0.5, -0.75, -1.0]
-  expect Drive(slewed_cart(0.25), -2.0).next_commands(4) == [-0.25, -0.5, -0.75, -1.0]
+  expect drive(0.25, -2.0).next_commands(4) == [-0.25, -0.5, -0.75, -1.0]
 }
 
 test "a command ramps up again from a stall that's reported" {
-  var drive = Drive(slewed_cart(0.25))
-  _ = drive.next_commands(4)
-  expect drive.controller.step(drive.cart.readings()).commands == [1.0]
-  drive.cart.advance([0.0])
-  drive.controller.report_applied([0.0])
-  expect drive.next_commands(4) == [0.25, 0.5, 0.75, 1.0]
+  var cart = drive(0.25)
+  _ = cart.next_commands(4)
+  expect cart.controller.step(cart.plant.readings()).commands == [1.0]
+  cart.plant.advance([0.0])
+  cart.controller.report_applied([0.0])
+  expect cart.next_commands(4) == [0.25, 0.5, 0.75, 1.0]
 }
 
 test "a report before the first step is where the ramp starts" {
-  var drive = Drive(slewed_cart(0.25))
-  drive.controller.report_applied([-0.5])
-  expect drive.next_commands(3) == [-0.25, 0.0, 0.25]
+  var cart = drive(0.25)
+  cart.controller.report_applied([-0.5])
+  expect cart.next_commands(3) == [-0.25, 0.0, 0.25]
 }
 
 test "a call that fails doesn't move the last command" {
-  var drive = Drive(slewed_cart(0.25))
-  expect drive.next_commands(1) == [0.25]
-  expect drive.controller.report_applied([F64.nan()]) fails lqg.InvalidInput { .. }
-  drive.controller.set_target([F64.max_value(), 0.0], [0.0])
-  expect drive.controller.step([none]) fails lqg.Overflow {}
-  drive.controller.set_target([2.0, 0.0], [0.0])
-  expect drive.next_commands(1) == [0.5]
+  var cart = drive(0.25)
+  expect cart.next_commands(1) == [0.25]
+  expect cart.controller.report_applied([F64.nan()]) fails lqg.InvalidInput { .. }
+  cart.controller.set_target([F64.max_value(), 0.0], [0.0])
+  expect cart.controller.step([none]) fails lqg.Overflow {}
+  cart.controller.set_target([2.0, 0.0], [0.0])
+  expect cart.next_commands(1) == [0.5]
 }
 
 test "limits that leave out zero are kept from the first step, and then the ramp starts" {
   side = each(1.0, -1.0)
   limits = lqg.Limits { low: min(2.0 * side, 5.0 * side), high: max(2.0 * side, 5.0 * side) }
   problem = lqg.Problem { ..slewed_cart(0.25), command_limits: [limits] }
-  expect Drive(problem, 9.0 * side).next_commands(3) == [2.0 * side, 2.25 * side, 2.5 * side]
+  expect ClosedLoop(problem).aimed_at(9.0 * side).next_commands(3)
+    == [2.0 * side, 2.25 * side, 2.5 * side]
 }
 
 test "after a report outside the limits, the slew limit gives way only as far as it has to" {
   // The cart wants -1 throughout.
   (reported, expected) = each((1.125, 0.875), (1.25, 1.0), (1.5, 1.0), (-1.125, -1.0), (-3.0, -1.0))
-  var drive = Drive(slewed_cart(0.25), -2.0)
-  drive.controller.report_applied([reported])
-  expect drive.next_commands(1) == [expected]
+  var cart = drive(0.25, -2.0)
+  cart.controller.report_applied([reported])
+  expect cart.next_commands(1) == [expected]
 }
 
 test "a slew limit moves a vast command, unless it's lost in that command's rounding" {
   (reported, expected) = each((1e15, 1e15 - 1.0), (1e17, 1e17))
-  var drive = Drive(lqg.Problem { ..slewed_cart(1.0), command_limits: [lqg.Limits {}] }, 0.0)
-  drive.controller.report_applied([reported])
-  expect drive.controller.step([none]).commands == [expected]
+  var cart = ClosedLoop(lqg.Problem { ..slewed_cart(1.0), command_limits: [lqg.Limits {}] })
+  cart.controller.report_applied([reported])
+  expect cart.controller.step([none]).commands == [expected]
 }
 
 fn first_tank_step(slew_limits: List<F64>, leak: F64) -> lqg.Step {
-  design = lqg.Design(lqg.Problem { ..leaky_tank(), slew_limits })
-  var controller = lqg.Controller(design, [8.0, leak], [1.0, 1.0])
-  controller.set_setpoints([8.0])
-  controller.step([none])
+  ClosedLoop(lqg.Problem { ..leaky_tank(), slew_limits }, [8.0, leak])
+    .holding([8.0])
+    .step_with([none])
 }
 
 test "each pump is slowed by itself, and that puts none out of reach" {
@@ -101,7 +90,7 @@ test "each pump is slowed by itself, and that puts none out of reach" {
 }
 
 test "a slew limit that's never passed changes no gain and no step" {
-  var limited = Drive(slewed_cart(each(2.0, F64.infinity()))), free = Drive(example_cart())
+  var limited = drive(each(2.0, F64.infinity())), free = ClosedLoop(example_cart()).aimed_at(2.0)
   expect limited.controller.design.feedback_gain() == free.controller.design.feedback_gain()
   expect limited.controller.design.estimator_gain() == free.controller.design.estimator_gain()
   for tick in 0..200 {
@@ -121,12 +110,12 @@ test "a slew limit that's never passed changes no gain and no step" {
 
 test "a slew limit that's too tight leaves the cart swinging after 100 s" {
   (slew, has_settled) = each((0.25, true), (0.1, false))
-  var drive = Drive(slewed_cart(slew))
-  _ = drive.next_commands(1_000)
+  var cart = drive(slew)
+  _ = cart.run(1_000)
   var furthest = 0.0
   for _ in 0..200 {
-    _ = drive.step()
-    furthest = max(furthest, (drive.cart.state[0] - 2.0).abs())
+    _ = cart.step()
+    furthest = max(furthest, (cart.position() - 2.0).abs())
   }
 
   expect if has_settled { furthest < 1e-6 } else { furthest > 0.5 }

@@ -2,26 +2,14 @@
 import lqg
 import random
 import /src/helpers { digits, example_cart, plain_encoder }
+import ./harness { ClosedLoop }
 
 fn encoder(name: Str) -> lqg.Sensor {
   lqg.Sensor { ..plain_encoder(name), gate: lqg.Gate { deviations: 5.0, patience: 5 } }
 }
 
-// A cart that follows its model exactly.
-type HeldCart { controller: lqg.Controller, position: F64 = 2.0, speed: F64 = 0.0 }
-
-fn HeldCart.new(sensors: List<lqg.Sensor>) -> HeldCart {
-  design = lqg.Design(lqg.Problem { ..example_cart(), sensors })
-  var controller = lqg.Controller(design, [2.0, 0.0], [1.0, 1.0])
-  controller.set_target([2.0, 0.0], [0.0])
-  HeldCart { controller }
-}
-
-fn HeldCart.step(edit self, readings: [F64?]) -> lqg.Step {
-  step = @controller.step(readings)
-  @position += 0.1 * @speed + 0.005 * step.commands[0]
-  @speed += 0.1 * step.commands[0]
-  step
+fn cart_at_two(sensors: List<lqg.Sensor>) -> ClosedLoop {
+  ClosedLoop(lqg.Problem { ..example_cart(), sensors }, [2.0, 0.0]).aimed_at(2.0)
 }
 
 // All that a step lists, such as "a outlier, b forced".
@@ -31,10 +19,10 @@ fn listing(step: lqg.Step) -> Text {
 }
 
 test "a lone encoder's gate gives way after a shove, and the step says so" {
-  var held = HeldCart.new([encoder("a")])
+  var held = cart_at_two([encoder("a")])
   for tick in 0..300 {
-    if tick == 50 { held.position += 0.5 }
-    step = held.step([held.position])
+    if tick == 50 { held.plant.state[0] += 0.5 }
+    step = held.step_with([held.position()])
     if tick < 55 {
       expect listing(step) == if tick < 50 { "" } else { "a outlier" }
     }
@@ -45,24 +33,28 @@ test "a lone encoder's gate gives way after a shove, and the step says so" {
     }
   }
 
-  expect held.position.to_fixed(2) == "2.00"
+  expect held.position().to_fixed(2) == "2.00"
 }
 
 test "two good encoders keep out a third that's stuck" {
-  var held = HeldCart.new([encoder("a"), encoder("b"), encoder("c")])
+  var held = cart_at_two([encoder("a"), encoder("b"), encoder("c")])
   for tick in 0..300 {
-    step = held.step([held.position, held.position, if tick < 50 { held.position } else { 0.0 }])
+    step = held.step_with([
+      held.position(),
+      held.position(),
+      if tick < 50 { held.position() } else { 0.0 },
+    ])
     expect listing(step) == if tick < 50 { "" } else { "c outlier" }
   }
 
-  expect held.position.to_fixed(2) == "2.00"
+  expect held.position().to_fixed(2) == "2.00"
 }
 
 test "a stuck encoder stays out while its only twin is missing" {
-  var held = HeldCart.new([encoder("a"), encoder("b")])
+  var held = cart_at_two([encoder("a"), encoder("b")])
   for tick in 0..300 {
-    a: F64? = if 100 <= tick < 120 { none } else { held.position }
-    step = held.step([a, if tick < 50 { held.position } else { 9.0 }])
+    a: F64? = if 100 <= tick < 120 { none } else { held.position() }
+    step = held.step_with([a, if tick < 50 { held.position() } else { 9.0 }])
     expect listing(step) == match tick {
       0..=49 => ""
       100..=119 => "a missing, b outlier"
@@ -70,7 +62,7 @@ test "a stuck encoder stays out while its only twin is missing" {
     }
   }
 
-  expect held.position.to_fixed(2) == "2.00"
+  expect held.position().to_fixed(2) == "2.00"
 }
 
 fn random_encoder(name: Str, edit rng: random.Rng) -> lqg.Sensor {
@@ -86,28 +78,28 @@ test "an encoder that's stuck far from its twins does no more harm than one that
   sensors = List.filled_by(rng.between(2, 5), i => random_encoder("{i}", edit rng))
   (faulty, onset) = (rng.below(sensors.size), rng.between(10, 30))
   stuck_at = 2.0 + (if rng.chance(0.5) { 3.0 } else { -3.0 }) * (20.0 * rng.float()).exp()
-  var held = HeldCart.new(sensors)
+  var held = cart_at_two(sensors)
   held.controller.set_target([1.0 + 2.0 * rng.float(), 0.0], [0.0])
   var unplugged = copy held.controller
   for tick in 0..100 {
     var readings = List<F64?>.filled_by(sensors.size, _ => {
-      if tick > onset and rng.chance(0.4) { none } else { held.position }
+      if tick > onset and rng.chance(0.4) { none } else { held.position() }
     })
 
     if tick >= onset { readings[faulty] = none }
     expected = unplugged.step(readings)
     if tick >= onset { readings[faulty] = stuck_at }
-    step = held.step(readings)
+    step = held.step_with(readings)
     expect lqg.Step { ..step, skipped: expected.skipped } == expected
     expect step.skipped.map(entry => entry.name) == expected.skipped.map(entry => entry.name)
   }
 }
 
 test "a coarse twin that agrees within its noise doesn't keep a gate shut after a shove" {
-  var held = HeldCart.new([encoder("a"), lqg.Sensor { ..encoder("b"), noise: 1.0 }])
+  var held = cart_at_two([encoder("a"), lqg.Sensor { ..encoder("b"), noise: 1.0 }])
   for tick in 0..300 {
-    if tick == 50 { held.position += 0.5 }
-    listed = listing(held.step([held.position, 2.0]))
+    if tick == 50 { held.plant.state[0] += 0.5 }
+    listed = listing(held.step_with([held.position(), 2.0]))
     if 50 <= tick <= 55 {
       expect listed == if tick < 55 { "a outlier" } else { "a forced" }
     }
@@ -117,20 +109,20 @@ test "a coarse twin that agrees within its noise doesn't keep a gate shut after 
 }
 
 test "after a shove, two good encoders outvote a stuck one that fits the prediction" {
-  var held = HeldCart.new([encoder("a"), encoder("b"), encoder("c")])
+  var held = cart_at_two([encoder("a"), encoder("b"), encoder("c")])
   for tick in 0..300 {
-    if tick == 50 { held.position += 0.5 }
-    listed = listing(held.step([held.position, held.position, 2.0]))
+    if tick == 50 { held.plant.state[0] += 0.5 }
+    listed = listing(held.step_with([held.position(), held.position(), 2.0]))
     if 50 <= tick <= 54 { expect listed == "a outlier, b outlier" }
     if tick == 55 { expect listed == "a forced, b forced" }
     if tick == 56 { expect listed == "c outlier, a forced, b forced" }
   }
 
-  expect held.position.to_fixed(2) == "2.00"
+  expect held.position().to_fixed(2) == "2.00"
 }
 
 test "twins agree up to the gate's deviations of their joint noise" {
-  var held = HeldCart.new([
+  var held = cart_at_two([
     lqg.Sensor {
       ..plain_encoder("a"),
       noise: 3.0,
@@ -148,7 +140,7 @@ test "twins agree up to the gate's deviations of their joint noise" {
   ]
 
   (b, expected) = cases[each(0..cases.size)]
-  expect listing(held.step([100.0, b])) == expected
+  expect listing(held.step_with([100.0, b])) == expected
 }
 
 test "only a sensor whose measures are equal, number for number, is a twin" {
@@ -160,42 +152,47 @@ test "only a sensor whose measures are equal, number for number, is a twin" {
   ]
 
   (measures, expected) = cases[each(0..cases.size)]
-  var held = HeldCart.new([
+  var held = cart_at_two([
     lqg.Sensor { ..plain_encoder("a"), gate: lqg.Gate { deviations: 5.0, patience: 0 } },
     lqg.Sensor { ..plain_encoder("b"), measures },
   ])
 
-  expect listing(held.step([100.0, 2.0])) == expected
+  expect listing(held.step_with([100.0, 2.0])) == expected
 }
 
 test "a step that fails leaves the runs and votes as they were" {
-  var held = HeldCart.new([encoder("a"), encoder("b")])
-  for _ in 0..each(4, 10) { _ = held.step([2.0, 9.0]) }
+  var held = cart_at_two([encoder("a"), encoder("b")])
+  for _ in 0..each(4, 10) { _ = held.step_with([2.0, 9.0]) }
   var untouched = copy held
 
   // These would lengthen a's run, and either uphold b or clear its run and vote.
   held.controller.set_target([F64.max_value(), 0.0], [0.0])
   expect held.controller.step([9.0, each(9.0, 2.0)]) fails lqg.Overflow {}
   held.controller.set_target([2.0, 0.0], [0.0])
-  for _ in 0..3 { expect held.step([none, 9.0]) == untouched.step([none, 9.0]) }
-  for _ in 0..8 { expect held.step([9.0, 9.0]) == untouched.step([9.0, 9.0]) }
+  for _ in 0..3 {
+    expect held.step_with([none, 9.0]) == untouched.step_with([none, 9.0])
+  }
+
+  for _ in 0..8 {
+    expect held.step_with([9.0, 9.0]) == untouched.step_with([9.0, 9.0])
+  }
 }
 
 test "an ungated encoder that sticks at 1e308 doesn't stop the one that works" {
-  var held = HeldCart.new([plain_encoder("a"), plain_encoder("b")])
+  var held = cart_at_two([plain_encoder("a"), plain_encoder("b")])
   for tick in 0..300 {
-    step = held.step([held.position, if tick < 50 { held.position } else { 1e308 }])
+    step = held.step_with([held.position(), if tick < 50 { held.position() } else { 1e308 }])
     expect listing(step) == if tick < 50 { "" } else { "b out_of_range" }
   }
 
-  expect held.position.to_fixed(2) == "2.00"
+  expect held.position().to_fixed(2) == "2.00"
 }
 
 test "a reading beyond 1e100 is out of range, whatever its sensor's range" {
   range = each(lqg.Limits {}, lqg.Limits.plus_or_minus(1e200))
-  var held = HeldCart.new([plain_encoder("a"), lqg.Sensor { ..plain_encoder("b"), range }])
+  var held = cart_at_two([plain_encoder("a"), lqg.Sensor { ..plain_encoder("b"), range }])
   (size, expected) = each((1e100, ""), (1.1e100, "b out_of_range"))
-  expect listing(held.step([2.0, each(-size, size)])) == expected
+  expect listing(held.step_with([2.0, each(-size, size)])) == expected
 }
 
 test "a starting estimate beyond 1e100 is refused" {
@@ -216,18 +213,18 @@ test "a starting estimate of 1e100 fails no step" {
 
 test "a twin whose reading is huge, broken or out of range has no vote" {
   (seen, reason) = each((1e101, "out_of_range"), (-1.0, "out_of_range"), (F64.nan(), "not_finite"))
-  var held = HeldCart.new([
+  var held = cart_at_two([
     lqg.Sensor { ..plain_encoder("a"), gate: lqg.Gate { deviations: 5.0, patience: 0 } },
     lqg.Sensor { ..plain_encoder("b"), range: lqg.Limits { low: 0.0 } },
   ])
 
-  expect listing(held.step([100.0, seen])) == "b {reason}, a forced"
+  expect listing(held.step_with([100.0, seen])) == "b {reason}, a forced"
 }
 
 // The rest are the limits that README.md gives.
 
 test "a twin that's switched off by a vast noise still votes" {
-  var held = HeldCart.new([
+  var held = cart_at_two([
     lqg.Sensor { ..plain_encoder("a"), gate: lqg.Gate { deviations: 5.0, patience: 0 } },
     plain_encoder("b"),
     lqg.Sensor { ..plain_encoder("c"), noise: 1e200 },
@@ -239,36 +236,38 @@ test "a twin that's switched off by a vast noise still votes" {
   ]
 
   (c, listed, estimate) = cases[each(0..cases.size)]
-  step = held.step([100.0, 2.0, c])
+  step = held.step_with([100.0, 2.0, c])
   expect listing(step) == listed and digits(step.estimate, 3) == estimate
 }
 
 test "a stuck encoder with no twin gets in, and isn't forced while it's inside its gate" {
-  var held = HeldCart.new([encoder("a")])
+  var held = cart_at_two([encoder("a")])
   for tick in 0..300 {
-    listed = listing(held.step([if tick < 50 { held.position } else { 2.5 }]))
+    listed = listing(held.step_with([if tick < 50 { held.position() } else { 2.5 }]))
     if tick == 55 { expect listed == "a forced" }
     if 56 <= tick <= 65 { expect listed == "" }
   }
 
-  expect held.position < 0.0
+  expect held.position() < 0.0
 }
 
 test "of two twins that disagree, the one that fits the prediction is believed" {
-  var held = HeldCart.new([encoder("a"), encoder("b")])
+  var held = cart_at_two([encoder("a"), encoder("b")])
   for tick in 0..300 {
-    if tick == 50 { held.position += 0.5 }
-    expect listing(held.step([held.position, 2.0])) == if tick < 50 { "" } else { "a outlier" }
+    if tick == 50 { held.plant.state[0] += 0.5 }
+    expect listing(held.step_with([held.position(), 2.0]))
+      == if tick < 50 { "" } else { "a outlier" }
   }
 
-  expect held.position.to_fixed(2) == "2.50"
+  expect held.position().to_fixed(2) == "2.50"
 }
 
 test "if neither of two twins fits, the good one waits for its gate to widen" {
-  var held = HeldCart.new([encoder("a"), encoder("b")])
+  var held = cart_at_two([encoder("a"), encoder("b")])
   for tick in 0..300 {
-    if tick == 60 { held.position += 0.5 }
-    listed = listing(held.step([held.position, if tick < 50 { held.position } else { 9.0 }]))
+    if tick == 60 { held.plant.state[0] += 0.5 }
+    listed =
+      listing(held.step_with([held.position(), if tick < 50 { held.position() } else { 9.0 }]))
     expect listed == match tick {
       0..=49 => ""
       60..=85 => "a outlier, b outlier"
@@ -276,14 +275,14 @@ test "if neither of two twins fits, the good one waits for its gate to widen" {
     }
   }
 
-  expect held.position.to_fixed(2) == "2.00"
+  expect held.position().to_fixed(2) == "2.00"
 }
 
 test "an outage that widens a gate far enough lets an outvoted encoder back in" {
-  var held = HeldCart.new([encoder("a"), encoder("b")])
+  var held = cart_at_two([encoder("a"), encoder("b")])
   for tick in 0..=277 {
-    a: F64? = if tick <= 100 { held.position } else { none }
-    listed = listing(held.step([a, if tick < 50 { held.position } else { 9.0 }]))
+    a: F64? = if tick <= 100 { held.position() } else { none }
+    listed = listing(held.step_with([a, if tick < 50 { held.position() } else { 9.0 }]))
     if tick > 100 {
       expect listed == if tick < 277 { "a missing, b outlier" } else { "a missing" }
     }
@@ -306,12 +305,12 @@ fn twin_gauge_tank() -> lqg.Problem {
 
 test "a tank's good gauge is shut out for good, even if the stuck one then goes missing" {
   goes_missing = each(false, true)
-  var controller = lqg.Controller(lqg.Design(twin_gauge_tank()), [0.0], [1.0]), level = 0.0
-  controller.set_setpoints([8.0])
+  var tank = ClosedLoop(twin_gauge_tank()).holding([8.0])
   for tick in 0..2_000 {
+    level = tank.plant.state[0]
     is_missing = goes_missing and tick > 201
     b: F64? = if is_missing { none } else if tick < 100 { level } else { 0.0 }
-    step = controller.step([level, b])
+    step = tank.step_with([level, b])
     expect listing(step) == match tick {
       0..=99 => ""
       100..=200 => "b outlier"
@@ -323,17 +322,17 @@ test "a tank's good gauge is shut out for good, even if the stuck one then goes 
       expect digits(step.uncertainty, 4) == "0.0229"
     }
 
-    level = 0.9 * level + step.commands[0] - if tick >= 200 { 0.3 } else { 0.0 }
+    if tick >= 200 { tank.plant.state[0] -= 0.3 }
   }
 }
 
 test "a tank's good gauge gets back in if the leak that shut it out is listed" {
   leak = lqg.Disturbance { pushes: [1.0], drift: 0.01 }
-  design = lqg.Design(lqg.Problem { ..twin_gauge_tank(), disturbances: [leak] })
-  var controller = lqg.Controller(design, [0.0, 0.0], [1.0, 1.0]), level = 0.0
-  controller.set_setpoints([8.0])
+  var tank = ClosedLoop(lqg.Problem { ..twin_gauge_tank(), disturbances: [leak] }).holding([8.0])
   for tick in 0..400 {
-    step = controller.step([level, if tick < 100 { level } else { 0.0 }])
+    if tick == 200 { tank.plant.disturbances = [-0.3] }
+    level = tank.plant.state[0]
+    step = tank.step_with([level, if tick < 100 { level } else { 0.0 }])
     expect listing(step) == match tick {
       0..=99 => ""
       201..=248 => "a outlier, b outlier"
@@ -343,25 +342,28 @@ test "a tank's good gauge gets back in if the leak that shut it out is listed" {
     if tick == 399 {
       expect digits(step.estimate + step.commands, 3) == "8.000 -0.300 1.100"
     }
-
-    level = 0.9 * level + step.commands[0] - if tick >= 200 { 0.3 } else { 0.0 }
   }
 }
 
 test "a stuck encoder that got in during an outage then keeps its good twin out" {
-  var held = HeldCart.new([encoder("a"), encoder("b")])
+  var held = cart_at_two([encoder("a"), encoder("b")])
   for tick in 0..2_000 {
-    a: F64? = if 100 <= tick < 400 { none } else { held.position }
-    step = held.step([a, if tick < 50 { held.position } else { 9.0 }])
+    a: F64? = if 100 <= tick < 400 { none } else { held.position() }
+    step = held.step_with([a, if tick < 50 { held.position() } else { 9.0 }])
     if tick >= 400 { expect listing(step).starts_with("a outlier") }
   }
 }
 
 test "twins that are read on alternate steps never vote a stuck one out" {
-  var held = HeldCart.new([encoder("a"), encoder("b")]), forced = 0
+  var held = cart_at_two([encoder("a"), encoder("b")]), forced = 0
   for tick in 0..100 {
-    b = if tick < 50 { held.position } else { 0.0 }
-    step = if tick % 2 == 0 { held.step([held.position, none]) } else { held.step([none, b]) }
+    b = if tick < 50 { held.position() } else { 0.0 }
+    step = if tick % 2 == 0 {
+      held.step_with([held.position(), none])
+    } else {
+      held.step_with([none, b])
+    }
+
     forced += step.forced.count(entry => entry.name == "b")
   }
 

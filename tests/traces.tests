@@ -1,10 +1,9 @@
 // Rounding leaves traces in a model, such as 6.1e-17 for the cosine of 90°. None may spoil a rest.
 import lqg
 import random
-import /src/helpers {
-  Dimension, TruePlant, digits, random_problem, rests_by_multipliers, vectors_agree,
-}
+import /src/helpers { Dimension, digits, random_problem, rests_by_multipliers, vectors_agree }
 import /src/matrix { Matrix }
+import ./harness { ClosedLoop }
 
 fn three_lags(trace: F64) -> lqg.Problem {
   held: List<List<F64>> = [[1.0, 0.0, 0.0], [0.0, 0.0, 1.0]]
@@ -22,33 +21,22 @@ fn three_lags(trace: F64) -> lqg.Problem {
   }
 }
 
-// Holds each quantity at 2 for 1,000 steps, and returns the last one and where the plant ends.
-fn hold_at_two(problem: lqg.Problem, disturbances: [F64]) -> (lqg.Step, List<F64>) {
-  size = problem.model.a.size + disturbances.size
-  var controller =
-    lqg.Controller(lqg.Design(problem), List.filled(size, 0.0), List.filled(size, 1.0))
-  controller.set_setpoints(List.filled(problem.held.size, 2.0))
-  var plant = TruePlant.at_zero(problem, disturbances)
-  for _ in 0..999 { plant.advance(controller.step(plant.readings()).commands) }
-  last = controller.step(plant.readings())
-  plant.advance(last.commands)
-  (last, plant.state)
-}
-
 test "three lags settle on their setpoints, whatever trace joins the first two" {
-  (last, state) = hold_at_two(three_lags(each(0.0, 6.1e-17, 1e-14, 1e-13, 1e-12)), [])
+  var lags = ClosedLoop(three_lags(each(0.0, 6.1e-17, 1e-14, 1e-13, 1e-12))).holding([2.0, 2.0])
+  last = lags.run(1_000)
   expect digits(last.target, 3) == "2.000 2.000 2.000"
   expect digits(last.feedforward, 3) == "1.000 0.000"
-  expect digits(state, 3) == "2.000 2.000 2.000"
+  expect digits(lags.plant.state, 3) == "2.000 2.000 2.000"
 }
 
 test "they do so under a push too" {
   var problem = three_lags(each(0.0, 6.1e-17, 1e-14, 1e-13, 1e-12))
   problem.disturbances = [lqg.Disturbance { pushes: [1.0, 0.0, 0.0], drift: 0.01 }]
-  (last, state) = hold_at_two(problem, [0.25])
+  var lags = ClosedLoop(problem).under([0.25]).holding([2.0, 2.0])
+  last = lags.run(1_000)
   expect digits(last.target, 3) == "2.000 1.500 2.000"
   expect digits(last.feedforward, 3) == "0.750 0.050"
-  expect digits(state, 3) == "2.000 1.500 2.000"
+  expect digits(lags.plant.state, 3) == "2.000 1.500 2.000"
 }
 
 test "a lag that dies away within a period has its true rest" {
@@ -63,7 +51,7 @@ test "a lag that dies away within a period has its true rest" {
     held: [[1.0, 0.0]],
   }
 
-  (last, _) = hold_at_two(problem, [])
+  last = ClosedLoop(problem).holding([2.0]).run(1_000)
   expect digits(last.target, 3) == "2.000 2.000" and digits(last.feedforward, 3) == "2.000"
 }
 
@@ -79,7 +67,7 @@ test "a trace that gives a state a tiny cost to go doesn't get its plant refused
     }),
   }
 
-  (last, _) = hold_at_two(problem, [])
+  last = ClosedLoop(problem).holding([2.0, 2.0]).run(1_000)
   expect digits(last.target, 3) == "2.000 0.000 2.000"
   expect digits(last.feedforward, 3) == "4.200 -0.200"
 }
