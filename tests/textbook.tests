@@ -41,69 +41,7 @@ fn Filter.correct(edit self, sensors: [lqg.Sensor], readings: [F64]) -> Matrix {
   gain
 }
 
-fn expect_every_step_to_match(seed: u32, states: Size, inputs: Size, sensors: Size) {
-  var rng = random.new(seed)
-  var problem = random_problem(edit rng, states, inputs, sensors)
-  for edit sensor in problem.sensors { sensor.range = lqg.Limits.plus_or_minus(50.0) }
-  design = lqg.Design(problem)
-  start = random_vector(edit rng, states)
-  var controller = lqg.Controller(design, start, List.filled(states, 2.0))
-  var filter = Filter {
-    problem,
-    x: column(start),
-    p: Precise.of(Matrix.identity(states).scaled(4.0)),
-  }
-
-  faults: List<(F64?, lqg.Reason)> = [
-    (none, :missing),
-    (F64.nan(), :not_finite),
-    (-51.0, :out_of_range),
-  ]
-
-  for _ in 0..20 {
-    var readings = List<F64?>(), skipped = List<lqg.Skipped>()
-    var working = List<lqg.Sensor>(), values = List<F64>()
-    for i, sensor in problem.sensors {
-      if faults.get(rng.below(7)) is some((reading, reason)) {
-        readings.push(reading)
-        skipped.push(lqg.Skipped { sensor: i, name: sensor.name, reason })
-      } else {
-        value = rng.normal()
-        readings.push(value)
-        working.push(sensor)
-        values.push(value)
-      }
-    }
-
-    step = controller.step(readings)
-    _ = filter.correct(working, values)
-    wish = Matrix.of(design.feedback_gain()).times(filter.x).scaled(-1.0)
-    limits = problem.command_limits
-    commands = List.filled_by(inputs, i => max(limits[i].low, min(limits[i].high, wish.at(i, 0))))
-    expect step.skipped == skipped
-    expect matrices_agree(column(step.estimate), filter.x, 1e-7)
-    expect vectors_agree(
-      step.uncertainty,
-      List.filled_by(states, i => filter.p.high.at(i, i).sqrt()),
-      1e-7,
-    )
-    expect vectors_agree(step.commands, commands, 1e-7)
-    filter.predict(commands)
-  }
-}
-
-test "every step matches, whichever sensors fail" (
-  seed: u32,
-  states: Dimension,
-  inputs: Dimension,
-  sensors: Dimension,
-) {
-  expect_every_step_to_match(seed, states, inputs, sensors)
-}
-
-test "that holds on a plant that's barely observable" { expect_every_step_to_match(100, 3, 1, 1) }
-
-test "the filter settles on the gain that was checked" (
+test "estimator_gain() is the gain that a textbook's filter settles on" (
   seed: u32,
   states: Dimension,
   sensors: Dimension,
@@ -272,6 +210,89 @@ fn PlainController.correct_and_steer(edit self, readings: [F64?]) -> lqg.Step {
   }
 }
 
+// The package's controller and the plain one, which are given the same calls.
+type Pair { controller: lqg.Controller, plain: PlainController }
+
+fn Pair.new(problem: lqg.Problem, start: [F64], spreads: [F64]) -> Pair {
+  design = lqg.Design(problem)
+  plain = PlainController {
+    problem,
+    filter: Filter {
+      problem: widened(problem),
+      x: column(start),
+      p: Precise.of(Matrix.diagonal(spreads.map(spread => spread * spread))),
+    },
+    gain: Matrix.of(design.feedback_gain()),
+    target: Matrix.zeros(problem.model.a.size, 1),
+    feedforward: Matrix.zeros(problem.command_limits.size, 1),
+  }
+
+  Pair { controller: lqg.Controller(design, start, spreads), plain }
+}
+
+fn Pair.set_target(edit self, target: [F64], feedforward: [F64]) {
+  @controller.set_target(target, feedforward)
+  @plain.target = column(target)
+  @plain.feedforward = column(feedforward)
+}
+
+fn Pair.set_setpoints(edit self, setpoints: [F64]) {
+  @controller.set_setpoints(setpoints)
+  (target, feedforward) = @plain.rest(setpoints, List.filled(@plain.problem.disturbances.size, 0.0))
+  @plain.target = target
+  @plain.feedforward = feedforward
+}
+
+fn Pair.report_applied(edit self, commands: [F64]) {
+  @controller.report_applied(commands)
+  @plain.applied = copy commands
+}
+
+// `reading_of` is asked for each sensor's reading in turn, and may look at the prediction.
+fn Pair.expect_step_to_match(edit self, reading_of: fn(Filter, lqg.Sensor) -> F64?) {
+  if @plain.applied is some(applied) { @plain.filter.predict(applied) }
+  readings = @plain.filter.problem.sensors.map(sensor => reading_of(@plain.filter, sensor))
+  (step, expected) = (@controller.step(readings), @plain.correct_and_steer(readings))
+  expect step.skipped == expected.skipped
+  expect step.forced == expected.forced
+  expect step.out_of_reach == expected.out_of_reach
+  tolerance = if @plain.problem.disturbances.is_empty() { 0.0 } else { 1e-7 }
+  expect vectors_agree(step.target, expected.target, tolerance)
+  expect vectors_agree(step.feedforward, expected.feedforward, tolerance)
+  expect vectors_agree(step.estimate, expected.estimate, 1e-7)
+  expect vectors_agree(step.uncertainty, expected.uncertainty, 1e-7)
+  expect vectors_agree(step.requested, expected.requested, 1e-7)
+  expect vectors_agree(step.commands, expected.commands, 1e-7)
+}
+
+// Three readings in seven are missing, broken or out of range, and the rest ignore the prediction.
+fn expect_dropouts_to_match(seed: u32, states: Size, inputs: Size, sensors: Size) {
+  var rng = random.new(seed)
+  var problem = random_problem(edit rng, states, inputs, sensors)
+  for edit sensor in problem.sensors { sensor.range = lqg.Limits.plus_or_minus(50.0) }
+  var both = Pair(problem, random_vector(edit rng, states), List.filled(states, 2.0))
+  faults: List<F64?> = [none, F64.nan(), -51.0]
+  for _ in 0..20 {
+    both.expect_step_to_match((_, _) => {
+      kind = rng.below(7)
+      if kind < faults.size { faults[kind] } else { rng.normal() }
+    })
+  }
+}
+
+test "every step matches the textbook's, whichever sensors fail" (
+  seed: u32,
+  states: Dimension,
+  inputs: Dimension,
+  sensors: Dimension,
+) {
+  expect_dropouts_to_match(seed, states, inputs, sensors)
+}
+
+test "every step matches the textbook's on a plant that's barely observable" {
+  expect_dropouts_to_match(100, 3, 1, 1)
+}
+
 type TwinCount = Int where 0 <= it <= 5
 
 fn add_twins(edit sensors: List<lqg.Sensor>, count: TwinCount, edit rng: random.Rng) {
@@ -367,58 +388,20 @@ fn expect_disturbed_calls_to_match(
 }
 
 fn expect_calls_to_match(problem: lqg.Problem, edit rng: random.Rng) {
-  (states, inputs, wide) = (problem.model.a.size, problem.command_limits.size, widened(problem))
-  design = lqg.Design(problem)
-  start = random_vector(edit rng, wide.model.a.size)
-  spreads = List.filled_by(start.size, _ => 2.0 * rng.float())
-  var controller = lqg.Controller(design, start, spreads)
-  var plain = PlainController {
-    problem,
-    filter: Filter {
-      problem: wide,
-      x: column(start),
-      p: Precise.of(Matrix.diagonal(spreads.map(s => s * s))),
-    },
-    gain: Matrix.of(design.feedback_gain()),
-    target: column(List.filled(states, 0.0)),
-    feedforward: column(List.filled(inputs, 0.0)),
-  }
-
+  (states, inputs) = (problem.model.a.size, problem.command_limits.size)
+  start = random_vector(edit rng, states + problem.disturbances.size)
+  var both = Pair(problem, start, List.filled_by(start.size, _ => 2.0 * rng.float()))
   for _ in 0..15 {
     while rng.chance(0.2) {
       (target, feedforward) = (random_vector(edit rng, states), random_vector(edit rng, inputs))
-      controller.set_target(target, feedforward)
-      plain.target = column(target)
-      plain.feedforward = column(feedforward)
+      both.set_target(target, feedforward)
     }
 
     if not problem.held.is_empty() and rng.chance(0.3) {
-      setpoints = random_vector(edit rng, problem.held.size)
-      controller.set_setpoints(setpoints)
-      (target, feedforward) = plain.rest(setpoints, List.filled(problem.disturbances.size, 0.0))
-      plain.target = target
-      plain.feedforward = feedforward
+      both.set_setpoints(random_vector(edit rng, problem.held.size))
     }
 
-    while rng.chance(0.2) {
-      applied = random_vector(edit rng, inputs)
-      controller.report_applied(applied)
-      plain.applied = applied
-    }
-
-    if plain.applied is some(applied) { plain.filter.predict(applied) }
-    readings = wide.sensors.map(sensor => plain.filter.random_reading(sensor, edit rng))
-    step = controller.step(readings)
-    expected = plain.correct_and_steer(readings)
-    expect step.skipped == expected.skipped
-    expect step.forced == expected.forced
-    expect step.out_of_reach == expected.out_of_reach
-    tolerance = if problem.disturbances.is_empty() { 0.0 } else { 1e-7 }
-    expect vectors_agree(step.target, expected.target, tolerance)
-    expect vectors_agree(step.feedforward, expected.feedforward, tolerance)
-    expect vectors_agree(step.estimate, expected.estimate, 1e-7)
-    expect vectors_agree(step.uncertainty, expected.uncertainty, 1e-7)
-    expect vectors_agree(step.requested, expected.requested, 1e-7)
-    expect vectors_agree(step.commands, expected.commands, 1e-7)
+    while rng.chance(0.2) { both.report_applied(random_vector(edit rng, inputs)) }
+    both.expect_step_to_match((filter, sensor) => filter.random_reading(sensor, edit rng))
   }
 }
