@@ -2,8 +2,10 @@
 import lqg
 import random
 import /src/helpers {
-  Dimension, add_disturbances_and_held, cart, sloped_cart, random_problem, two_tanks,
+  Dimension, add_disturbances_and_held, cart, example_cart, plain_encoder, random_problem,
+  sloped_cart, two_tanks,
 }
+import ./harness { cart_at_two, listing }
 
 const extremes: List<F64> = [
   0.0,
@@ -107,6 +109,29 @@ test "the estimate recovers from a wild reading that no range or gate stopped" {
   _ = controller.step([each(1e6, 1e12, 1e30, 1e100, 1e300), 0.0])
   for _ in 0..400 { _ = controller.step([0.0, 0.0]) }
   expect controller.step([0.0, 0.0]).estimate.all(value => value.abs() < 0.01)
+}
+
+test "a reading beyond 1e100 is out of range, whatever its sensor's range" {
+  range = each(lqg.Limits {}, lqg.Limits.plus_or_minus(1e200))
+  var held = cart_at_two([plain_encoder("a"), lqg.Sensor { ..plain_encoder("b"), range }])
+  (size, expected) = each((1e100, ""), (1.1e100, "b out_of_range"))
+  expect listing(held.step_with([2.0, each(-size, size)])) == expected
+}
+
+test "a starting estimate beyond 1e100 is refused" {
+  (position, speed) = each((0.0, 1e308), (-1.1e100, 0.0))
+  expect lqg.Controller(
+    lqg.Design(example_cart()),
+    [position, speed],
+    [1.0, 1.0],
+  ) fails lqg.InvalidInput { what: "estimate", .. }
+}
+
+test "a starting estimate of 1e100 fails no step" {
+  speed = each(1e100, -1e100)
+  design = lqg.Design(lqg.Problem { ..example_cart(), sensors: [plain_encoder("a")] })
+  var controller = lqg.Controller(design, [0.0, speed], [1.0, 1.0])
+  for _ in 0..50 { expect controller.step([0.0]) succeeds }
 }
 
 test "the largest starting uncertainty stays unknown" {

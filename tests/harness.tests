@@ -1,9 +1,29 @@
 // What the tests in this folder share. The problems that they start from are in src/helpers.tests.
 import lqg
 import math
+import random
+import /src/helpers {
+  Dimension, add_disturbances_and_held, example_cart, plain_encoder, random_problem, random_vector,
+}
 
 // A plant that follows its model exactly, with steady disturbances and exact readings.
 pub data TruePlant { problem: lqg.Problem, state: List<F64>, disturbances: List<F64> }
+
+// A random problem with disturbances and held quantities, in a random state.
+pub fn random_plant(
+  edit rng: random.Rng,
+  states: Dimension,
+  inputs: Dimension,
+  sensors: Dimension,
+) -> TruePlant {
+  var problem = random_problem(edit rng, states, inputs, sensors)
+  add_disturbances_and_held(edit problem, sensors, edit rng)
+  TruePlant {
+    state: random_vector(edit rng, states),
+    disturbances: random_vector(edit rng, problem.disturbances.size),
+    problem,
+  }
+}
 
 pub fn TruePlant.readings(self) -> List<F64?> {
   List<F64?>.filled_by(@problem.sensors.size, i => {
@@ -95,4 +115,19 @@ pub fn refused_part(problem: lqg.Problem) -> lqg.Part? {
   }
 
   none
+}
+
+pub fn gated_encoder(name: Str) -> lqg.Sensor {
+  lqg.Sensor { ..plain_encoder(name), gate: lqg.Gate { deviations: 5.0, patience: 5 } }
+}
+
+// README.md's cart with these sensors, at rest on its target of 2 m.
+pub fn cart_at_two(sensors: List<lqg.Sensor>) -> ClosedLoop {
+  ClosedLoop(lqg.Problem { ..example_cart(), sensors }, [2.0, 0.0]).aimed_at(2.0)
+}
+
+// All that a step lists, such as "a outlier, b forced".
+pub fn listing(step: lqg.Step) -> Text {
+  skipped = step.skipped.map(entry => "{entry.name} {entry.reason}")
+  (skipped + step.forced.map(entry => "{entry.name} forced")).join(", ")
 }

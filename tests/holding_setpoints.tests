@@ -1,7 +1,11 @@
-// A cart and a tank are held at their setpoints.
+// Setpoints and targets: the rests that they give, and whether a plant settles on them.
 import lqg
-import /src/helpers { digits, leaky_tank, sloped_cart, two_tanks }
-import ./harness { ClosedLoop }
+import random
+import /src/helpers {
+  Dimension, digits, leaky_tank, random_vector, sloped_cart, two_tanks, vectors_agree,
+}
+import /src/matrix { Matrix }
+import ./harness { ClosedLoop, random_plant }
 
 // Both sums, such as "2.000 0.000 with 0.300".
 fn sums(step: lqg.Step) -> Text {
@@ -146,4 +150,35 @@ test "setpoints whose rest overflows leave the controller as it was" {
   var untouched = copy controller
   expect controller.set_setpoints([1e100]) fails lqg.Overflow {}
   expect controller.step([0.0]) == untouched.step([0.0])
+}
+
+// This looks at the plant itself, and knows nothing of how a rest is found.
+test "each held quantity settles on its setpoint" (
+  seed: u32,
+  states: Dimension,
+  inputs: Dimension,
+  sensors: Dimension,
+) {
+  var rng = random.new(seed)
+  var plant = random_plant(edit rng, states, inputs, sensors)
+  plant.problem.command_limits = List.filled(inputs, lqg.Limits {})
+  held = Matrix.of_width(states, plant.problem.held)
+  setpoints = random_vector(edit rng, held.height)
+  var running = ClosedLoop(plant.problem).holding(setpoints)
+  running.plant = plant
+
+  // Most take under a hundred steps, but a disturbance that the sensors barely reveal is slow.
+  var steps_there = 0
+  for _ in 0..1_000_000 {
+    _ = running.step()
+    steps_there = if vectors_agree(held.apply(running.plant.state), setpoints, 1e-6) {
+      steps_there + 1
+    } else {
+      0
+    }
+
+    if steps_there == 30 { break }
+  }
+
+  expect steps_there == 30
 }
