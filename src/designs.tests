@@ -147,7 +147,7 @@ test "quantities that have no rest for some setpoints are refused" {
   expect "{Refusal.cannot_hold}".starts_with("these quantities can't be held")
 }
 
-test "the old refusals come before the one for held quantities" {
+test "a refusal for the feedback comes first, then one for the estimator, then :cannot_hold" {
   var problem = Problem { ..sloped_cart(), held: [[0.0, 1.0]], sensors: [] }
   expect Design.new(problem) fails Refusal.not_converged(:estimator)
   problem.model.b = [[0.0], [0.0]]

@@ -44,7 +44,9 @@ test "a solution satisfies its equation" (seed: u32, size: Dimension, columns: D
   expect_solution_to_fit(seed, size, columns)
 }
 
-test "so does that of a system that's nearly singular" { expect_solution_to_fit(39898602, 3, 1) }
+test "a nearly singular system's solution satisfies its equation" {
+  expect_solution_to_fit(39898602, 3, 1)
+}
 
 test "a triangular root keeps what the other columns say, however tiny one is" (
   seed: u32,

@@ -29,7 +29,7 @@ test "a model that can't be sampled is refused" {
   }
 }
 
-test "each command keeps its own column" {
+test "sampling keeps each command in its own column" {
   model = Model.from_continuous([[0.0, 1.0], [0.0, 0.0]], [[1.0, 0.0, 2.0], [0.0, 3.0, -1.0]], 2.0)
   expect model == Model { a: [[1.0, 2.0], [0.0, 1.0]], b: [[2.0, 6.0, 2.0], [0.0, 6.0, -2.0]] }
 }

@@ -49,7 +49,7 @@ test "a stable loop passes whatever its units" {
   expect is_stable(Matrix.of([[0.999, each(1e-20, 1.0, 1e20)], [0.0, 0.999]]))
 }
 
-test "the deciding test refuses a wrong energy" {
+test "the Lyapunov test refuses a wrong energy" {
   exact = Matrix.diagonal([0.0])
   expect always_falls(Matrix.diagonal([1.0]), Matrix.diagonal([0.5]), exact)
   expect not always_falls(Matrix.diagonal([-1.0]), Matrix.diagonal([2.0]), exact)

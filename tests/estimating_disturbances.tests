@@ -106,7 +106,12 @@ test "limits, reports and bad readings never move a right estimate of the distur
   expect_estimate_to_stay_right(random_plant(edit rng, states, inputs, sensors), edit rng)
 }
 
-test "nor do slew limits" (seed: u32, states: Dimension, inputs: Dimension, sensors: Dimension) {
+test "slew limits never move a right estimate of the disturbances" (
+  seed: u32,
+  states: Dimension,
+  inputs: Dimension,
+  sensors: Dimension,
+) {
   var rng = random.new(seed)
   var plant = random_plant(edit rng, states, inputs, sensors)
   plant.problem.slew_limits = random_slew_limits(edit rng, inputs)

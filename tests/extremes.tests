@@ -66,7 +66,7 @@ test "extreme numbers give a refusal, or finite estimates and commands within th
   expect steps > 2_000
 }
 
-test "so do extreme disturbances, held rows and setpoints, with finite sums" {
+test "extreme disturbances, held rows and setpoints give a refusal, or finite steps within limits" {
   var rng = random.new(1), steps = 0
   for _ in 0..1_000 {
     var problem = extreme_cart(edit rng), effects: List<F64> = [0.005, 0.1, 0.0, 0.0, 0.01]
@@ -213,7 +213,11 @@ test "no readings, and no starting estimate that's accepted, fail an ordinary pl
   expect_no_step_to_fail(random_problem(edit rng, states, 1, sensors), edit rng)
 }
 
-test "nor do they with disturbances" (seed: u32, states: Dimension, sensors: Dimension) {
+test "no readings or accepted starting estimate fail a step of a plant with disturbances" (
+  seed: u32,
+  states: Dimension,
+  sensors: Dimension,
+) {
   var rng = random.new(seed)
   var problem = random_problem(edit rng, states, 1, sensors)
   add_disturbances_and_held(edit problem, sensors, edit rng)

@@ -36,7 +36,7 @@ fn recovers(design: lqg.Design) -> Bool {
   false
 }
 
-test "plants that once stayed at unknown for ever recover" {
+test "plants with several growing motions recover from an estimate that's held at unknown" {
   plants: List<Rows> = [
     [[-2.0, -1.0, 0.0], [-1.0, -2.0, 2.0], [-2.0, 0.0, -2.0]],
     [[0.0, 1.0, 1.0], [2.0, 2.0, -1.0], [0.0, -1.0, 1.0]],
@@ -46,7 +46,7 @@ test "plants that once stayed at unknown for ever recover" {
   expect recovers(lqg.Design(stalled(plants[each(0..plants.size)])))
 }
 
-test "any plant that can be designed for recovers" (seed: u32) {
+test "any plant that can be designed for recovers from a long outage" (seed: u32) {
   var rng = random.new(seed)
   a = Matrix.filled_by(3, 3, (_, _) => F64(rng.between(-2, 2)))
   design = lqg.Design(stalled(a.rows())) catch lqg.Refusal(_) { return }
@@ -169,7 +169,10 @@ test "the uncertainty covers the error through any series of outages" (seed: u32
   expect worst_error_in_outages(seed) < 8.0
 }
 
-test "so does that of each disturbance" (seed: u32, has_two: Bool) {
+test "each disturbance's uncertainty covers its error through any series of outages" (
+  seed: u32,
+  has_two: Bool,
+) {
   expect worst_error_in_outages(seed, if has_two { 2 } else { 1 }) < 8.0
 }
 

@@ -29,7 +29,7 @@ test "three lags settle on their setpoints, whatever trace joins the first two" 
   expect digits(lags.plant.state, 3) == "2.000 2.000 2.000"
 }
 
-test "they do so under a push too" {
+test "three lags settle on their setpoints under a push, whatever trace joins the first two" {
   var problem = three_lags(each(0.0, 6.1e-17, 1e-14, 1e-13, 1e-12))
   problem.disturbances = [lqg.Disturbance { pushes: [1.0, 0.0, 0.0], drift: 0.01 }]
   var lags = ClosedLoop(problem).under([0.25]).holding([2.0, 2.0])

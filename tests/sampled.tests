@@ -36,7 +36,7 @@ test "two free masses can't be steered by a motor that's between them" {
   expect refused_part(lqg.Problem { ..problem, held: [] }) == :feedback
 }
 
-test "nor can they if their rates have been rounded" {
+test "two free masses with rounded rates can't be steered by a motor that's between them" {
   mass = each(0.3, 0.6, 0.7, 3.0)
   var rates = copy stiff_pair
   rates[3] = rates[1].map(rate => -rate / mass)
@@ -44,7 +44,7 @@ test "nor can they if their rates have been rounded" {
   expect refused_part(masses(rates, [0.0, -1.0, 0.0, 1.0 / mass], period)) == :feedback
 }
 
-test "they can by one that pushes from outside" {
+test "two free masses can be steered by a motor that pushes from outside" {
   period = periods[each(0..periods.size)]
   gain = lqg.Design(masses(stiff_pair, [0.0, 1.0, 0.0, 0.0], period)).feedback_gain()
   if period == 0.1 { expect digits(gain[0], 3) == "1.160 1.915 0.116 0.191" }
@@ -95,6 +95,6 @@ test "however stiff they are, free masses can be steered just if something pushe
   expect_steering_only_from_outside(seed)
 }
 
-test "that holds when one spring is far stiffer than the next" {
+test "free masses with very unequal springs can be steered just if something pushes from outside" {
   expect_steering_only_from_outside(1193001783)
 }

@@ -19,7 +19,7 @@ test "the cart's command ramps up from zero, and what it requests isn't slowed" 
   expect digits(drive(0.25).step().requested, 3) == "5.430"
 }
 
-test "a command is slowed on its way down too" {
+test "a slew limit slows a command on its way down" {
   expect drive(0.25).next_commands(21)[12..]
     == [1.0, 0.75, 0.5, 0.25, 0.0, -0.25, -0.5, -0.75, -1.0]
   expect drive(0.25, -2.0).next_commands(4) == [-0.25, -0.5, -0.75, -1.0]
@@ -34,7 +34,7 @@ test "a command ramps up again from a stall that's reported" {
   expect cart.next_commands(4) == [0.25, 0.5, 0.75, 1.0]
 }
 
-test "a report before the first step is where the ramp starts" {
+test "a slew limit's ramp starts from a report that's made before the first step" {
   var cart = drive(0.25)
   cart.controller.report_applied([-0.5])
   expect cart.next_commands(3) == [-0.25, 0.0, 0.25]

@@ -7,7 +7,7 @@ import /src/helpers {
 }
 import ./harness { refused_part }
 
-test "a cart's useless second sensor changes nothing" {
+test "a cart's switched-off second sensor changes nothing" {
   off = lqg.Sensor { name: "speed", measures: [0.0, 1.0], noise: each(1e150, 1e200, 1.7e308) }
   sensors: List<lqg.Sensor> = [plain_encoder("encoder"), off]
   design = lqg.Design(lqg.Problem { ..example_cart(), sensors })
@@ -36,7 +36,7 @@ fn vast(edit rng: random.Rng) -> F64 {
   if rng.chance(0.1) { F64.max_value() } else { 10.0.pow(30.0 + 278.0 * rng.float()) }
 }
 
-test "a useless sensor anywhere in the list leaves the gains and the steps as they were" (
+test "a switched-off sensor anywhere in the list leaves the gains and the steps as they were" (
   seed: u32,
   states: Dimension,
   sensors: Dimension,

@@ -325,7 +325,7 @@ fn Filter.random_reading(self, sensor: lqg.Sensor, edit rng: random.Rng) -> F64?
   }
 }
 
-test "any series of calls matches, with gates, twins, targets and reports" (
+test "any series of calls matches the textbook's, with gates, twins, targets and reports" (
   seed: u32,
   states: Dimension,
   inputs: Dimension,
@@ -339,7 +339,7 @@ test "any series of calls matches, with gates, twins, targets and reports" (
   expect_calls_to_match(problem, edit rng)
 }
 
-test "so does any with disturbances and setpoints" (
+test "any series of calls matches the textbook's, with disturbances and setpoints" (
   seed: u32,
   states: Dimension,
   inputs: Dimension,
@@ -349,11 +349,11 @@ test "so does any with disturbances and setpoints" (
   expect_disturbed_calls_to_match(seed, states, inputs, sensors, twins)
 }
 
-test "so does one whose rests need huge commands" {
+test "a series of calls matches the textbook's when its rests need huge commands" {
   expect_disturbed_calls_to_match(515, 4, 4, 3, 5)
 }
 
-test "so does any with slew limits, whether or not a command's limits include zero" (
+test "any series of calls matches the textbook's with slew limits, even if limits leave out zero" (
   seed: u32,
   states: Dimension,
   inputs: Dimension,
