@@ -15,7 +15,6 @@ None.
 9. With only the package's folder, I can add it to a new project as README.md says, with no error, and run README.md's examples exactly as they're shown.
 
 ## Other rules
-- The first step corrects the starting guess without predicting, unless `report_applied` came before it.
 - A report of applied commands covers one step, and is believed even if it's outside the limits.
 - Each of a step's readings is judged against the same prediction, before any of them corrects it.
 - A reading that's missing, not finite or out of range neither adds to a gate's run of outliers nor ends it, and leaves its sensor's last vote as it was.
