@@ -271,8 +271,9 @@ fn dot(a: [F64], b: [F64]) -> F64 {
 }
 
 // What a dot product would be if none of its terms cancelled. Its rounding is in proportion to
-// this.
-pub fn size_of_terms(weights: [F64], values: [F64]) -> F64 {
+// this. It's inline for elimination's sums of two terms, or a large design does half as much work
+// again.
+pub inline fn size_of_terms(weights: [F64], values: [F64]) -> F64 {
   require weights.size == values.size
 
   math.sum_of_pairs(weights, values, (weight, value) => (weight * value).abs())
