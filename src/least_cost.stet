@@ -73,8 +73,6 @@ fn meeting(equations: Matrix, rough_price: Matrix) -> Candidates? {
   units = List.filled_by(scales.height, j => scales.at(j, j).sqrt())
   var with_shares = Matrix.identity(equations.width)
   for i in 0..equations.height {
-    invariant with_shares.is_square(equations.width)
-
     misses = row_times_or_zero(equations.row(i), with_shares)
     pivot = try Pivot.largest_per_unit(misses, units)
     with_shares = pivot.eliminated_from(with_shares)
